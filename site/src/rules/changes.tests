@@ -1,0 +1,23 @@
+import ./scoring { Scoring }
+import ./words { words_of }
+
+fn changes_between(said: Str, heard: Str) -> List<Change> {
+  changes_in(Whisper { said: words_of(said), heard: words_of(heard), scoring: Scoring {} })
+}
+
+test "every fate is named, and charged for" {
+  changes = changes_between("old cat will advance on to Rome", "bat will a dance onto Rome now")
+  expect changes.map(change => (change.fate.name, change.cost)) == [
+    ("vanished", 9), ("changed", 5), ("kept", 0), ("split", 9), ("joined", 6), ("kept", 0),
+    ("appeared", 9),
+  ]
+  expect blame(changes) == 38
+  expect invention(changes) == 29
+}
+
+test "capitals and punctuation earn no blame" {
+  changes = changes_between("no no no, Nanette", "No! No no nanette.")
+  expect changes.size == 4 and changes.all(change => change.fate == :kept)
+}
+
+expect blame(changes_between("knight", "night")) == 1
