@@ -1,0 +1,41 @@
+// The guests, in the order that the whisper reached them.
+
+// Past these limits, the words around the table would be too small to read.
+pub const most_guests = 12
+pub const longest_name = 16
+pub const longest_message = 140
+
+pub type Name = Text where it.char_count() <= longest_name
+pub type Message = Text where it.char_count() <= longest_message
+
+// The first guest's message is what they whispered. Everyone else's is what they heard.
+pub data Guest { key id: Int, name: Name, message: Message }
+
+pub type Party { pub readonly guests: List<Guest> }
+  claim @guests.size <= most_guests
+  claim every later in 0..@guests.size {
+    every earlier in 0..later { @guests[earlier].id != @guests[later].id }
+  }
+
+pub fn Party.new() -> Party { Party { guests: [] } }
+
+// Seats each name with its message, or gives none if there are too many.
+pub fn Party.seating(lines: [(Name, Message)]) -> Party? {
+  var party = Party()
+  for (name, message) in lines { _ = try party.add(name, message) }
+  party
+}
+
+pub fn Party.lines(self) -> List<(Name, Message)> {
+  @guests.map(guest => (guest.name, guest.message))
+}
+
+pub fn Party.is_full(self) -> Bool { @guests.size == most_guests }
+
+// Returns the new guest's id, or none if the table is full.
+pub fn Party.add(edit self, name: Name, message: Message) -> Int? {
+  if @is_full() { return none }
+  id = (@guests.map(guest => guest.id).max() else 0) + 1
+  @guests.push(Guest { id, name, message })
+  id
+}

@@ -1,0 +1,73 @@
+// Aligns every guest's version with the one before it, and finds who has earned the crown.
+import unicode
+import ./alignment { Whisper, is_unbeaten }
+import ./changes { Change, blame, changes_in, invention }
+import ./party { Guest }
+import ./scoring { Scoring }
+import ./words { Word, are_words_of, words_of }
+
+// `changes` are the threads that arrive from the seat before, so the first seat has none.
+pub data Seat { guest: Guest, words: List<Word>, changes: List<Change> }
+
+// Someone who hasn't typed yet is passed by, so that their neighbor isn't blamed for every word.
+pub fn has_typed(guest: Guest) -> Bool { not unicode.words(guest.message).is_empty() }
+
+pub fn weave(guests: [Guest], scoring: Scoring) -> List<Seat> {
+  claim result.map(seat => seat.guest) == guests.filter(has_typed)
+  claim every seat in result { are_words_of(seat.words, seat.guest.message) }
+  claim if result.size > 0 { result[0].changes.is_empty() }
+  claim every at in 1..result.size { is_woven(result[at - 1].words, result[at], scoring) }
+  claim every at in 1..result.size {
+    if result[at].guest.message == result[at - 1].guest.message { is_blameless(result[at]) }
+  }
+
+  seated = guests.filter(has_typed)
+  List.filled_by(seated.size, at => {
+    if at == 0 { first_seat(seated[0]) } else { next_seat(seated[at - 1], seated[at], scoring) }
+  })
+}
+
+// The threads leave from exactly the words that were said, and arrive at exactly the seat's own.
+// They're charged by the scoring, and no other threads would cost less.
+spec fn is_woven(said: List<Word>, seat: Seat, scoring: Scoring) -> Bool {
+  whisper = Whisper { said, heard: seat.words, scoring }
+  seat.changes.flat_map(change => change.said) == said
+    and seat.changes.flat_map(change => change.heard) == seat.words
+    and (every change in seat.changes { change.cost == scoring.cost(change.said, change.heard) })
+    and is_unbeaten(whisper, blame(seat.changes), said.size, seat.words.size)
+}
+
+spec fn is_blameless(seat: Seat) -> Bool {
+  seat.changes.all(change => change.fate == :kept)
+    and blame(seat.changes) == 0
+    and invention(seat.changes) == 0
+}
+
+fn first_seat(guest: Guest) -> Seat { Seat { guest, words: words_of(guest.message), changes: [] } }
+
+fn next_seat(speaker: Guest, listener: Guest, scoring: Scoring) -> Seat {
+  claim result.guest == listener and result.words == words_of(listener.message)
+  claim is_woven(words_of(speaker.message), result, scoring)
+  claim if listener.message == speaker.message { is_blameless(result) }
+
+  whisper = Whisper { said: words_of(speaker.message), heard: words_of(listener.message), scoring }
+  Seat { guest: listener, words: whisper.heard, changes: changes_in(whisper) }
+}
+
+// Listeners who tie share the crown. If nobody invented anything, nobody gets it.
+pub fn crowned(seats: [Seat]) -> List<Size> {
+  claim every at in result { at < seats.size }
+  claim every at in 0..seats.size {
+    score = invention(seats[at].changes)
+    result.has(at) == (score > 0 and every other in seats { invention(other.changes) <= score })
+  }
+
+  scores = seats.map(seat => invention(seat.changes))
+  highest = scores.max() else 0
+  var winners = List<Size>()
+  for at, score in scores {
+    if score == highest and score > 0 { winners.push(at) }
+  }
+
+  winners
+}

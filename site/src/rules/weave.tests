@@ -1,0 +1,21 @@
+import ./helpers { seats_for }
+
+test "each version is aligned with the one before, and not with the first" {
+  seats = seats_for(["cat", "bat", "bat", "cat"])
+  expect seats.map(seat => blame(seat.changes)) == [0, 5, 0, 5]
+}
+
+test "a guest who hasn't typed is passed by" {
+  seats = seats_for(["", "cat", " ", "cat"])
+  expect seats.map(seat => (seat.guest.id, blame(seat.changes))) == [(2, 0), (4, 0)]
+}
+
+test "the crown is for inventing, and not for forgetting" {
+  expect crowned(seats_for(["the enormous cat", "the cat", "the bat"])) == [2]
+  expect crowned(seats_for(["the enormous cat", "the cat"])).is_empty()
+}
+
+expect crowned(seats_for(["cat", "bat", "bat", "cat"])) == [1, 3]
+expect crowned(seats_for(["cat", "cat"])).is_empty()
+expect crowned(seats_for(["cat"])).is_empty()
+expect crowned([]).is_empty()
