@@ -1,0 +1,25 @@
+// Each word is written on a bead, which its threads run into and out of.
+import unicode
+import ./loom { Loom }
+
+pub data Bead { across: F64, width: F64, height: F64, font_size: F64 }
+
+pub fn Bead.new(loom: Loom, word: Str, index: Int, words: Int) -> Bead {
+  across = loom.across(F64(index), words)
+  ems = width_in_ems(word) + 0.8
+
+  // A long word is written smaller, to leave some of its threads in sight.
+  font_size = min(min(loom.lane_width() * 0.72, 21.0), loom.reach(across) * 0.8 / ems)
+  Bead { across, width: ems * font_size, height: font_size * 1.26, font_size }
+}
+
+// A guess, since the page's serif font differs from one device to another.
+pub fn width_in_ems(text: Str) -> F64 {
+  text.char_list().sum(letter => match letter {
+    'i' | 'j' | 'l' | 't' | 'f' | 'r' | 'I' | '.' | ',' | '\'' | '’' | '!' | ' ' => 0.33
+    'm' | 'w' => 0.8
+    'M' | 'W' => 0.98
+    'A'..='Z' => 0.72
+    else => if unicode.char_width(letter) > 1 { 1.2 } else { 0.52 }
+  })
+}

@@ -1,0 +1,18 @@
+.threads { fill: none; stroke-linecap: round; }
+stop { stop-color: oklch(79% 0.155 var(--hue)); }
+.under { stroke-opacity: 0.55; }
+.fibers { stroke: oklch(79% 0.155 var(--hue) / 0.8); stroke-width: 1; }
+.spark { fill: oklch(93% 0.13 var(--hue)); }
+
+text {
+  font-family: var(--font-heading);
+  text-anchor: middle;
+  dominant-baseline: central;
+  text-rendering: geometricPrecision;
+}
+
+.bead rect { fill: oklch(24% 0.035 var(--hue)); stroke: oklch(79% 0.155 var(--hue) / 0.55); }
+.bead text { fill: oklch(92% 0.07 var(--hue)); }
+
+.place-card rect { fill: #2a1c17; stroke: #a8805a; }
+.place-card text { fill: var(--paper); font-size: 22px; font-style: italic; }

@@ -1,0 +1,86 @@
+// The threads and the words on them, in either layout.
+import /site/src/drawing/beads { Bead, width_in_ems }
+import /site/src/drawing/loom { Loom }
+import /site/src/drawing/threads { Thread, threads_into }
+import /site/src/rules/weave { Seat }
+import /site/src/state/game
+
+// `cards_at` is how far across the band the guests' place cards stand.
+pub view Cloth(loom: Loom, cards_at: F64) {
+  <g class="threads" stroke-width={(loom.lane_width() * 0.1).clamp(0.8, 3.0)} aria-hidden="true">
+    for at in 1..game.seats.size { <ThreadsInto loom={loom} at={at}/> }
+  </g>
+  for at, seat in game.seats key at {
+    <Place loom={loom} at={at} seat={seat} cards_at={cards_at}/>
+  }
+}
+
+view ThreadsInto(loom: Loom, at: Int) {
+  live threads = threads_into(loom, at, game.seats[at].changes, game.hues[at - 1], game.hues[at])
+
+  <g data-into={at}>
+    for index, thread in @threads key index { <Yarn thread={thread} at={at} index={index}/> }
+  </g>
+}
+
+view Yarn(thread: Thread, at: Int, index: Int) {
+  (start, end) = (thread.start, thread.end)
+
+  <g class="thread" data-fate={thread.fate} style.--hue={thread.start_hue}>
+    <linearGradient
+      id="dye-{at}-{index}"
+      gradientUnits="userSpaceOnUse"
+      x1={start.x}
+      y1={start.y}
+      x2={end.x}
+      y2={end.y}
+    >
+      <stop offset="0.3"/>
+      <stop offset="0.65" style.--hue={thread.end_hue}/>
+    </linearGradient>
+    <path class="under" d={thread.plies.0} stroke="url(#dye-{at}-{index})"/>
+    <path d={thread.plies.1} stroke="url(#dye-{at}-{index})"/>
+    if thread.fibers != "" { <path class="fibers" d={thread.fibers}/> }
+    if thread.fate == :appeared {
+      <path
+        class="spark"
+        transform="translate({start.x} {start.y})"
+        d="M0-11Q1-1 11 0Q1 1 0 11Q-1 1-11 0Q-1-1 0-11"
+      />
+    }
+  </g>
+}
+
+// A guest's place card, and their words in a line from it.
+view Place(loom: Loom, at: Int, seat: Seat, cards_at: F64) {
+  live middle = loom.point(F64(at), 0.0)
+  live degrees = loom.degrees(F64(at))
+
+  // Words on the near side of the table are turned round, so that none is upside down.
+  live flip = if 91.0 < @degrees.floor_mod(360.0) < 269.0 { 180 } else { 0 }
+
+  <g class="place" data-seat={at} transform="translate({@middle.x} {@middle.y}) rotate({@degrees})">
+    <g class="place-card" transform="translate(0 {cards_at}) rotate({@flip})">
+      width = width_in_ems(seat.guest.name) * 22.0 + 36.0
+      <rect x={-width / 2.0} y="-19" width={width} height="38" rx="6"/>
+      <text>{seat.guest.name}</text>
+    </g>
+    for index, word in seat.words key index {
+      bead = Bead(loom, word.text, index, seat.words.size)
+      <g
+        class="bead"
+        style.--hue={game.hues[at][index]}
+        transform="translate(0 {bead.across}) rotate({@flip})"
+      >
+        <rect
+          x={-bead.width / 2.0}
+          y={-bead.height / 2.0}
+          width={bead.width}
+          height={bead.height}
+          rx={bead.height / 2.0}
+        />
+        <text font-size={bead.font_size}>{word.text}</text>
+      </g>
+    }
+  </g>
+}
