@@ -9,4 +9,4 @@
   --gold: oklch(82% 0.15 88);
 }
 
-body { background: #110e14; }
+:root, body, main { background: #110e14; }

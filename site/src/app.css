@@ -8,8 +8,10 @@ main {
 }
 
 main > :global(.stage) { grid-area: stage; }
+.panels { grid-area: panels; padding-bottom: 2rem; }
 
 header { grid-area: header; display: grid; gap: 0.6rem; padding-block: 1.4rem 1rem; }
+header > * { margin: 0; }
 h1 { font-size: 2.3rem; font-weight: 400; line-height: 1.1; color: var(--paper); }
 h1 em { color: var(--gold); }
 header p { color: var(--muted-foreground); }

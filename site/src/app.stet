@@ -1,3 +1,5 @@
+import widgets/toasts
+import ./views/guests { Guests }
 import ./views/stage { Stage }
 
 view Page() {
@@ -7,5 +9,7 @@ view Page() {
       <p>"One sentence went round the table. Follow each word to see what became of it."</p>
     </header>
     <Stage/>
+    <div class="panels"><Guests/></div>
+    <toasts.ToastList/>
   </main>
 }

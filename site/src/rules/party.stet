@@ -1,4 +1,6 @@
 // The guests, in the order that the whisper reached them.
+import json { Json }
+import unicode
 
 // Past these limits, the words around the table would be too small to read.
 pub const most_guests = 12
@@ -11,11 +13,19 @@ pub type Message = Text where it.char_count() <= longest_message
 // The first guest's message is what they whispered. Everyone else's is what they heard.
 pub data Guest { key id: Int, name: Name, message: Message }
 
+pub fn Guest.title(self) -> Text {
+  name = unicode.trim(@name)
+  if name.is_empty() { "Guest {@id}" } else { name }
+}
+
 pub type Party { pub readonly guests: List<Guest> }
   claim @guests.size <= most_guests
+  // allow(slow-guard): The claim above keeps the list short.
   claim every later in 0..@guests.size {
     every earlier in 0..later { @guests[earlier].id != @guests[later].id }
   }
+
+pub Party is Json
 
 pub fn Party.new() -> Party { Party { guests: [] } }
 
@@ -39,3 +49,24 @@ pub fn Party.add(edit self, name: Name, message: Message) -> Int? {
   @guests.push(Guest { id, name, message })
   id
 }
+
+// Each of these does nothing if the guest has gone, as they may have in another tab.
+
+pub fn Party.rename(edit self, id: Int, name: Name) {
+  if @position_of(id) is some(at) { @guests[at].name = name }
+}
+
+pub fn Party.retell(edit self, id: Int, message: Message) {
+  if @position_of(id) is some(at) { @guests[at].message = message }
+}
+
+pub fn Party.remove(edit self, id: Int) {
+  if @position_of(id) is some(at) { _ = @guests.remove(at) }
+}
+
+pub fn Party.move(edit self, id: Int, to: Size) {
+  guest = @guests.remove(@position_of(id) else return)
+  @guests.insert(min(to, @guests.size), guest)
+}
+
+pub fn Party.position_of(self, id: Int) -> Size? { @guests.find_where(guest => guest.id == id) }

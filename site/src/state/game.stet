@@ -1,11 +1,42 @@
-// The party and its scoring, and all that follows from them.
+// The party and its scoring, which are saved in the browser, and all that follows from them.
+import json { Json }
+import storage
+import widgets/toasts
 import /site/src/drawing/dye { dye }
+import /site/src/rules/party { Message, Name, Party }
 import /site/src/rules/samples { Sample }
 import /site/src/rules/scoring { Scoring }
 import /site/src/rules/weave { weave }
 
-pub var party = Sample.dispatch.party()
-pub var scoring = Scoring {}
+pub data Game { party: Party, scoring: Scoring = Scoring {} }
+pub Game is Json
 
+live saved = storage.slot("game", Game { party: Sample.dispatch.party() })
+
+pub live party = @saved.value.party
+pub live scoring = @saved.value.scoring
 pub live seats = weave(@party.guests, @scoring)
 pub live hues = dye(@seats)
+
+pub fn add_guest() -> Int? { @saved.change(game => game.party.add("", "")) }
+
+pub fn rename(id: Int, name: Name) { @saved.change(game => game.party.rename(id, name)) }
+
+pub fn retell(id: Int, message: Message) { @saved.change(game => game.party.retell(id, message)) }
+
+pub fn move_guest(id: Int, to: Size) { @saved.change(game => game.party.move(id, to)) }
+
+pub action remove_guest(id: Int) {
+  overlap if running
+
+  position = @party.position_of(id) else return
+  guest = copy @party.guests[position]
+  @saved.change(game => game.party.remove(id))
+  if not await toasts.show_with_button("{guest.title()} left the table.", "Undo") { return }
+
+  if @saved.change(game => game.party.add(guest.name, guest.message)) is some(new_id) {
+    move_guest(new_id, position)
+  } else {
+    toasts.show("There's no seat left for {guest.title()}.", kind: :warning)
+  }
+}

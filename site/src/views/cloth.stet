@@ -61,9 +61,9 @@ view Place(loom: Loom, at: Int, seat: Seat, cards_at: F64) {
 
   <g class="place" data-seat={at} transform="translate({@middle.x} {@middle.y}) rotate({@degrees})">
     <g class="place-card" transform="translate(0 {cards_at}) rotate({@flip})">
-      width = width_in_ems(seat.guest.name) * 22.0 + 36.0
+      width = width_in_ems(seat.guest.title()) * 22.0 + 36.0
       <rect x={-width / 2.0} y="-19" width={width} height="38" rx="6"/>
-      <text>{seat.guest.name}</text>
+      <text>{seat.guest.title()}</text>
     </g>
     for index, word in seat.words key index {
       bead = Bead(loom, word.text, index, seat.words.size)

@@ -1,0 +1,25 @@
+import json
+import test_tabs { BrowserTab, css, open_blank_tab }
+import ./rules/party { Message, Name, Party }
+import ./state/game { Game }
+
+const names: List<Name> = [
+  "Ann", "Bo", "Cy", "Di", "Ed", "Flo", "Gil", "Hal", "Ivy", "Jo", "Kit", "Lu",
+]
+
+// Opens the page on a game in which Ann, Bo, Cy and so on typed these.
+pub fn open_game(messages: [Message]) -> BrowserTab {
+  var party = Party()
+  for at, message in messages { _ = party.add(names[at], message) }
+  tab = open_blank_tab()
+  tab.store(:local, "game", json.encode(Game { party }))
+  tab.visit("/")
+  tab
+}
+
+pub fn seated(tab: BrowserTab) -> List<Text> { tab.texts(css(".place-card text")) }
+
+// The words on the threads at one seat.
+pub fn beads_at(tab: BrowserTab, seat: Int) -> List<Text> {
+  tab.texts(css("[data-seat='{seat}'] .bead text"))
+}

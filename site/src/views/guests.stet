@@ -1,0 +1,81 @@
+// The list in which guests are added, corrected and put in order.
+import icons { Icon }
+import extra/sortable { Sortable }
+import /site/src/rules/party { Guest, Message, Name, longest_message, longest_name, most_guests }
+import /site/src/rules/weave { has_typed }
+import /site/src/state/game
+
+pub view Guests() {
+  fn add_guest() {
+    if game.add_guest() is some(id) { Window.focus("name-{id}") }
+  }
+
+  <div class="stack">
+    <Sortable
+      class="guests"
+      items={game.party.guests}
+      id={guest => guest.id}
+      name={guest => guest.title()}
+      label="Guests, in the order that the whisper reached them"
+      by_handle_only
+      on.move={game.move_guest(value.id, value.to.index)}
+    >
+      view row(guest) { <GuestRow guest={guest}/> }
+    </Sortable>
+    <div class="row">
+      <button disabled={game.party.is_full()} on.click={add_guest()}>
+        <Icon name={icons.user_plus}/>"Add a guest"
+      </button>
+      if game.party.is_full() {
+        <small class="muted">"The table seats {most_guests}."</small>
+      }
+    </div>
+  </div>
+}
+
+view GuestRow(guest: Guest) {
+  live verb = if game.party.position_of(guest.id) == 0 { "whispered" } else { "heard" }
+
+  <div class="guest">
+    <input
+      id="name-{guest.id}"
+      aria-label="Name of guest {guest.id}"
+      placeholder={guest.title()}
+      autocomplete="off"
+      maxlength={longest_name}
+      value={Text(guest.name)}
+      on.input={game.rename(guest.id, Name.of(value) else return)}
+    />
+    <textarea
+      rows="1"
+      aria-label="What {guest.title()} {@verb}"
+      placeholder="What they {@verb}"
+      spellcheck="false"
+      maxlength={longest_message}
+      value={Text(guest.message)}
+      on.input={game.retell(guest.id, Message.of(value) else return)}
+    ></textarea>
+    <button
+      class="ghost icon small"
+      aria-label="Remove {guest.title()}"
+      on.click={game.remove_guest(guest.id)}
+    >
+      <Icon name={icons.x}/>
+    </button>
+    if not has_typed(guest) {
+      <small class="muted">"The whisper skips this seat until they type."</small>
+    } else {
+      <LimitNotice message={guest.message}/>
+    }
+  </div>
+}
+
+// A full field takes no more, and cuts a paste short, so this says why.
+pub view LimitNotice(message: Str) {
+  // The browser counts a character such as an emoji twice.
+  if message.char_list().sum(letter => if letter > '\u{ffff}' { 2 } else { 1 }) >= longest_message {
+    <small class="warning" role="status">
+      "A whisper holds at most {longest_message} characters."
+    </small>
+  }
+}

@@ -1,0 +1,52 @@
+import test_tabs { css }
+import /site/src/helpers { beads_at, open_game, seated }
+
+with test_tabs
+
+test "the threads at a seat read exactly what was typed, and outlast a reload" {
+  tab = open_game(["the cat", "the cat"])
+  tab.type("What Bo heard", "  THE <b>bat</b>,\nthe bat — 🦇! ")
+  tab.type("Name of guest 2", "Bodhi")
+  tab.reload()
+  expect beads_at(tab, 1) == ["THE", "<b>bat</b>,", "the", "bat", "—", "🦇!"]
+  expect seated(tab) == ["Ann", "Bodhi"]
+}
+
+test "a new guest gets a seat once they have typed" {
+  tab = open_game(["cat"])
+  tab.click("Add a guest")
+  expect tab.is_focused("Name of guest 2") and seated(tab) == ["Ann"]
+  expect tab.is_visible("The whisper skips this seat until they type.")
+  tab.type("What Guest 2 heard", "bat")
+  expect seated(tab) == ["Ann", "Guest 2"]
+}
+
+test "removing a guest joins their neighbors, and Undo gives them their seat back" {
+  tab = open_game(["cat", "bat", "cat"])
+  tab.click("Remove Bo")
+  expect seated(tab) == ["Ann", "Cy"] and tab.attribute(css(".thread"), "data-fate") == "kept"
+  tab.click("Undo")
+  expect seated(tab) == ["Ann", "Bo", "Cy"] and beads_at(tab, 1) == ["bat"]
+}
+
+test "a full table takes nobody else, even by Undo" {
+  tab = open_game(List.filled(12, Message("cat")))
+  expect tab.is_disabled("Add a guest")
+  tab.click("Remove Bo")
+  tab.click("Add a guest")
+  tab.click("Undo")
+  expect tab.is_visible("There's no seat left for Bo.") and tab.count(css(".guest")) == 12
+}
+
+test "guests can change seats" {
+  tab = open_game(["one", "two", "three"])
+  tab.focus(css(".guests li:first-child .sortable-handle"))
+  for key in ["space", "down", "space"] { tab.press(key) }
+  expect seated(tab) == ["Bo", "Ann", "Cy"] and beads_at(tab, 0) == ["two"]
+}
+
+test "a message at the limit says so" {
+  tab = open_game(["cat", "cat"])
+  tab.type("What Bo heard", "word ".repeat(28))
+  expect tab.is_visible("A whisper holds at most 140 characters.") and beads_at(tab, 1).size == 28
+}
