@@ -7,6 +7,10 @@
   --felt: #181425;
   --paper: #f4e9d4;
   --gold: oklch(82% 0.15 88);
+  /* The lightness and chroma of a word that has its thread's hue. */
+  --ink: 84% 0.13;
 }
 
 :root, body, main { background: #110e14; }
+
+.dyed { color: oklch(var(--ink) var(--hue)); }

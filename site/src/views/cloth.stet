@@ -4,6 +4,7 @@ import /site/src/drawing/loom { Loom }
 import /site/src/drawing/threads { Thread, threads_into }
 import /site/src/rules/weave { Seat }
 import /site/src/state/game
+import /site/src/state/playback
 
 // `cards_at` is how far across the band the guests' place cards stand.
 pub view Cloth(loom: Loom, cards_at: F64) {
@@ -55,15 +56,14 @@ view Yarn(thread: Thread, at: Int, index: Int) {
 view Place(loom: Loom, at: Int, seat: Seat, cards_at: F64) {
   live middle = loom.point(F64(at), 0.0)
   live degrees = loom.degrees(F64(at))
+  live tilt = loom.degrees(F64(at) - playback.position).floor_mod(360.0)
 
   // Words on the near side of the table are turned round, so that none is upside down.
-  live flip = if 91.0 < @degrees.floor_mod(360.0) < 269.0 { 180 } else { 0 }
+  live flip = if 91.0 < @tilt < 269.0 { 180 } else { 0 }
 
   <g class="place" data-seat={at} transform="translate({@middle.x} {@middle.y}) rotate({@degrees})">
-    <g class="place-card" transform="translate(0 {cards_at}) rotate({@flip})">
-      width = width_in_ems(seat.guest.title()) * 22.0 + 36.0
-      <rect x={-width / 2.0} y="-19" width={width} height="38" rx="6"/>
-      <text>{seat.guest.title()}</text>
+    <g transform="translate(0 {cards_at}) rotate({@flip})">
+      <PlaceCard at={at} name={seat.guest.title()}/>
     </g>
     for index, word in seat.words key index {
       bead = Bead(loom, word.text, index, seat.words.size)
@@ -82,5 +82,23 @@ view Place(loom: Loom, at: Int, seat: Seat, cards_at: F64) {
         <text font-size={bead.font_size}>{word.text}</text>
       </g>
     }
+  </g>
+}
+
+view PlaceCard(at: Int, name: Str) {
+  width = width_in_ems(name) * 22.0 + 36.0
+
+  <g
+    class="place-card"
+    role="button"
+    tabindex="0"
+    aria-label="Turn to {name}"
+    aria-current={playback.seat == at}
+    on.click={playback.visit(at)}
+    on.keydown.enter={playback.visit(at)}
+    on.keydown.space.prevent={playback.visit(at)}
+  >
+    <rect x={-width / 2.0} y="-19" width={width} height="38" rx="6"/>
+    <text>{name}</text>
   </g>
 }

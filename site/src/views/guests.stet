@@ -4,6 +4,7 @@ import extra/sortable { Sortable }
 import /site/src/rules/party { Guest, Message, Name, longest_message, longest_name, most_guests }
 import /site/src/rules/weave { has_typed }
 import /site/src/state/game
+import /site/src/state/playback
 
 pub view Guests() {
   fn add_guest() {
@@ -36,6 +37,11 @@ pub view Guests() {
 view GuestRow(guest: Guest) {
   live verb = if game.party.position_of(guest.id) == 0 { "whispered" } else { "heard" }
 
+  fn retell(typed: Str) {
+    game.retell(guest.id, Message.of(typed) else return)
+    playback.visit_guest(guest.id)
+  }
+
   <div class="guest">
     <input
       id="name-{guest.id}"
@@ -53,7 +59,7 @@ view GuestRow(guest: Guest) {
       spellcheck="false"
       maxlength={longest_message}
       value={Text(guest.message)}
-      on.input={game.retell(guest.id, Message.of(value) else return)}
+      on.input={retell(value)}
     ></textarea>
     <button
       class="ghost icon small"

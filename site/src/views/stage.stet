@@ -1,7 +1,9 @@
 // The table that the threads are woven around.
 import /site/src/drawing/loom { Loom }
 import /site/src/state/game
+import /site/src/state/playback
 import ./cloth { Cloth }
+import ./plate { Plate }
 
 pub view Stage() {
   <section class="stage" aria-label="The threads"><RoundTable/></section>
@@ -16,9 +18,12 @@ view RoundTable() {
       role="group"
       aria-label="The guests and their words, around a table"
     >
-      <Furniture/>
-      <Cloth loom={@loom} cards_at={-158.0}/>
+      <g class="turntable" transform="rotate({(-@loom.degrees(playback.position)).to_fixed(2)})">
+        <Furniture/>
+        <Cloth loom={@loom} cards_at={-158.0}/>
+      </g>
     </svg>
+    <Plate/>
   </div>
 }
 

@@ -1,0 +1,76 @@
+// The middle of the table, where the sentence changes as it goes from seat to seat.
+import icons { Icon }
+import unicode
+import /site/src/drawing/morph { morph }
+import /site/src/rules/words { phrase }
+import /site/src/state/game
+import /site/src/state/playback
+
+pub view Plate() {
+  // One size suits the longest version, so that the letters don't jump as the table turns.
+  live longest = game.seats.map(seat => unicode.display_width(phrase(seat.words))).max() else 0
+  live scale = (48.0 / F64(max(@longest, 30))).sqrt()
+
+  <div class="plate" style.--scale={@scale}>
+    if game.seats.is_empty() {
+      <p class="sentence">"Nobody has whispered yet."</p>
+    } else {
+      <Retelling/>
+      <Controls/>
+    }
+  </div>
+}
+
+view Retelling() {
+  live nearest = playback.position.round().to_int_clamped()
+  live ahead = playback.position.ceil().to_int_clamped()
+  live part = playback.position - playback.position.floor()
+
+  <p class="speaker">
+    "{game.seats[@nearest].guest.title()} {if @nearest == 0 { "whispered" } else { "heard" }}"
+  </p>
+  <p class="sentence" dir="auto" style.--part={@part.round_to(3)}>
+    if @part == 0.0 { <Sentence at={@nearest}/> } else { <MorphInto at={@ahead}/> }
+  </p>
+}
+
+view Sentence(at: Int) {
+  for index, word in game.seats[at].words key index {
+    <span class="dyed" style.--hue={game.hues[at][index]}>"{word.text} "</span>
+  }
+}
+
+view MorphInto(at: Int) {
+  live pieces = morph(game.seats[at].changes, game.hues[at - 1], game.hues[at])
+
+  for index, piece in @pieces key index {
+    <span
+      data-motion={piece.motion}
+      style.--start-hue={piece.start_hue}
+      style.--end-hue={piece.end_hue}
+    >
+      {piece.text}
+    </span>
+  }
+}
+
+view Controls() {
+  <div class="controls">
+    <button
+      class="ghost icon"
+      aria-label="Previous seat"
+      disabled={playback.seat == 0}
+      on.click={playback.step(-1)}
+    >
+      <Icon name={icons.chevron_left}/>
+    </button>
+    <button
+      class="ghost icon"
+      aria-label="Next seat"
+      disabled={playback.seat == playback.last_seat}
+      on.click={playback.step(1)}
+    >
+      <Icon name={icons.chevron_right}/>
+    </button>
+  </div>
+}
