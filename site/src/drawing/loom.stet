@@ -62,3 +62,9 @@ pub fn Loom.reach(self, across: F64) -> F64 {
     :flat => flat_seat_width
   }
 }
+
+// A path along the middle of the band.
+pub fn Loom.midline(self, from: F64, to: F64) -> Text {
+  points = List.filled_by(91, i => @point(from + (to - from) * F64(i) / 90.0, 0.0).in_path())
+  "M{points.join("L")}"
+}

@@ -29,11 +29,14 @@ fn word_from(text: Str) -> Word {
   Word { text, letters: spelling.char_list(), sounds: sounds_of(spelling) }
 }
 
-// A word that is nothing but punctuation is spelled by that punctuation.
 fn spelling_of(text: Str) -> Text {
-  lower = unicode.nfc(unicode.lower(text)).replace("’", "'").replace("‘", "'")
-  bare = unicode.trim_where(lower, letter => punctuation.has(letter))
-  if bare.is_empty() { lower } else { bare }
+  without_punctuation(unicode.nfc(unicode.lower(text)).replace("’", "'").replace("‘", "'"))
+}
+
+// Trims both ends, unless that would leave nothing.
+pub fn without_punctuation(text: Str) -> Text {
+  bare = unicode.trim_where(text, letter => punctuation.has(letter))
+  if bare.is_empty() { text } else { bare }
 }
 
 pub fn phrase(words: [Word]) -> Text { words.map(word => word.text).join(" ") }

@@ -6,7 +6,7 @@ import /site/src/drawing/dye { dye }
 import /site/src/rules/party { Message, Name, Party }
 import /site/src/rules/samples { Sample }
 import /site/src/rules/scoring { Scoring }
-import /site/src/rules/weave { weave }
+import /site/src/rules/weave { crowned, weave }
 
 pub data Game { party: Party, scoring: Scoring = Scoring {} }
 pub Game is Json
@@ -17,6 +17,7 @@ pub live party = @saved.value.party
 pub live scoring = @saved.value.scoring
 pub live seats = weave(@party.guests, @scoring)
 pub live hues = dye(@seats)
+pub live winners = crowned(@seats)
 
 pub fn add_guest() -> Int? { @saved.change(game => game.party.add("", "")) }
 

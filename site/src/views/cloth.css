@@ -14,6 +14,10 @@ text {
 .bead rect { fill: oklch(24% 0.035 var(--hue)); stroke: oklch(79% 0.155 var(--hue) / 0.55); }
 .bead text { fill: oklch(92% 0.07 var(--hue)); }
 
+.veil { fill: none; stroke: var(--felt); stroke-opacity: 0.94; }
+.bead { transition: opacity 0.3s; }
+.unreached .bead { opacity: 0; visibility: hidden; }
+
 .place-card rect { fill: #2a1c17; stroke: #a8805a; }
 .place-card text { fill: var(--paper); font-size: 22px; font-style: italic; }
 .place-card { cursor: pointer; outline: none; }

@@ -11,9 +11,20 @@ pub view Cloth(loom: Loom, cards_at: F64) {
   <g class="threads" stroke-width={(loom.lane_width() * 0.1).clamp(0.8, 3.0)} aria-hidden="true">
     for at in 1..game.seats.size { <ThreadsInto loom={loom} at={at}/> }
   </g>
+  if playback.is_veiled { <Veil loom={loom}/> }
   for at, seat in game.seats key at {
     <Place loom={loom} at={at} seat={seat} cards_at={cards_at}/>
   }
+}
+
+// A strip of felt over the threads that the show hasn't reached, so that they seem to be spun as it
+// goes.
+view Veil(loom: Loom) {
+  <path
+    class="veil"
+    d={loom.midline(playback.position, F64(playback.last_seat) + 0.5)}
+    stroke-width={loom.lane_width() * (F64(loom.lanes) + 0.5)}
+  />
 }
 
 view ThreadsInto(loom: Loom, at: Int) {
@@ -61,7 +72,12 @@ view Place(loom: Loom, at: Int, seat: Seat, cards_at: F64) {
   // Words on the near side of the table are turned round, so that none is upside down.
   live flip = if 91.0 < @tilt < 269.0 { 180 } else { 0 }
 
-  <g class="place" data-seat={at} transform="translate({@middle.x} {@middle.y}) rotate({@degrees})">
+  <g
+    class="place"
+    class.unreached={playback.is_veiled and F64(at) > playback.position + 0.3}
+    data-seat={at}
+    transform="translate({@middle.x} {@middle.y}) rotate({@degrees})"
+  >
     <g transform="translate(0 {cards_at}) rotate({@flip})">
       <PlaceCard at={at} name={seat.guest.title()}/>
     </g>

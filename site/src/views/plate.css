@@ -28,3 +28,4 @@ p { margin: 0; }
 
 .controls { display: flex; gap: 0.2rem; font-size: 0.95rem; }
 .controls button { border-radius: 2rem; }
+.controls .primary { min-width: 6.4rem; }

@@ -5,17 +5,18 @@ import /site/src/drawing/morph { morph }
 import /site/src/rules/words { phrase }
 import /site/src/state/game
 import /site/src/state/playback
+import ./coronation { Coronation }
 
 pub view Plate() {
   // One size suits the longest version, so that the letters don't jump as the table turns.
   live longest = game.seats.map(seat => unicode.display_width(phrase(seat.words))).max() else 0
-  live scale = (48.0 / F64(max(@longest, 30))).sqrt()
+  live scale = (66.0 / F64(max(@longest, 40))).sqrt()
 
   <div class="plate" style.--scale={@scale}>
     if game.seats.is_empty() {
       <p class="sentence">"Nobody has whispered yet."</p>
     } else {
-      <Retelling/>
+      if playback.phase == :crowning { <Coronation/> } else { <Retelling/> }
       <Controls/>
     }
   </div>
@@ -55,6 +56,13 @@ view MorphInto(at: Int) {
 }
 
 view Controls() {
+  live label = match playback.phase {
+    :browsing => "Play"
+    :playing => "Pause"
+    :paused => "Resume"
+    :crowning => "Replay"
+  }
+
   <div class="controls">
     <button
       class="ghost icon"
@@ -63,6 +71,19 @@ view Controls() {
       on.click={playback.step(-1)}
     >
       <Icon name={icons.chevron_left}/>
+    </button>
+    <button
+      id="play"
+      class="primary"
+      disabled={game.seats.size < 2}
+      on.click={playback.play_or_pause()}
+    >
+      if playback.phase == :playing {
+        <Icon name={icons.pause}/>
+      } else {
+        <Icon name={icons.play}/>
+      }
+      {@label}
     </button>
     <button
       class="ghost icon"

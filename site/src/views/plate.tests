@@ -1,5 +1,6 @@
-import test_tabs { BrowserTab, css, wait }
+import test_tabs { BrowserTab, becomes_true, css, wait }
 import /site/src/helpers { open_game }
+import /site/src/rules/party { Message }
 
 with test_tabs
 
@@ -42,4 +43,66 @@ test "with reduced motion, the table doesn't spin" {
   tab.set_reduced_motion(true)
   tab.click("Next seat")
   expect plate(tab) == "Bo heard: bat"
+}
+
+test "Play visits every seat in order, and then crowns the most inventive listener" {
+  tab = open_game(["cat", "bat", "big bad wolf", "big bad woof"])
+  tab.click("Turn to Cy")
+  tab.click("Play")
+  for line in [
+    "Ann whispered: cat",
+    "Bo heard: bat",
+    "Cy heard: big bad wolf",
+    "Di heard: big bad woof",
+  ] {
+    expect becomes_true(4s, () => plate(tab) == line)
+    expect tab.count(css(".coronation")) == 0
+  }
+
+  wait(3s)
+  expect plate(tab).starts_with("Cy: most inventive listener")
+  expect tab.attribute("Turn to Cy", "aria-current") == "true"
+  tab.click("Replay")
+  expect plate(tab) == "Ann whispered: cat"
+}
+
+test "the finale says who won and why, or why nobody did" {
+  (last, finale) = each(
+    (Message("old bat"), "Cy: most inventive listener: cat → bat"),
+    (Message("old cat nap"), "Cy: most inventive listener: “nap”, from nowhere"),
+    (Message("Old cat!"), "A perfect whisper: Every word survived, so nobody is crowned."),
+    (Message("cat"), "No crown tonight: Words went missing, but nobody invented any."),
+  )
+  tab = open_game(["old cat", "old cat", last])
+  tab.click("Play")
+  wait(8s)
+  expect plate(tab) == finale
+}
+
+test "listeners who tie share the crown" {
+  tab = open_game(["cat", "bat", "cat"])
+  tab.click("Play")
+  wait(8s)
+  expect plate(tab) == "Bo & Cy: share the crown for invention"
+}
+
+test "a paused show waits, and keeps the later seats secret" {
+  tab = open_game(["cat", "bat", "hat"])
+  tab.click("Play")
+  tab.click("Pause")
+  wait(1m)
+  expect plate(tab) == "Ann whispered: cat" and tab.texts(css(".bead text")) == ["cat"]
+  tab.click("Next seat")
+  wait(1m)
+  expect tab.texts(css(".bead text")) == ["cat", "bat"]
+  tab.click("Resume")
+  expect becomes_true(4s, () => plate(tab) == "Cy heard: hat")
+}
+
+test "the show ends if its last listener leaves" {
+  tab = open_game(["cat", "bat"])
+  tab.click("Play")
+  tab.click("Remove Bo")
+  wait(5s)
+  expect plate(tab) == "Ann whispered: cat" and tab.is_disabled("Play")
 }

@@ -1,0 +1,52 @@
+// The end of the show.
+import /site/src/rules/changes { Change, blame }
+import /site/src/rules/words { phrase, without_punctuation }
+import /site/src/state/game
+
+pub view Coronation() {
+  live names = game.winners.map(at => game.seats[at].guest.title()).join(" & ")
+
+  <div class="coronation" role="status">
+    if not game.winners.is_empty() {
+      <Crown/>
+      <p class="title" style.--letters={@names.char_count()}>{@names}</p>
+      if game.winners is [winner] {
+        <p>"most inventive listener"</p>
+        <p class="deed">{boldest_deed(game.seats[winner].changes)}</p>
+      } else {
+        <p>"share the crown for invention"</p>
+      }
+    } else if game.seats.all(seat => blame(seat.changes) == 0) {
+      <p class="title">"A perfect whisper"</p>
+      <p>"Every word survived, so nobody is crowned."</p>
+    } else {
+      <p class="title">"No crown tonight"</p>
+      <p>"Words went missing, but nobody invented any."</p>
+    }
+  </div>
+}
+
+fn boldest_deed(changes: [Change]) -> Text {
+  inventions = changes.filter(change => change.fate != :vanished)
+  deed = inventions.max_by(change => change.cost) else panic("a winner has invented something")
+  said = without_punctuation(phrase(deed.said))
+  heard = without_punctuation(phrase(deed.heard))
+  if deed.fate == :appeared { "“{heard}”, from nowhere" } else { "{said} → {heard}" }
+}
+
+// The crown drops in, in a burst of thread ends.
+view Crown() {
+  <svg viewBox="-40 -30 80 56" aria-hidden="true">
+    for i in 0..36 {
+      <g transform="rotate({i * 137})" style.--hue={i * 47} style.--reach={110 + i * 53 % 170}>
+        <path class="snippet" d="M0 0q4-6 8 0t8 0t8 0"/>
+      </g>
+    }
+    <g class="crown">
+      <path d="M-25 14L-31-15L-14-2L0-22L14-2L31-15L25 14ZM-25 18h50v6h-50Z"/>
+      <circle cx="-31" cy="-18" r="4" fill="#ff8fb3"/>
+      <circle cx="0" cy="-25" r="4.5" fill="#8fd8ff"/>
+      <circle cx="31" cy="-18" r="4" fill="#8fe8a8"/>
+    </g>
+  </svg>
+}
