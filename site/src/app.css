@@ -8,7 +8,7 @@ main {
 }
 
 main > :global(.stage) { grid-area: stage; }
-.panels { grid-area: panels; padding-bottom: 2rem; }
+main > :global(.panels) { grid-area: panels; align-self: start; --gap: 0.75rem; padding-bottom: 1rem; }
 
 header { grid-area: header; display: grid; gap: 0.6rem; padding-block: 1.4rem 1rem; }
 header > * { margin: 0; }

@@ -1,5 +1,5 @@
 import widgets/toasts
-import ./views/guests { Guests }
+import ./views/panels { Panels }
 import ./views/stage { Stage }
 
 view Page() {
@@ -9,7 +9,7 @@ view Page() {
       <p>"One sentence went round the table. Follow each word to see what became of it."</p>
     </header>
     <Stage/>
-    <div class="panels"><Guests/></div>
+    <Panels/>
     <toasts.ToastList/>
   </main>
 }

@@ -17,6 +17,12 @@ pub fn open_game(messages: [Message]) -> BrowserTab {
   tab
 }
 
+pub fn open_guests(messages: [Message]) -> BrowserTab {
+  tab = open_game(messages)
+  tab.click("Guests")
+  tab
+}
+
 pub fn seated(tab: BrowserTab) -> List<Text> { tab.texts(css(".place-card text")) }
 
 // The words on the threads at one seat.

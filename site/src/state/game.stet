@@ -19,6 +19,8 @@ pub live seats = weave(@party.guests, @scoring)
 pub live hues = dye(@seats)
 pub live winners = crowned(@seats)
 
+pub fn set_scoring(prices: Scoring) { @saved.change(game => game.scoring = prices) }
+
 pub fn add_guest() -> Int? { @saved.change(game => game.party.add("", "")) }
 
 pub fn rename(id: Int, name: Name) { @saved.change(game => game.party.rename(id, name)) }

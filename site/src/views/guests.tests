@@ -1,10 +1,10 @@
 import test_tabs { css }
-import /site/src/helpers { beads_at, open_game, seated }
+import /site/src/helpers { beads_at, open_guests, seated }
 
 with test_tabs
 
 test "the threads at a seat read exactly what was typed, and outlast a reload" {
-  tab = open_game(["the cat", "the cat"])
+  tab = open_guests(["the cat", "the cat"])
   tab.type("What Bo heard", "  THE <b>bat</b>,\nthe bat — 🦇! ")
   tab.type("Name of guest 2", "Bodhi")
   tab.reload()
@@ -13,7 +13,7 @@ test "the threads at a seat read exactly what was typed, and outlast a reload" {
 }
 
 test "a new guest gets a seat once they have typed" {
-  tab = open_game(["cat"])
+  tab = open_guests(["cat"])
   tab.click("Add a guest")
   expect tab.is_focused("Name of guest 2") and seated(tab) == ["Ann"]
   expect tab.is_visible("The whisper skips this seat until they type.")
@@ -22,7 +22,7 @@ test "a new guest gets a seat once they have typed" {
 }
 
 test "removing a guest joins their neighbors, and Undo gives them their seat back" {
-  tab = open_game(["cat", "bat", "cat"])
+  tab = open_guests(["cat", "bat", "cat"])
   tab.click("Remove Bo")
   expect seated(tab) == ["Ann", "Cy"] and tab.attribute(css(".thread"), "data-fate") == "kept"
   tab.click("Undo")
@@ -30,7 +30,7 @@ test "removing a guest joins their neighbors, and Undo gives them their seat bac
 }
 
 test "a full table takes nobody else, even by Undo" {
-  tab = open_game(List.filled(12, Message("cat")))
+  tab = open_guests(List.filled(12, Message("cat")))
   expect tab.is_disabled("Add a guest")
   tab.click("Remove Bo")
   tab.click("Add a guest")
@@ -39,14 +39,14 @@ test "a full table takes nobody else, even by Undo" {
 }
 
 test "guests can change seats" {
-  tab = open_game(["one", "two", "three"])
+  tab = open_guests(["one", "two", "three"])
   tab.focus(css(".guests li:first-child .sortable-handle"))
   for key in ["space", "down", "space"] { tab.press(key) }
   expect seated(tab) == ["Bo", "Ann", "Cy"] and beads_at(tab, 0) == ["two"]
 }
 
 test "a message at the limit says so" {
-  tab = open_game(["cat", "cat"])
+  tab = open_guests(["cat", "cat"])
   tab.type("What Bo heard", "word ".repeat(28))
   expect tab.is_visible("A whisper holds at most 140 characters.") and beads_at(tab, 1).size == 28
 }

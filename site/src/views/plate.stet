@@ -35,7 +35,7 @@ view Retelling() {
   </p>
 }
 
-view Sentence(at: Int) {
+pub view Sentence(at: Int) {
   for index, word in game.seats[at].words key index {
     <span class="dyed" style.--hue={game.hues[at][index]}>"{word.text} "</span>
   }

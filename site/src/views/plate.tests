@@ -1,5 +1,5 @@
 import test_tabs { BrowserTab, becomes_true, css, wait }
-import /site/src/helpers { open_game }
+import /site/src/helpers { open_game, open_guests }
 import /site/src/rules/party { Message }
 
 with test_tabs
@@ -22,14 +22,14 @@ test "choosing a seat turns it to the top, and morphs the sentence on the way" {
 }
 
 test "the table turns to whoever is typing" {
-  tab = open_game(["cat", "", "hat"])
+  tab = open_guests(["cat", "", "hat"])
   tab.type("What Cy heard", "that")
   wait(1s)
   expect plate(tab) == "Cy heard: that"
 }
 
 test "guests can leave while the table is turning to them" {
-  tab = open_game(["cat", "bat"])
+  tab = open_guests(["cat", "bat"])
   tab.click("Next seat")
   wait(300ms)
   tab.click("Remove Bo")
@@ -102,6 +102,7 @@ test "a paused show waits, and keeps the later seats secret" {
 test "the show ends if its last listener leaves" {
   tab = open_game(["cat", "bat"])
   tab.click("Play")
+  tab.click("Guests")
   tab.click("Remove Bo")
   wait(5s)
   expect plate(tab) == "Ann whispered: cat" and tab.is_disabled("Play")

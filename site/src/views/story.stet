@@ -1,0 +1,82 @@
+// Every version in order, with the changes at the chosen seat and what each of them cost.
+import /site/src/rules/changes { Change, blame }
+import /site/src/rules/scoring { Scoring, bill }
+import /site/src/rules/weave { Seat }
+import /site/src/rules/words { Word, phrase, without_punctuation }
+import /site/src/state/game
+import /site/src/state/playback
+import ./plate { Sentence }
+
+pub view Story() {
+  <ol class="story">
+    for at, seat in game.seats key at { <Retelling at={at} seat={seat}/> }
+  </ol>
+  if game.seats.size < 2 {
+    <p class="empty">"A whisper needs two people. Add what they said under Guests."</p>
+  }
+}
+
+view Retelling(at: Int, seat: Seat) {
+  live is_secret = playback.is_veiled and at > playback.seat
+  live is_open = at == playback.seat
+  live points = blame(seat.changes)
+
+  <li class.open={@is_open}>
+    <button class="plain" aria-current={@is_open} on.click={playback.visit(at)}>
+      <span class="name">{seat.guest.title()}</span>
+      if @is_secret {
+        <span class="words muted">"· · ·"</span>
+      } else {
+        <span class="words" dir="auto"><Sentence at={at}/></span>
+        <small class="blame">
+          if at == 0 { "began it" } else if @points == 0 { "no blame" } else { "{@points} blame" }
+        </small>
+      }
+    </button>
+    if @is_open and at > 0 {
+      <ul class="changes">
+        for index, change in seat.changes key index {
+          if change.fate != :kept { <ChangeRow change={change}/> }
+        }
+        if @points == 0 { <li class="faithful">"Passed on word for word."</li> }
+      </ul>
+    }
+  </li>
+}
+
+view ChangeRow(change: Change) {
+  sides = [change.said, change.heard].filter(words => not words.is_empty())
+
+  <li>
+    <small class="fate">{change.fate.name}</small>
+    <span class="what">{sides.map(words => without_punctuation(phrase(words))).join(" → ")}</span>
+    <span class="cost number">{change.cost}</span>
+    <small class="working">
+      if sides.size == 2 {
+        <span class="sounds">{sides.map(words => sounded_out(words)).join(" → ")}</span>
+      }
+      <span class="sum">{itemized(change, game.scoring)}</span>
+    </small>
+  </li>
+}
+
+fn sounded_out(words: [Word]) -> Text {
+  spoken = words.map(word => word.sounds.map(sound => "{sound}").join(""))
+  "/{spoken.join(" ")}/"
+}
+
+// Such as "2 letters × 1 + 1 gap × 4".
+fn itemized(change: Change, scoring: Scoring) -> Text {
+  counts = bill(change.said, change.heard)
+  items: List<(Int, Str, Int)> = [
+    (counts.letters, "letter", scoring.letter),
+    (counts.sounds, "sound step", scoring.sound),
+    (counts.gaps, "gap", scoring.gap),
+    (counts.strays, "stray letter", scoring.stray),
+  ]
+
+  items
+    .filter(((count, _, _)) => count > 0)
+    .map(((count, noun, price)) => "{count.with_noun(noun, "{noun}s")} × {price}")
+    .join(" + ")
+}

@@ -1,0 +1,65 @@
+import test_tabs { css }
+import /site/src/helpers { open_game }
+
+with test_tabs
+
+test "the story lists each change at a seat, with sums that add up to its blame" {
+  tab = open_game(["old cat will advance on to Rome", "bat will a dance onto Rome now!"])
+  tab.click(css(".story > li:last-child button"))
+  expect tab.texts(css(".blame")) == ["began it", "38 blame"]
+  expect tab.texts(css(".fate")) == ["vanished", "changed", "split", "joined", "appeared"]
+  expect tab.texts(css(".what")) == ["old", "cat → bat", "advance → a dance", "on to → onto", "now"]
+  expect tab.texts(css(".cost")) == ["9", "5", "9", "6", "9"]
+  expect tab.texts(css(".sounds")) == ["/kat/ → /bat/", "/advans/ → /a dans/", "/on tū/ → /onto/"]
+  expect tab.texts(css(".sum")) == [
+    "3 stray letters × 3",
+    "1 letter × 1 + 2 sound steps × 2",
+    "1 letter × 1 + 2 sound steps × 2 + 1 gap × 4",
+    "1 sound step × 2 + 1 gap × 4",
+    "3 stray letters × 3",
+  ]
+}
+
+test "a listener who repeats their neighbor shows no changes and gets no blame" {
+  tab = open_game(["the cat", "a bat a bat", "a bat a bat"])
+  tab.click("Turn to Cy")
+  expect tab.texts(css(".changes li")) == ["Passed on word for word."]
+  expect tab.texts(css(".open .blame")) == ["no blame"]
+  expect tab.count(css("[data-into='2'] .thread")) == 4
+  expect tab.count(css("[data-into='2'] [data-fate=kept]")) == 4
+}
+
+test "the show brings up the story, and it tells no more than has been played" {
+  tab = open_game(["cat", "bat", "hat"])
+  tab.click("Guests")
+  tab.click("Play")
+  expect tab.texts(css(".story .words")) == ["cat", "· · ·", "· · ·"]
+  expect tab.texts(css(".blame")) == ["began it"]
+}
+
+test "each slider sets its own price" {
+  tab = open_game(["oh we advance", "we a dance"])
+  tab.click("Scoring")
+  for (slider, price) in [
+    ("Letter", "2"), ("Sound step", "3"), ("Gap", "5"), ("Stray letter", "7"),
+  ] {
+    tab.type(slider, price)
+  }
+
+  expect tab.texts(css(".prices b")) == ["2", "3", "5", "7"]
+  tab.reload()
+  tab.click("Turn to Bo")
+  expect tab.texts(css(".sum"))
+    == ["2 stray letters × 7", "1 letter × 2 + 2 sound steps × 3 + 1 gap × 5"]
+  expect tab.texts(css(".open .blame")) == ["27 blame"]
+}
+
+test "a new price reweaves the threads" {
+  tab = open_game(["cat", "dog"])
+  tab.click("Scoring")
+  tab.type("Stray letter", "1")
+  expect tab.count(css(".threads [data-fate=vanished]")) == 1
+  expect tab.count(css(".threads [data-fate=appeared]")) == 1
+  tab.click("Reset the prices")
+  expect tab.attribute(css(".threads .thread"), "data-fate") == "changed"
+}
