@@ -3,11 +3,13 @@ import widgets/tabs
 import /site/src/state/playback
 import ./guests { Guests }
 import ./prices { Prices }
+import ./scoreboard { Scoreboard }
 import ./story { Story }
 
 table Panel | label: Str {
   story     | "Story"
   guests    | "Guests"
+  standings | "Standings"
   scoring   | "Scoring"
 }
 
@@ -35,6 +37,7 @@ pub view Panels() {
       match @open {
         :story => <Story/>
         :guests => <Guests/>
+        :standings => <Scoreboard/>
         :scoring => <Prices/>
       }
     </tabs.Panel>

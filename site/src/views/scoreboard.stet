@@ -1,0 +1,53 @@
+// Who kept the most, and who invented the most.
+import icons { Icon }
+import extra/data_table { column }
+import /site/src/drawing/dye { gold }
+import /site/src/rules/standings { Standing, standings }
+import /site/src/state/game
+
+pub view Scoreboard() {
+  live columns = [
+    column("name", "Listener"),
+    column("kept", "Kept", numeric: true),
+    column("blame", "Blame", numeric: true),
+    column("invention", "Invention", numeric: true),
+  ]
+  live rows = standings(game.seats)
+  live table = data_table.table(@rows, row => "{row.seat}", @columns, default_sort: "-invention")
+
+  <div class="scoreboard stack">
+    if game.hues is [first, .., last] {
+      <p class="survivors">
+        "{last.count(hue => hue == gold)} of {first.size.with_noun("word", "words")} made it all the way round."
+      </p>
+    }
+    <data_table.Table
+      table={@table}
+      label="Standings"
+      empty="Nobody has listened yet."
+      cards={false}
+    >
+      view cell(row, field) {
+        match field {
+          "name" => <Listener standing={row}/>
+          "kept" => "{row.kept} of {row.given}"
+          else => "{@table.cell_text(row, field)}"
+        }
+      }
+    </data_table.Table>
+    <p class="muted">
+      "Blame is the cost of all that a listener changed. Invention leaves out the words that they simply lost, and it decides the crown."
+    </p>
+  </div>
+}
+
+view Listener(standing: Standing) {
+  live is_crowned = game.winners.any(at => at == standing.seat)
+
+  <span class="listener" class.crowned={@is_crowned}>
+    {standing.name}
+    if @is_crowned {
+      <span role="img" aria-label="crowned"><Icon name={icons.crown}/></span>
+    }
+  </span>
+}
