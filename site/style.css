@@ -12,5 +12,3 @@
 }
 
 :root, body, main { background: #110e14; }
-
-.dyed { color: oklch(var(--ink) var(--hue)); }

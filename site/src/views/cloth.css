@@ -15,7 +15,9 @@ text {
 .bead text { fill: oklch(92% 0.07 var(--hue)); }
 
 .veil { fill: none; stroke: var(--felt); stroke-opacity: 0.94; }
-.bead { transition: opacity 0.3s; }
+.bead { cursor: pointer; }
+.bead, .thread { transition: opacity 0.25s; }
+.dimmed { opacity: 0.2; }
 .unreached .bead { opacity: 0; visibility: hidden; }
 
 .place-card rect { fill: #2a1c17; stroke: #a8805a; }

@@ -2,9 +2,11 @@
 import /site/src/drawing/beads { Bead, width_in_ems }
 import /site/src/drawing/loom { Loom }
 import /site/src/drawing/threads { Thread, threads_into }
+import /site/src/rules/lineage { Spot }
 import /site/src/rules/weave { Seat }
 import /site/src/state/game
 import /site/src/state/playback
+import /site/src/state/tracing
 
 // `cards_at` is how far across the band the guests' place cards stand.
 pub view Cloth(loom: Loom, cards_at: F64) {
@@ -36,9 +38,17 @@ view ThreadsInto(loom: Loom, at: Int) {
 }
 
 view Yarn(thread: Thread, at: Int, index: Int) {
+  live is_dimmed = (thread.from is some(said) and tracing.is_dimmed(at - 1, said))
+    or (thread.to is some(heard) and tracing.is_dimmed(at, heard))
+
   (start, end) = (thread.start, thread.end)
 
-  <g class="thread" data-fate={thread.fate} style.--hue={thread.start_hue}>
+  <g
+    class="thread"
+    class.dimmed={@is_dimmed}
+    data-fate={thread.fate}
+    style.--hue={thread.start_hue}
+  >
     <linearGradient
       id="dye-{at}-{index}"
       gradientUnits="userSpaceOnUse"
@@ -83,21 +93,30 @@ view Place(loom: Loom, at: Int, seat: Seat, cards_at: F64) {
     </g>
     for index, word in seat.words key index {
       bead = Bead(loom, word.text, index, seat.words.size)
-      <g
-        class="bead"
-        style.--hue={game.hues[at][index]}
-        transform="translate(0 {bead.across}) rotate({@flip})"
-      >
-        <rect
-          x={-bead.width / 2.0}
-          y={-bead.height / 2.0}
-          width={bead.width}
-          height={bead.height}
-          rx={bead.height / 2.0}
-        />
-        <text font-size={bead.font_size}>{word.text}</text>
+      <g transform="translate(0 {bead.across}) rotate({@flip})">
+        <WordBead bead={bead} spot={Spot { seat: at, word: index }} word={word.text}/>
       </g>
     }
+  </g>
+}
+
+view WordBead(bead: Bead, spot: Spot, word: Str) {
+  (width, height) = (bead.width, bead.height)
+
+  <g
+    class="bead"
+    class.dimmed={tracing.is_dimmed(spot.seat, spot.word)}
+    style.--hue={game.hues[spot.seat][spot.word]}
+    on.pointerenter={tracing.point_at(spot)}
+    on.pointerleave={tracing.point_at(none)}
+    on.click={
+      // A click anywhere else on the stage lets go.
+      event.stop_propagation()
+      tracing.hold_or_release(spot)
+    }
+  >
+    <rect x={-width / 2.0} y={-height / 2.0} width={width} height={height} rx={height / 2.0}/>
+    <text font-size={bead.font_size}>{word}</text>
   </g>
 }
 

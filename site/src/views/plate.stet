@@ -5,6 +5,7 @@ import /site/src/drawing/morph { morph }
 import /site/src/rules/words { phrase }
 import /site/src/state/game
 import /site/src/state/playback
+import /site/src/state/tracing
 import ./coronation { Coronation }
 
 pub view Plate() {
@@ -37,7 +38,13 @@ view Retelling() {
 
 pub view Sentence(at: Int) {
   for index, word in game.seats[at].words key index {
-    <span class="dyed" style.--hue={game.hues[at][index]}>"{word.text} "</span>
+    <span
+      class="dyed"
+      class.dimmed={tracing.is_dimmed(at, index)}
+      style.--hue={game.hues[at][index]}
+    >
+      "{word.text} "
+    </span>
   }
 }
 

@@ -2,11 +2,14 @@
 import /site/src/drawing/loom { Loom }
 import /site/src/state/game
 import /site/src/state/playback
+import /site/src/state/tracing
 import ./cloth { Cloth }
 import ./plate { Plate }
 
 pub view Stage() {
-  <section class="stage" aria-label="The threads"><RoundTable/></section>
+  <section class="stage" aria-label="The threads" on.click={tracing.release()}>
+    <RoundTable/>
+  </section>
 }
 
 view RoundTable() {

@@ -1,0 +1,42 @@
+import test_tabs { BrowserTab, css }
+import unicode
+import /site/src/helpers { beads_at, open_game }
+import /site/src/rules/party { Message }
+
+with test_tabs
+
+test "the words at every seat are those that were typed" (
+  first: Message,
+  second: Message,
+  third: Message,
+) {
+  set_time_limit(120s)
+  tab = open_game([first, second, third])
+  versions = [first, second, third].filter(message => not unicode.trim(message).is_empty())
+  for at, version in versions {
+    expect beads_at(tab, at) == unicode.words(version).map(word => Text(word))
+  }
+}
+
+fn lit(tab: BrowserTab) -> Text { tab.texts(css(".bead:not(.dimmed) text")).join(" ") }
+
+test "pointing at a word lights up where it came from and what it became" {
+  tab = open_game(["we advance", "we a dance", "we a chance"])
+  tab.hover(css(".bead", text: "advance"))
+  expect lit(tab) == "advance a dance a chance"
+  tab.hover(css(".bead", text: "dance"))
+  expect lit(tab) == "advance dance chance"
+  expect tab.count(css(".thread:not(.dimmed)")) == 2
+  expect tab.texts(css(".story .dyed:not(.dimmed)")) == ["advance", "dance", "chance"]
+  tab.hover(css("h1"))
+  expect tab.count(css(".dimmed")) == 0
+}
+
+test "a click holds a word, until it's let go or the words change" {
+  tab = open_game(["the cat", "the bat"])
+  tab.click(css(".bead", text: "cat"))
+  tab.click("Guests")
+  expect lit(tab) == "cat bat"
+  if each(true, false) { tab.press("escape") } else { tab.click("Remove Ann") }
+  expect tab.count(css(".dimmed")) == 0
+}
