@@ -1,9 +1,3 @@
-.threads { fill: none; stroke-linecap: round; }
-stop { stop-color: oklch(79% 0.155 var(--hue)); }
-.under { stroke-opacity: 0.55; }
-.fibers { stroke: oklch(79% 0.155 var(--hue) / 0.8); stroke-width: 1; }
-.spark { fill: oklch(93% 0.13 var(--hue)); }
-
 text {
   font-family: var(--font-heading);
   text-anchor: middle;
@@ -15,8 +9,7 @@ text {
 .bead text { fill: oklch(92% 0.07 var(--hue)); }
 
 .veil { fill: none; stroke: var(--felt); stroke-opacity: 0.94; }
-.bead { cursor: pointer; }
-.bead, .thread { transition: opacity 0.25s; }
+.bead { cursor: pointer; transition: opacity 0.25s; }
 .dimmed { opacity: 0.2; }
 .unreached .bead { opacity: 0; visibility: hidden; }
 

@@ -7,6 +7,7 @@ import /site/src/rules/weave { Seat }
 import /site/src/state/game
 import /site/src/state/playback
 import /site/src/state/tracing
+import ./yarn { Yarn }
 
 // `cards_at` is how far across the band the guests' place cards stand.
 pub view Cloth(loom: Loom, cards_at: F64) {
@@ -33,44 +34,15 @@ view ThreadsInto(loom: Loom, at: Int) {
   live threads = threads_into(loom, at, game.seats[at].changes, game.hues[at - 1], game.hues[at])
 
   <g data-into={at}>
-    for index, thread in @threads key index { <Yarn thread={thread} at={at} index={index}/> }
+    for index, thread in @threads key index {
+      <Yarn thread={thread} is_dimmed={is_dimmed(thread, at)}/>
+    }
   </g>
 }
 
-view Yarn(thread: Thread, at: Int, index: Int) {
-  live is_dimmed = (thread.from is some(said) and tracing.is_dimmed(at - 1, said))
+fn is_dimmed(thread: Thread, at: Int) -> Bool {
+  (thread.from is some(said) and tracing.is_dimmed(at - 1, said))
     or (thread.to is some(heard) and tracing.is_dimmed(at, heard))
-
-  (start, end) = (thread.start, thread.end)
-
-  <g
-    class="thread"
-    class.dimmed={@is_dimmed}
-    data-fate={thread.fate}
-    style.--hue={thread.start_hue}
-  >
-    <linearGradient
-      id="dye-{at}-{index}"
-      gradientUnits="userSpaceOnUse"
-      x1={start.x}
-      y1={start.y}
-      x2={end.x}
-      y2={end.y}
-    >
-      <stop offset="0.3"/>
-      <stop offset="0.65" style.--hue={thread.end_hue}/>
-    </linearGradient>
-    <path class="under" d={thread.plies.0} stroke="url(#dye-{at}-{index})"/>
-    <path d={thread.plies.1} stroke="url(#dye-{at}-{index})"/>
-    if thread.fibers != "" { <path class="fibers" d={thread.fibers}/> }
-    if thread.fate == :appeared {
-      <path
-        class="spark"
-        transform="translate({start.x} {start.y})"
-        d="M0-11Q1-1 11 0Q1 1 0 11Q-1 1-11 0Q-1-1 0-11"
-      />
-    }
-  </g>
 }
 
 // A guest's place card, and their words in a line from it.

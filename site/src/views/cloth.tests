@@ -1,4 +1,4 @@
-import test_tabs { BrowserTab, css }
+import test_tabs { BrowserTab, css, wait }
 import unicode
 import /site/src/helpers { beads_at, open_game }
 import /site/src/rules/party { Message }
@@ -26,7 +26,7 @@ test "pointing at a word lights up where it came from and what it became" {
   expect lit(tab) == "advance a dance a chance"
   tab.hover(css(".bead", text: "dance"))
   expect lit(tab) == "advance dance chance"
-  expect tab.count(css(".thread:not(.dimmed)")) == 2
+  expect tab.count(css(".threads .thread:not(.dimmed)")) == 2
   expect tab.texts(css(".story .dyed:not(.dimmed)")) == ["advance", "dance", "chance"]
   tab.hover(css("h1"))
   expect tab.count(css(".dimmed")) == 0
@@ -39,4 +39,25 @@ test "a click holds a word, until it's let go or the words change" {
   expect lit(tab) == "cat bat"
   if each(true, false) { tab.press("escape") } else { tab.click("Remove Ann") }
   expect tab.count(css(".dimmed")) == 0
+}
+
+test "unrolled, the seats run across and each one's words run down" {
+  tab = open_game(["we advance", "we a dance"])
+  tab.click("Unrolled")
+  expect beads_at(tab, 1) == ["we", "a", "dance"]
+  [we, advance, we_again, a, dance] = tab.bounding_boxes(css(".bead")) else panic("five words")
+  expect we.y < advance.y and we_again.y < a.y < dance.y
+  expect advance.x + advance.width < dance.x
+}
+
+test "on a phone, the page fits and the strip scrolls to the chosen seat" {
+  tab = open_game(["one", "won", "wan", "wand", "want", "wart"])
+  tab.resize(360, 740)
+  expect not tab.overflows_horizontally(css("html"))
+  tab.click("Turn to Flo")
+  tab.click("Unrolled")
+  wait(1s)
+  card = tab.bounding_box("Turn to Flo")
+  expect card.x > 0.0 and card.x + card.width < 360.0
+  expect not tab.overflows_horizontally(css("html"))
 }

@@ -24,7 +24,8 @@ test "a new guest gets a seat once they have typed" {
 test "removing a guest joins their neighbors, and Undo gives them their seat back" {
   tab = open_guests(["cat", "bat", "cat"])
   tab.click("Remove Bo")
-  expect seated(tab) == ["Ann", "Cy"] and tab.attribute(css(".thread"), "data-fate") == "kept"
+  expect seated(tab) == ["Ann", "Cy"]
+    and tab.attribute(css(".threads .thread"), "data-fate") == "kept"
   tab.click("Undo")
   expect seated(tab) == ["Ann", "Bo", "Cy"] and beads_at(tab, 1) == ["bat"]
 }

@@ -1,18 +1,42 @@
-.stage { position: sticky; top: 0; height: 100dvh; display: grid; place-items: center; min-width: 0; }
-.round { position: relative; width: min(100%, 100dvh - 1.5rem); container-type: inline-size; }
-.round svg { display: block; width: 100%; user-select: none; }
-.round :global(.plate) { position: absolute; inset: 36% 34.5% 35.5%; font-size: 2.9cqw; }
+.stage {
+  position: sticky;
+  top: 0;
+  height: 100dvh;
+  padding-block: 0.6rem;
+  display: grid;
+  grid-template: minmax(0, 1fr) auto / minmax(0, 1fr);
+  place-items: center;
+  gap: 0.3rem;
+}
+
+.segmented { position: absolute; z-index: 1; top: 0.9rem; left: 0; }
+svg { display: block; user-select: none; }
+
+.round { position: relative; width: min(100%, 100dvh - 3rem); container-type: inline-size; }
+.round svg { width: 100%; }
+.round :global(.zoomable-frame) { background: none; border: none; }
+.round :global(.plate) { position: absolute; inset: 36% 34.5% 36.5%; font-size: 2.8cqw; }
+
+/* Zooming moves the middle of the table, so the plate floats at the bottom instead. */
+.zoomed :global(.plate) { inset: 76% 24% 1%; padding: 0.5rem; border-radius: 1rem; background: #221a2cf2; }
 
 .grain { fill: none; stroke: #1d100a; stroke-opacity: 0.35; }
 .felt { fill: var(--felt); stroke: #8a6742; stroke-width: 1.5; }
 .dish { stroke: #8a6742; }
 .stitches { fill: none; stroke: #8a6742; stroke-opacity: 0.6; stroke-dasharray: 5 6; }
 
-@media (width < 60rem) {
-  .stage { position: relative; height: auto; }
+.flat { display: flex; flex-direction: column; gap: 1rem; width: 100%; max-height: 100%; padding-block: 3rem 1rem; }
+.flat :global(.plate) { flex: none; height: 11.5rem; font-size: 1.4rem; }
+#strip { overflow: auto; background: var(--felt); border: 0.5rem solid #4a2c1b; border-radius: 1.2rem; }
+#strip svg { max-width: none; margin-inline: auto; }
+
+@media (width < 60rem) or (height < 38rem) {
+  .stage { position: relative; align-self: start; height: auto; margin-bottom: 0.75rem; }
+  .segmented { top: 0; }
+  .round { width: min(100%, 44rem); margin-top: 1.5rem; }
 }
 
 /* On a small table, the sentence is too long for the middle, and goes below. */
 @container (width < 34rem) {
-  .round :global(.plate) { position: static; height: 11rem; margin-top: 0.5rem; font-size: 1.5rem; }
+  .round :global(.plate) { position: static; height: 10.5rem; margin-block: 0.75rem; font-size: 1.25rem; }
 }
