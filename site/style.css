@@ -11,4 +11,4 @@
   --ink: 84% 0.13;
 }
 
-:root, main { --background: #110e14; }
+:root, main { --background: light-dark(#fff, #110e14); }

@@ -1,5 +1,7 @@
+import widgets/dialog
 import widgets/toasts
 import ./state/tracing
+import ./views/new_game { NewGame }
 import ./views/panels { Panels }
 import ./views/stage { Stage }
 
@@ -8,9 +10,11 @@ view Page() {
     <header>
       <h1>"Threads of a " <em>"Whisper"</em></h1>
       <p>"One sentence went round the table. Follow each word to see what became of it."</p>
+      <div class="row"><NewGame/></div>
     </header>
     <Stage/>
     <Panels/>
+    <dialog.ConfirmDialog/>
     <toasts.ToastList/>
   </main>
 }

@@ -19,6 +19,12 @@ pub live seats = weave(@party.guests, @scoring)
 pub live hues = dye(@seats)
 pub live winners = crowned(@seats)
 
+pub fn replace_with(next: Game) {
+  // A guest who left the old game mustn't be put back into this one.
+  remove_guest.stop()
+  @saved.set(next)
+}
+
 pub fn set_scoring(prices: Scoring) { @saved.change(game => game.scoring = prices) }
 
 pub fn add_guest() -> Int? { @saved.change(game => game.party.add("", "")) }

@@ -9,7 +9,8 @@ text {
 .bead text { fill: oklch(92% 0.07 var(--hue)); }
 
 .veil { fill: none; stroke: var(--felt); stroke-opacity: 0.94; }
-.bead { cursor: pointer; transition: opacity 0.25s; }
+.bead:focus-visible rect { stroke: var(--paper); stroke-width: 3; }
+.bead { cursor: pointer; outline: none; transition: opacity 0.25s; }
 .dimmed { opacity: 0.2; }
 .unreached .bead { opacity: 0; visibility: hidden; }
 

@@ -77,10 +77,14 @@ view WordBead(bead: Bead, spot: Spot, word: Str) {
 
   <g
     class="bead"
+    role="button"
+    tabindex={if spot.seat == playback.seat { 0 } else { -1 }}
     class.dimmed={tracing.is_dimmed(spot.seat, spot.word)}
     style.--hue={game.hues[spot.seat][spot.word]}
     on.pointerenter={tracing.point_at(spot)}
     on.pointerleave={tracing.point_at(none)}
+    on.keydown.enter={tracing.hold_or_release(spot)}
+    on.keydown.space.prevent={tracing.hold_or_release(spot)}
     on.click={
       // A click anywhere else on the stage lets go.
       event.stop_propagation()

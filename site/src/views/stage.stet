@@ -12,7 +12,7 @@ import ./plate { Plate }
 pub view Stage() {
   var layout = Layout.round
 
-  <section class="stage" aria-label="The threads" on.click={tracing.release()}>
+  <div class="stage" role="presentation" on.click={tracing.release()}>
     <div class="segmented" role="group" aria-label="Layout">
       for choice in Layout.all {
         <button class="small" aria-pressed={@layout == choice} on.click={@layout = choice}>
@@ -25,7 +25,7 @@ pub view Stage() {
       :flat => <Strip/>
     }
     <Legend/>
-  </section>
+  </div>
 }
 
 view RoundTable() {

@@ -1,0 +1,80 @@
+import test_tabs { BrowserTab, css, open_tab, wait }
+import /site/src/helpers { beads_at, open_guests, seated }
+
+with test_tabs
+
+fn begin(tab: BrowserTab) {
+  tab.click("New game")
+  tab.type("Your name", "Zed")
+  tab.type("What did you whisper?", "purple elephant")
+  expect tab.is_disabled("Reveal the threads")
+  tab.click("Pass it on")
+}
+
+fn take_turn(tab: BrowserTab, name: Str, heard: Str) {
+  tab.type("Your name", name)
+  tab.type("What did you hear?", heard)
+}
+
+test "guests type in secret, and the reveal plays their game" {
+  tab = open_tab("/")
+  begin(tab)
+  expect tab.is_visible("Who heard it from Zed?") and tab.is_focused("Your name")
+  expect not tab.screen().contains("elephant") and tab.value("What did you hear?") == ""
+  take_turn(tab, "Yan", "purple elegant")
+
+  // The last guest counts once, whether or not they pass it on.
+  if each(true, false) { tab.double_click("Pass it on") }
+  tab.click("Reveal the threads")
+  expect seated(tab) == ["Zed", "Yan"] and not tab.screen().contains("elegant")
+  wait(6s)
+  expect tab.screen().contains("elegant") and beads_at(tab, 1) == ["purple", "elegant"]
+  expect tab.texts(css(".coronation .title")) == ["Yan"]
+  tab.click("New game")
+  expect tab.value("What did you whisper?") == ""
+}
+
+test "a blank version can't be passed on" {
+  tab = open_tab("/")
+  begin(tab)
+  take_turn(tab, "Yan", " \u{a0}")
+  tab.press("enter")
+  expect tab.is_visible("Sealed so far: Zed") and tab.is_disabled("Reveal the threads")
+}
+
+test "a round outlasts Escape and a reload, and leaves the table alone" {
+  tab = open_tab("/")
+  begin(tab)
+  take_turn(tab, "Yan", "half a th")
+  tab.press("escape")
+  expect seated(tab)[0] == "Ada"
+  tab.click("Finish your game")
+  expect tab.value("What did you hear?") == "half a th"
+  tab.reload()
+  tab.click("Finish your game")
+  expect tab.is_visible("Sealed so far: Zed")
+  tab.click("Start over")
+  tab.click("Discard")
+  expect tab.is_visible("Who began the whisper?")
+}
+
+test "the twelfth guest ends the round" {
+  tab = open_tab("/")
+  begin(tab)
+  for _ in 0..11 {
+    take_turn(tab, "", "purple")
+    tab.press("enter")
+  }
+
+  expect seated(tab).size == 12 and seated(tab)[11] == "Guest 12" and tab.is_visible("Pause")
+}
+
+test "a guest who left the last game can't be put back into the new one" {
+  tab = open_guests(["cat", "bat"])
+  tab.click("Remove Bo")
+  expect tab.is_visible("Undo")
+  begin(tab)
+  take_turn(tab, "Yan", "purple")
+  tab.click("Reveal the threads")
+  expect not tab.is_visible("Undo")
+}
