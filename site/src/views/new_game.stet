@@ -16,7 +16,7 @@ pub view NewGame() {
     @is_open = false
   }
 
-  <button class="primary" on.click={@is_open = true}>
+  <button on.click={@is_open = true}>
     <Icon name={icons.ear}/>
     if round.names.is_empty() { "New game" } else { "Finish your game" }
   </button>
