@@ -11,3 +11,10 @@ test "the first screen has a finished game, with a thread for every word" {
   expect tab.count(css("[data-into='1'] [data-fate=split]")) == 2
   expect tab.count(css("[data-into='1'] [data-fate=kept]")) == 8
 }
+
+test "clicking and typing at random breaks nothing" {
+  set_time_limit(120s)
+  tab = open_tab("/")
+  tab.click(each("Play", "Guests", "Scoring", "New game", "Unrolled"))
+  tab.run_random_steps(60)
+}

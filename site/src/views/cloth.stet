@@ -91,7 +91,14 @@ view WordBead(bead: Bead, spot: Spot, word: Str) {
       tracing.hold_or_release(spot)
     }
   >
-    <rect x={-width / 2.0} y={-height / 2.0} width={width} height={height} rx={height / 2.0}/>
+    <rect
+      x={-width / 2.0}
+      y={-height / 2.0}
+      width={width}
+      height={height}
+      rx={height / 2.0}
+      stroke-width={height / 22.0}
+    />
     <text font-size={bead.font_size}>{word}</text>
   </g>
 }

@@ -61,3 +61,19 @@ test "on a phone, the page fits and the strip scrolls to the chosen seat" {
   expect card.x > 0.0 and card.x + card.width < 360.0
   expect not tab.overflows_horizontally(css("html"))
 }
+
+test "the table, its buttons and its key never overlap or leave the window" {
+  tab = open_game(["one", "won"])
+  (width, height) = each((1000, 620), (1024, 700), (1920, 1080), (800, 1100))
+  tab.resize(width, height)
+  table = tab.bounding_box(css(".round"))
+  expect table.y >= 0.0 and not table.overlaps(tab.bounding_box(css(".legend")))
+  expect not tab.overflows_horizontally(css("html"))
+}
+
+test "zooming in goes to the words at the chosen seat" {
+  tab = open_game(["one", "won"])
+  tab.click("Zoom in")
+  wait(1s)
+  expect tab.bounding_box(css(".bead", text: "one")).overlaps(tab.bounding_box(css(".round")))
+}

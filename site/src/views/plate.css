@@ -8,7 +8,7 @@
 }
 
 p { margin: 0; }
-.speaker { font: italic 0.72em var(--font-heading); color: #cdbba4; }
+.speaker { max-width: 9.5em; font: italic 0.72em var(--font-heading); color: #cdbba4; }
 
 .sentence {
   grid-row: 2;

@@ -18,25 +18,25 @@ svg { display: block; user-select: none; }
 .round :global(.plate) { position: absolute; inset: 36% 34.5% 36.5%; font-size: 2.8cqw; }
 
 /* Zooming moves the middle of the table, so the plate floats at the bottom instead. */
-.zoomed :global(.plate) { inset: 76% 24% 1%; padding: 0.5rem; border-radius: 1rem; background: #221a2cf2; }
+.zoomed :global(.plate) { inset: 76% 24% 1%; padding: 0.5rem; border: 1px solid #8a6742; border-radius: 1rem; background: #221a2c; }
 
-.grain { fill: none; stroke: #1d100a; stroke-opacity: 0.35; }
-.felt { fill: var(--felt); stroke: #8a6742; stroke-width: 1.5; }
-.dish { stroke: #8a6742; }
-.stitches { fill: none; stroke: #8a6742; stroke-opacity: 0.6; stroke-dasharray: 5 6; }
+/* The candle fills the middle whenever the sentence is somewhere else. */
+.round :global(.candle) { display: none; }
+.zoomed :global(.candle) { display: inline; }
 
 .flat { display: flex; flex-direction: column; gap: 1rem; width: 100%; max-height: 100%; padding-block: 3rem 1rem; }
 .flat :global(.plate) { flex: none; height: 11.5rem; font-size: 1.4rem; }
 #strip { overflow: auto; background: var(--felt); border: 0.5rem solid #4a2c1b; border-radius: 1.2rem; }
 #strip svg { max-width: none; margin-inline: auto; }
 
-@media (width < 60rem) or (height < 38rem) {
+@media (width < 62rem) or (height < 38rem) {
   .stage { position: relative; align-self: start; height: auto; margin-bottom: 0.75rem; }
   .segmented { top: 0; }
   .round { width: min(100%, 44rem); margin-top: 1.5rem; }
 }
 
-/* On a small table, the sentence is too long for the middle, and goes below. */
-@container (width < 34rem) {
+/* On a phone, the sentence is too long for the middle of the table, and goes below. */
+@media (width < 36rem) {
+  .round :global(.candle) { display: inline; }
   .round :global(.plate) { position: static; height: 10.5rem; margin-block: 0.75rem; font-size: 1.25rem; }
 }

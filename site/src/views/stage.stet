@@ -6,6 +6,7 @@ import /site/src/state/game
 import /site/src/state/playback
 import /site/src/state/tracing
 import ./cloth { Cloth }
+import ./furniture { Furniture }
 import ./legend { Legend }
 import ./plate { Plate }
 
@@ -32,6 +33,14 @@ view RoundTable() {
   var zoom = zoomable.Zoom.new()
   live loom = Loom(:round, game.seats)
   live turn = -@loom.degrees(playback.position)
+
+  // The zoom button aims at the middle, where there's nothing to read, so go to the top seat
+  // instead.
+  task zoom_to_the_words {
+    run while @zoom.scale > 1.0
+
+    if @zoom.x == 0.5 and @zoom.y == 0.5 { @zoom = zoomable.Zoom.new(scale: @zoom.scale, y: 0.25) }
+  }
 
   <div class="round" class.zoomed={@zoom.scale > 1.0}>
     <Zoomable label="The table" zoom={edit @zoom}>
@@ -76,29 +85,4 @@ view Strip() {
     </div>
     <Plate/>
   </div>
-}
-
-view Furniture() {
-  <radialGradient id="wood">
-    <stop offset="0.88" stop-color="#2c1a12"/>
-    <stop offset="0.92" stop-color="#5b3823"/>
-    <stop offset="0.98" stop-color="#4a2c1b"/>
-    <stop offset="1" stop-color="#24150e"/>
-  </radialGradient>
-  <radialGradient id="candlelight">
-    <stop offset="0" stop-color="#3d2c36"/>
-    <stop offset="1" stop-color="#221a2c"/>
-  </radialGradient>
-  <circle r="494" fill="url(#wood)"/>
-  for radius in [449, 458, 471, 480] {
-    <circle
-      class="grain"
-      r={radius}
-      stroke-dasharray="{radius} 40 170 25 90 60"
-      transform="rotate({radius * 37})"
-    />
-  }
-  <circle class="felt" r="438"/>
-  <circle class="dish" r="178" fill="url(#candlelight)"/>
-  <circle class="stitches" r="171"/>
 }

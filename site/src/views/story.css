@@ -8,7 +8,7 @@ small { color: var(--muted-foreground); font-size: 0.75rem; }
 
 button, .changes li {
   display: grid;
-  grid-template-columns: 3.6rem minmax(0, 1fr) auto;
+  grid-template-columns: clamp(3.4rem, var(--longest-name) * 0.52rem, 5.4rem) minmax(0, 1fr) auto;
   align-items: baseline;
   gap: 0 0.6rem;
   overflow-wrap: anywhere;

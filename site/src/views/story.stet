@@ -8,7 +8,20 @@ import /site/src/state/playback
 import ./plate { Sentence }
 
 pub view Story() {
-  <ol class="story">
+  live longest_name = game.seats.map(seat => seat.guest.title().char_count()).max() else 0
+
+  // Only a large window keeps the table in sight while the story scrolls.
+  task keep_up_with_the_show {
+    run while playback.phase != :browsing
+    restart on playback.seat
+
+    await next_draw()
+    if Window.matches_media("(min-width: 992px) and (min-height: 608px)") {
+      Window.scroll_into_view("retelling-{playback.seat}")
+    }
+  }
+
+  <ol class="story" style.--longest-name={@longest_name}>
     for at, seat in game.seats key at { <Retelling at={at} seat={seat}/> }
   </ol>
   if game.seats.size < 2 {
@@ -21,7 +34,7 @@ view Retelling(at: Int, seat: Seat) {
   live is_open = at == playback.seat
   live points = blame(seat.changes)
 
-  <li class.open={@is_open}>
+  <li id="retelling-{at}" class.open={@is_open}>
     <button class="plain" aria-current={@is_open} on.click={playback.visit(at)}>
       <span class="name">{seat.guest.title()}</span>
       if @is_secret {
