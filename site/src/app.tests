@@ -15,6 +15,7 @@ test "the first screen has a finished game, with a thread for every word" {
 test "clicking and typing at random breaks nothing" {
   set_time_limit(120s)
   tab = open_tab("/")
+  tab.set_frame_rate(4)
   tab.click(each("Play", "Guests", "Scoring", "New game", "Unrolled"))
   tab.run_random_steps(60)
 }

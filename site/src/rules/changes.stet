@@ -58,5 +58,7 @@ pub fn blame(changes: [Change]) -> Int { changes.sum(change => change.cost) }
 
 // Forgetting a word earns blame, but it takes no imagination.
 pub fn invention(changes: [Change]) -> Int {
-  changes.sum(change => if change.fate == :vanished { 0 } else { change.cost })
+  claim if changes.all(change => change.fate == :kept) { result == 0 }
+
+  changes.sum(change => if change.fate is :kept | :vanished { 0 } else { change.cost })
 }

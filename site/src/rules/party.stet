@@ -2,7 +2,7 @@
 import json { Json }
 import unicode
 
-// Past these limits, the words around the table would be too small to read.
+// These limits keep the table readable, and quick enough to weave again at every keystroke.
 pub const most_guests = 12
 pub const longest_name = 16
 pub const longest_message = 140

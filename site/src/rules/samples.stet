@@ -40,3 +40,5 @@ fn Sample.lines(self) -> List<(Name, Message)> {
     ]
   }
 }
+
+expect Sample.all.all(sample => sample.party().guests.size >= 5)

@@ -56,7 +56,10 @@ fn next_seat(speaker: Guest, listener: Guest, scoring: Scoring) -> Seat {
 
 // Listeners who tie share the crown. If nobody invented anything, nobody gets it.
 pub fn crowned(seats: [Seat]) -> List<Size> {
-  claim every at in result { at < seats.size }
+  claim every at in result {
+    at < seats.size and not seats[at].changes.all(change => change.fate == :kept)
+  }
+
   claim every at in 0..seats.size {
     score = invention(seats[at].changes)
     result.has(at) == (score > 0 and every other in seats { invention(other.changes) <= score })
@@ -70,4 +73,13 @@ pub fn crowned(seats: [Seat]) -> List<Size> {
   }
 
   winners
+}
+
+// Nobody is crowned for beginning the whisper, or for faithfully passing on a neighbor's mistake.
+pub proof fn the_innocent_are_never_crowned(guests: [Guest], scoring: Scoring) {
+  claim if weave(guests, scoring) returns seats and crowned(seats) returns winners {
+    every at in winners {
+      at > 0 and seats[at].guest.message != seats[at - 1].guest.message
+    }
+  }
 }

@@ -41,6 +41,19 @@ test "a click holds a word, until it's let go or the words change" {
   expect tab.count(css(".dimmed")) == 0
 }
 
+test "on the table, a thread is drawn between the two words that it ties" {
+  tab = open_game(["the old grey cat", "the bat", "the bat", "the bat"])
+  thread = tab.bounding_box(css(".threads [data-fate=changed] .under"))
+  said = tab.bounding_box(css("[data-seat='0'] .bead", text: "cat"))
+  heard = tab.bounding_box(css("[data-seat='1'] .bead", text: "bat"))
+
+  // It runs a quarter turn, from the top of the table to its right.
+  expect thread.x.is_near(said.x + said.width / 2.0, 3.0)
+  expect thread.y.is_near(said.y + said.height / 2.0, 3.0)
+  expect (thread.x + thread.width).is_near(heard.x + heard.width / 2.0, 3.0)
+  expect (thread.y + thread.height).is_near(heard.y + heard.height / 2.0, 3.0)
+}
+
 test "unrolled, the seats run across and each one's words run down" {
   tab = open_game(["we advance", "we a dance"])
   tab.click("Unrolled")
