@@ -3,6 +3,7 @@
 import icons { Icon }
 import widgets/dialog
 import /site/src/rules/party { Message, Name, longest_message, longest_name }
+import /site/src/state/playback
 import /site/src/state/round { has_words }
 import ./guests { LimitNotice }
 
@@ -11,12 +12,18 @@ pub view NewGame() {
   var name: Name = ""
   var message: Message = ""
 
+  // A show that ran on behind the dialog would rush the start of the next one.
+  fn open() {
+    playback.visit(playback.seat)
+    @is_open = true
+  }
+
   fn unveil() {
     round.unveil()
     @is_open = false
   }
 
-  <button on.click={@is_open = true}>
+  <button on.click={open()}>
     <Icon name={icons.ear}/>
     if round.names.is_empty() { "New game" } else { "Finish your game" }
   </button>
@@ -81,7 +88,7 @@ view Turn(edit name: Name, edit message: Message, on.finish, on.close) {
     </header>
     <p class="muted">
       if @is_first {
-        "Whisper a sentence from ear to ear round the room. Then pass this device along the same way, and each type your version in secret."
+        "Whisper a sentence from ear to ear round the room. Then pass this device along the same way, and each type your version in secret. The reveal replaces the game on the table."
       } else {
         "Sealed so far: {round.names.join(" → ")}"
       }

@@ -78,3 +78,13 @@ test "a guest who left the last game can't be put back into the new one" {
   tab.click("Reveal the threads")
   expect not tab.is_visible("Undo")
 }
+
+test "a game that's begun in the middle of a show is still revealed from its start" {
+  tab = open_tab("/")
+  tab.click("Play")
+  tab.click("Guests")
+  begin(tab)
+  take_turn(tab, "Yan", "purple elegant")
+  tab.click("Reveal the threads")
+  expect tab.texts(css(".story .words")) == ["purple elephant", "· · ·"]
+}
