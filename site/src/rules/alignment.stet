@@ -62,6 +62,7 @@ pub fn align(whisper: Whisper) -> Alignment {
 
     var row = List<Alignment>()
     for _ in 0..=whisper.heard.size {
+      // Each entry is the cheapest because all those that it builds on are.
       invariant is_cheapest_row(whisper, row, best.size)
 
       row.push(next_best(whisper, best, row))

@@ -37,6 +37,7 @@ pub fn distance(sense: Sense, a: [Char], b: [Char]) -> Int {
 
     var row: List<Int> = [(i + 1) * slip]
     for j in 0..b.size {
+      // This row takes in one more of `a` than the row above it.
       invariant every k in 0..row.size { row[k] == fewest_steps(sense, a, b, i + 1, k) }
 
       row.push(min(above[j] + sense.swap(a[i], b[j]), min(above[j + 1], row[j]) + slip))
