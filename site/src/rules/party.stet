@@ -1,4 +1,6 @@
 // The guests, in the order that the whisper reached them.
+must not panic
+
 import json { Json }
 import unicode
 
@@ -31,6 +33,9 @@ pub fn Party.new() -> Party { Party { guests: [] } }
 
 // Seats each name with its message, or gives none if there are too many.
 pub fn Party.seating(lines: [(Name, Message)]) -> Party? {
+  claim (result is none) == (lines.size > most_guests)
+  claim if result is some(seated) { seated.lines() == lines }
+
   var party = Party()
   for (name, message) in lines { _ = try party.add(name, message) }
   party
@@ -44,27 +49,63 @@ pub fn Party.is_full(self) -> Bool { @guests.size == most_guests }
 
 // Returns the new guest's id, or none if the table is full.
 pub fn Party.add(edit self, name: Name, message: Message) -> Int? {
+  claim (result is none) == (old @guests.size == most_guests)
+  claim if result is some(new_id) {
+    @guests == old @guests + [Guest { id: new_id, name, message }]
+  } else {
+    @guests == old @guests
+  }
+
   if @is_full() { return none }
-  id = (@guests.map(guest => guest.id).max() else 0) + 1
+  id = unused_id(@guests.map(guest => guest.id))
   @guests.push(Guest { id, name, message })
   id
+}
+
+// One more than the highest. A link can hold any ids, so if there's no such number, the lowest
+// that's free.
+fn unused_id(ids: [Int]) -> Int {
+  claim not ids.has(result)
+
+  if (ids.max() else 0).checked_add(1) is some(next) { return next }
+  for id in 1..=ids.size {
+    if not ids.has(id) { return id }
+  }
+
+  // The numbers that were tried account for all of the ids.
+  proof pigeonhole(range_list(1, ids.size + 1), id => id, ids)
+  ids.size + 1
 }
 
 // Each of these does nothing if the guest has gone, as they may have in another tab.
 
 pub fn Party.rename(edit self, id: Int, name: Name) {
+  claim @guests == (old @guests).map(it => if it.id == id { Guest { ..it, name } } else { it })
+
   if @position_of(id) is some(at) { @guests[at].name = name }
 }
 
 pub fn Party.retell(edit self, id: Int, message: Message) {
+  claim @guests == (old @guests).map(it => if it.id == id { Guest { ..it, message } } else { it })
+
   if @position_of(id) is some(at) { @guests[at].message = message }
 }
 
 pub fn Party.remove(edit self, id: Int) {
+  claim @guests == (old @guests).filter(it => it.id != id)
+
   if @position_of(id) is some(at) { _ = @guests.remove(at) }
 }
 
 pub fn Party.move(edit self, id: Int, to: Size) {
+  claim if (old @guests).find_where(it => it.id == id) is some(from) {
+    seat = min(to, old @guests.size - 1)
+    @guests.get(seat) == (old @guests)[from]
+      and @guests.without(seat) == (old @guests).without(from)
+  } else {
+    @guests == old @guests
+  }
+
   guest = @guests.remove(@position_of(id) else return)
   @guests.insert(min(to, @guests.size), guest)
 }

@@ -35,6 +35,56 @@ test "a link that was cut short changes nothing" {
   expect seated(friend)[0] == "Ada"
 }
 
+// Anyone can write a link by hand, so these hold what the page itself would never put in one.
+fn link_with(guests: [Text], scoring: Str = `{}`) -> Text {
+  text = `{"party":{"guests":[` + guests.join(",") + `]},"scoring":` + scoring + `}`
+  "/#{codec.base64_url(text)}"
+}
+
+fn guest_with(id: Int, name: Str = "Al", message: Str = "cat") -> Text {
+  "\{\"id\":{id},\"name\":\"{name}\",\"message\":\"{message}\"}"
+}
+
+test "guests can be added and put back, whatever ids a link gave the others" {
+  id = each(Int.max_value(), Int.max_value() - 1, 9_007_199_254_740_991, Int.min_value())
+  tab = open_tab(link_with([guest_with(1, name: "Ann"), guest_with(id, name: "Bo")]))
+  wait(100ms)
+  tab.click("Guests")
+  for name in ["Cy", "Di"] {
+    tab.click("Add a guest")
+    tab.type(css(".guests li:last-child input"), name)
+    tab.type("What {name} heard", "{name}'s bat")
+  }
+
+  tab.click("Remove Ann")
+  tab.click("Undo")
+  tab.reload()
+  expect seated(tab) == ["Ann", "Bo", "Cy", "Di"]
+  expect tab.texts(css(".bead text")) == ["cat", "cat", "Cy's", "bat", "Di's", "bat"]
+}
+
+test "a link whose game breaks a limit changes nothing" {
+  tab = open_tab(
+    each(
+      link_with([guest_with(1), guest_with(2), guest_with(1)]),
+      link_with(List.filled_by(13, id => guest_with(id))),
+      link_with([guest_with(1, name: "n".repeat(17))]),
+      link_with([guest_with(1, message: "m".repeat(141))]),
+      link_with([guest_with(1)], scoring: `{"letter":0}`),
+      link_with([guest_with(1)], scoring: `{"stray":10}`),
+    )
+  )
+  expect tab.is_visible("That link is damaged, so its game couldn't be opened.")
+  expect seated(tab)[0] == "Ada"
+}
+
+test "a link whose game is at every limit opens" {
+  guests = List.filled_by(12, id => guest_with(id, name: "n".repeat(16), message: "é".repeat(140)))
+  tab = open_tab(link_with(guests, scoring: `{"letter":1,"stray":9}`))
+  wait(100ms)
+  expect seated(tab) == List.filled(12, "n".repeat(16)) and beads_at(tab, 11) == ["é".repeat(140)]
+}
+
 test "an example replaces another at once, and asks once it has been edited" {
   tab = open_tab("/")
   tab.click("Play")
