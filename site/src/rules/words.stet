@@ -8,8 +8,6 @@ pub data Word { text: Text, letters: Letters, sounds: List<Sound> }
 
 type Letters = List<Char> where it.size > 0
 
-const punctuation = ".,;:!?¡¿…\"'“”„«»()[]—–。、！？".char_list()
-
 pub fn words_of(typed: Str) -> List<Word> {
   claim are_words_of(result, typed)
 
@@ -35,8 +33,17 @@ fn spelling_of(text: Str) -> Text {
 
 // Trims both ends, unless that would leave nothing.
 pub fn without_punctuation(text: Str) -> Text {
-  bare = unicode.trim_where(text, letter => punctuation.has(letter))
-  if bare.is_empty() { text } else { bare }
+  bare = unicode.trim_where(text, is_punctuation)
+  if bare.is_empty() { return text }
+
+  // A hyphen before a number is its minus sign.
+  if bare[0].is_digit() and text.contains("-{bare}") { "-{bare}" } else { bare }
+}
+
+// The punctuation of every script, apart from the marks that are read aloud, as in "5%".
+fn is_punctuation(mark: Char) -> Bool {
+  unicode.category(mark).label.starts_with("P")
+    and mark is not '#' | '%' | '&' | '@' | '§' | '‰' | '٪' | '％'
 }
 
 pub fn phrase(words: [Word]) -> Text { words.map(word => word.text).join(" ") }

@@ -8,10 +8,53 @@ test "a spelling leaves out capitals and the punctuation around a word" {
     ("3.5", "3.5"),
     ("$5", "$5"),
     ("...", "..."),
+    (":-)", ":-)"),
+    ("(-5)", "-5"),
+    ("(5-5)", "5-5"),
+    ("-well-known-", "well-known"),
+    ("Hawai‘i", "hawai'i"),
+    ("ÉCOLE", "école"),
+    ("ΟΔΟΣ!", "οδος"),
     ("cafe\u{301}", "café"),
     ("🐙", "🐙"),
   )
   expect words_of(typed).map(word => word.letters) == [spelling.char_list()]
+}
+
+const marks = """
+  . , ; : ! ? ¡ ¿ … ‽ " ' “ ” „ ‘ ’ ‚ « » ‹ › ( ) [ ] \{ } - – — _ * / 。 、 ， ！ ？ 「 」 ؟ ، ।
+  """
+
+test "each mark is free before and after a word, and counts inside one or alone" {
+  for mark in marks.words() {
+    for typed in ["{mark}what", "what{mark}", "{mark}{mark}What{mark}!"] {
+      expect spelling_of(typed) == "what"
+    }
+
+    expect spelling_of("wh{mark}at").char_count() == 5
+    expect spelling_of(mark).char_count() == 1
+  }
+}
+
+test "a mark that's read aloud is part of its word" {
+  for mark in "# % & @ § ‰ ٪ ％ $ € + °".words() {
+    expect spelling_of("({mark}5{mark})") == "{mark}5{mark}"
+  }
+}
+
+test "no letter or digit of any script is taken for punctuation" (letter: Char) {
+  expect not (unicode.is_word_char(letter) and is_punctuation(letter))
+}
+
+test "a word is sounded out without its capitals and punctuation" {
+  expect words_of("“Knight?”")[0].sounds == "nīt".char_list()
+}
+
+test "words are parted by every kind of space, and by nothing else" {
+  for space in [" ", "\t", "\n", "\r\n", "\u{a0}", "\u{2009}", "\u{3000}"] {
+    typed = ["", "Well,then", "—", "", "it’s-a", "猫が好き", ""].join(space)
+    expect words_of(typed).map(word => word.text) == ["Well,then", "—", "it’s-a", "猫が好き"]
+  }
 }
 
 test "any text has the words that were typed" (typed: Text) {
