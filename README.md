@@ -33,6 +33,8 @@ Everything else that you see is only tested: the guesses at sounds, the colors, 
 - Where several alignments cost the least, the same one is always chosen. Blame doesn't depend on which, but invention can.
 - A guest who has typed nothing is skipped, and the next is compared with the last who did.
 - Sounds are guessed from English spelling, with no dictionary. Other scripts are compared by their letters, and a sentence with no spaces is one word.
+- Close sounds are those of one family: the vowels; b p; d t; g k; f v th; s z sh ch j; m n ng; and l r w.
+- Punctuation is whatever Unicode calls so, except a minus sign and marks that are read aloud, such as % and &. A mark that stands alone between spaces is a word.
 
 ## Stet's parts
 

@@ -20,7 +20,25 @@ table family(sound: Sound) -> Sound {
   else                            => sound
 }
 
-pub fn are_close(a: Sound, b: Sound) -> Bool { family(a) == family(b) }
+pub fn are_close(a: Sound, b: Sound) -> Bool {
+  claim result == (a == b or are_kin(a, b))
+
+  family(a) == family(b)
+}
+
+// The families as README.md lists them. The claims about costs use this, and not the table.
+pub spec fn are_kin(a: Sound, b: Sound) -> Bool {
+  both_in(['a', 'e', 'i', 'o', 'u', 'ā', 'ē', 'ī', 'ō', 'ū'], a, b)
+    or both_in(['b', 'p'], a, b)
+    or both_in(['d', 't'], a, b)
+    or both_in(['g', 'k'], a, b)
+    or both_in(['f', 'v', 'θ'], a, b)
+    or both_in(['s', 'z', 'ʃ', 'č', 'j'], a, b)
+    or both_in(['m', 'n', 'ŋ'], a, b)
+    or both_in(['l', 'r', 'w'], a, b)
+}
+
+spec fn both_in(members: [Sound], a: Sound, b: Sound) -> Bool { members.has(a) and members.has(b) }
 
 // Common words that follow no rule, each with its sounds.
 const irregular_words = pairs("""
