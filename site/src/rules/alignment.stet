@@ -1,5 +1,5 @@
 // Lines up what one guest said with what the next one heard, as cheaply as the scoring allows.
-import ./scoring { Scoring }
+import ./scoring { Scoring, displayed_cost }
 import ./words { Word }
 
 // How many words a link takes from each version. If two tie, the earlier row wins.
@@ -13,6 +13,16 @@ pub table Shape | said: Size | heard: Size {
   three_to_one  | 3          | 1
 }
 
+// The Scoring tab allows these shapes and no others. If one were missing, the claims below would
+// only be about the alignments that do without it.
+claim every said in 0..=3 {
+  every heard in 0..=3 {
+    (said == 1 or heard == 1) == any shape: Shape { shape.said == said and shape.heard == heard }
+  }
+}
+
+claim every shape: Shape { shape.said <= 3 and shape.heard <= 3 }
+
 // Ties the words that were said, starting at `from`, to those that were heard, starting at `to`.
 pub data Link { shape: Shape, from: Size, to: Size }
 
@@ -23,7 +33,11 @@ pub fn Whisper.said_in(self, link: Link) -> [Word] { @said[link.from..link.from 
 
 pub fn Whisper.heard_in(self, link: Link) -> [Word] { @heard[link.to..link.to + link.shape.heard] }
 
-pub fn Whisper.cost(self, link: Link) -> Int { @scoring.cost(@said_in(link), @heard_in(link)) }
+pub fn Whisper.cost(self, link: Link) -> Int {
+  claim result == link_cost(self, link)
+
+  @scoring.cost(@said_in(link), @heard_in(link))
+}
 
 // The links use each of the first `said` and `heard` words exactly once, and in order.
 pub spec fn covers(links: [Link], said: Int, heard: Int) -> Bool {
@@ -34,7 +48,22 @@ pub spec fn covers(links: [Link], said: Int, heard: Int) -> Bool {
 }
 
 pub spec fn total_cost(whisper: Whisper, links: [Link]) -> Int {
-  links.sum(link => whisper.cost(link))
+  links.sum(link => link_cost(whisper, link))
+}
+
+pub spec fn fits(whisper: Whisper, link: Link) -> Bool {
+  link.from + link.shape.said <= whisper.said.size
+    and link.to + link.shape.heard <= whisper.heard.size
+}
+
+// A link that doesn't fit is in no alignment, so its cost doesn't matter.
+pub spec fn link_cost(whisper: Whisper, link: Link) -> Int {
+  opaque
+
+  if not fits(whisper, link) { return 0 }
+  said = whisper.said[link.from..link.from + link.shape.said]
+  heard = whisper.heard[link.to..link.to + link.shape.heard]
+  displayed_cost(whisper.scoring, said, heard)
 }
 
 pub data Alignment { links: List<Link> = [], cost: Int = 0 }

@@ -1,16 +1,16 @@
 // The two inductions behind the claims of `changes_in`. Nothing here runs.
-import ./alignment { Link, Whisper, covers, total_cost }
+import ./alignment { Link, Whisper, covers, link_cost, total_cost }
 import ./changes { Change, are_alike, blame }
-import ./scoring { is_same_word }
+import ./scoring { survives }
 
 pub spec fn describes(whisper: Whisper, link: Link, change: Change) -> Bool {
   change.link == link
     and change.said == whisper.said_in(link)
     and change.heard == whisper.heard_in(link)
-    and change.cost == whisper.cost(link)
+    and change.cost == link_cost(whisper, link)
     and change.cost >= 0
     and (change.fate == :kept) == (change.cost == 0)
-    and (change.fate == :kept) == is_same_word(change.said, change.heard)
+    and (change.fate == :kept) == survives(change.said, change.heard)
 }
 
 // Changes that describe an alignment's links have all of its words, and its cost.

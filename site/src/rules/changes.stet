@@ -1,7 +1,7 @@
 // Tells what happened to each word in one whisper, and what the listener is to blame for.
 import ./alignment { Link, Whisper, align, is_unbeaten }
 import ./change_proofs { describes, follow_links, word_for_word_is_free }
-import ./scoring { is_same_word }
+import ./scoring { displayed_cost, is_same_word }
 import ./words { Word }
 
 pub type Fate = kept | changed | split | joined | vanished | appeared
@@ -16,7 +16,7 @@ pub fn changes_in(whisper: Whisper) -> List<Change> {
 
   // Each is charged by the scoring, and no alignment would come to less.
   claim every change in result {
-    change.cost == whisper.scoring.cost(change.said, change.heard)
+    change.cost == displayed_cost(whisper.scoring, change.said, change.heard)
   }
 
   claim is_unbeaten(whisper, blame(result), whisper.said.size, whisper.heard.size)

@@ -1,6 +1,6 @@
 // What it costs to hear some words as others. The page shows these prices, and lets people set
 // them.
-import ./distance { distance }
+import ./distance { distance, fewest_steps }
 import ./words { Word }
 
 pub const highest_price = 9
@@ -8,6 +8,47 @@ pub const highest_price = 9
 pub type Price = Int where 1 <= it <= highest_price
 
 pub data Scoring { letter: Price = 1, sound: Price = 2, gap: Price = 4, stray: Price = 3 }
+
+// The Scoring tab, sentence by sentence. The claims about costs are all made in terms of this, so
+// it mustn't call the code below.
+pub spec fn displayed_cost(scoring: Scoring, said: [Word], heard: [Word]) -> Int {
+  letters_misheard(said, heard) * scoring.letter
+    + sound_steps(said, heard) * scoring.sound
+    + gaps_moved(said, heard) * scoring.gap
+    + stray_letters(said, heard) * scoring.stray
+}
+
+// "A word that survives is free."
+pub spec fn survives(said: [Word], heard: [Word]) -> Bool {
+  said is [word] and heard is [echo] and word.letters == echo.letters
+}
+
+spec fn is_misheard(said: [Word], heard: [Word]) -> Bool {
+  said.size > 0 and heard.size > 0 and not survives(said, heard)
+}
+
+// "For each letter swapped, added or dropped in a misheard word."
+spec fn letters_misheard(said: [Word], heard: [Word]) -> Int {
+  (a, b) = (said.flat_map(word => word.letters), heard.flat_map(word => word.letters))
+  if is_misheard(said, heard) { fewest_steps(:eye, a, b, a.size, b.size) } else { 0 }
+}
+
+// "Hearing a close sound is one step. Any other sound swapped, added or dropped is two."
+spec fn sound_steps(said: [Word], heard: [Word]) -> Int {
+  (a, b) = (said.flat_map(word => word.sounds), heard.flat_map(word => word.sounds))
+  if is_misheard(said, heard) { fewest_steps(:ear, a, b, a.size, b.size) } else { 0 }
+}
+
+// "For each space that opens in a split, or closes in a join."
+spec fn gaps_moved(said: [Word], heard: [Word]) -> Int {
+  if is_misheard(said, heard) { said.size + heard.size - 2 } else { 0 }
+}
+
+// "For each letter of a word that vanishes, or appears from nowhere."
+spec fn stray_letters(said: [Word], heard: [Word]) -> Int {
+  strays = if heard.size == 0 { said } else if said.size == 0 { heard } else { [] }
+  strays.flat_map(word => word.letters).size
+}
 
 // What there is to pay for, with a count for each price.
 pub data Bill {
@@ -32,10 +73,11 @@ pub fn bill(said: [Word], heard: [Word]) -> Bill {
 }
 
 pub fn Scoring.cost(self, said: [Word], heard: [Word]) -> Int {
+  claim result == displayed_cost(self, said, heard)
   claim result >= 0
 
   // Nothing is free but a word that stays as it was.
-  claim if said.size + heard.size > 0 { (result == 0) == is_same_word(said, heard) }
+  claim if said.size + heard.size > 0 { (result == 0) == survives(said, heard) }
 
   Bill { letters, sounds, gaps, strays } = bill(said, heard)
   letters * @letter + sounds * @sound + gaps * @gap + strays * @stray

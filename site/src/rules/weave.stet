@@ -3,7 +3,7 @@ import unicode
 import ./alignment { Whisper, is_unbeaten }
 import ./changes { Change, blame, changes_in, invention }
 import ./party { Guest }
-import ./scoring { Scoring }
+import ./scoring { Scoring, displayed_cost }
 import ./words { Word, are_words_of, words_of }
 
 // `changes` are the threads that arrive from the seat before, so the first seat has none.
@@ -33,7 +33,9 @@ spec fn is_woven(said: List<Word>, seat: Seat, scoring: Scoring) -> Bool {
   whisper = Whisper { said, heard: seat.words, scoring }
   seat.changes.flat_map(change => change.said) == said
     and seat.changes.flat_map(change => change.heard) == seat.words
-    and (every change in seat.changes { change.cost == scoring.cost(change.said, change.heard) })
+    and (every change in seat.changes {
+      change.cost == displayed_cost(scoring, change.said, change.heard)
+    })
     and is_unbeaten(whisper, blame(seat.changes), said.size, seat.words.size)
 }
 
