@@ -1,16 +1,12 @@
 // The two inductions behind the claims of `changes_in`. Nothing here runs.
 import ./alignment { Link, Whisper, covers, link_cost, total_cost }
-import ./changes { Change, are_alike, blame }
-import ./scoring { survives }
+import ./changes { Change, are_alike, cost_of_all }
 
 pub spec fn describes(whisper: Whisper, link: Link, change: Change) -> Bool {
   change.link == link
     and change.said == whisper.said_in(link)
     and change.heard == whisper.heard_in(link)
     and change.cost == link_cost(whisper, link)
-    and change.cost >= 0
-    and (change.fate == :kept) == (change.cost == 0)
-    and (change.fate == :kept) == survives(change.said, change.heard)
 }
 
 // Changes that describe an alignment's links have all of its words, and its cost.
@@ -26,7 +22,7 @@ pub proof fn follow_links(
   require every i in 0..links.size { describes(whisper, links[i], changes[i]) }
   claim changes.flat_map(change => change.said) == whisper.said[..said]
   claim changes.flat_map(change => change.heard) == whisper.heard[..heard]
-  claim blame(changes) == total_cost(whisper, links)
+  claim cost_of_all(changes) == total_cost(whisper, links)
   claim if changes.all(change => change.fate == :kept) {
     are_alike(whisper.said[..said], whisper.heard[..heard])
   }

@@ -1,13 +1,33 @@
 // Tells what happened to each word in one whisper, and what the listener is to blame for.
 import ./alignment { Link, Whisper, align, is_unbeaten }
 import ./change_proofs { describes, follow_links, word_for_word_is_free }
-import ./scoring { displayed_cost, is_same_word }
+import ./scoring { displayed_cost, is_same_word, survives }
 import ./words { Word }
 
 pub type Fate = kept | changed | split | joined | vanished | appeared
 
 // A link, along with the words at its two ends.
-pub data Change { link: Link, fate: Fate, said: List<Word>, heard: List<Word>, cost: Int }
+pub type Change {
+  pub readonly link: Link,
+  pub readonly fate: Fate,
+  pub readonly said: List<Word>,
+  pub readonly heard: List<Word>,
+  pub readonly cost: Int,
+}
+  claim @said.size == @link.shape.said and @heard.size == @link.shape.heard
+  claim deserves(@fate, @said, @heard)
+  claim @cost >= 0 and (@cost == 0) == (@fate == :kept)
+
+spec fn deserves(fate: Fate, said: [Word], heard: [Word]) -> Bool {
+  match fate {
+    :kept => survives(said, heard)
+    :changed => said.size == 1 and heard.size == 1 and not survives(said, heard)
+    :split => said.size == 1 and heard.size > 1
+    :joined => said.size > 1 and heard.size == 1
+    :vanished => said.size == 1 and heard.size == 0
+    :appeared => said.size == 0 and heard.size == 1
+  }
+}
 
 pub fn changes_in(whisper: Whisper) -> List<Change> {
   // Every word on each side is in exactly one change, and in order.
@@ -19,11 +39,11 @@ pub fn changes_in(whisper: Whisper) -> List<Change> {
     change.cost == displayed_cost(whisper.scoring, change.said, change.heard)
   }
 
-  claim is_unbeaten(whisper, blame(result), whisper.said.size, whisper.heard.size)
+  claim is_unbeaten(whisper, cost_of_all(result), whisper.said.size, whisper.heard.size)
 
   // A listener who got it right shows no changes and earns no blame, and nobody else escapes it.
   claim are_alike(whisper.said, whisper.heard) == result.all(change => change.fate == :kept)
-  claim are_alike(whisper.said, whisper.heard) == (blame(result) == 0)
+  claim are_alike(whisper.said, whisper.heard) == (cost_of_all(result) == 0)
 
   links = align(whisper).links
   changes = links.map(link => change_at(whisper, link))
@@ -54,11 +74,34 @@ fn fate_of(said: [Word], heard: [Word]) -> Fate {
   }
 }
 
-pub fn blame(changes: [Change]) -> Int { changes.sum(change => change.cost) }
+pub fn blame(changes: [Change]) -> Int {
+  claim result == cost_of_all(changes)
+
+  changes.sum(change => change.cost)
+}
 
 // Forgetting a word earns blame, but it takes no imagination.
 pub fn invention(changes: [Change]) -> Int {
+  claim result == cost_of_heard(changes)
+  claim result == cost_of_all(changes) - cost_of_lost(changes)
   claim if changes.all(change => change.fate == :kept) { result == 0 }
+  claim (result > 0) == any change in changes { is_new(change) }
 
   changes.sum(change => if change.fate is :kept | :vanished { 0 } else { change.cost })
+}
+
+pub spec fn cost_of_all(changes: [Change]) -> Int { changes.sum(change => change.cost) }
+
+spec fn cost_of_lost(changes: [Change]) -> Int {
+  changes.sum(change => if change.heard.is_empty() { change.cost } else { 0 })
+}
+
+// Invention, told by the words and not by the name of their fate.
+pub spec fn cost_of_heard(changes: [Change]) -> Int {
+  changes.sum(change => if change.heard.is_empty() { 0 } else { change.cost })
+}
+
+// The listener typed something here, and it isn't what was said.
+pub spec fn is_new(change: Change) -> Bool {
+  not change.heard.is_empty() and not survives(change.said, change.heard)
 }

@@ -1,7 +1,7 @@
 // Aligns every guest's version with the one before it, and finds who has earned the crown.
 import unicode
 import ./alignment { Whisper, is_unbeaten }
-import ./changes { Change, blame, changes_in, invention }
+import ./changes { Change, changes_in, cost_of_all, cost_of_heard, invention, is_new }
 import ./party { Guest }
 import ./scoring { Scoring, displayed_cost }
 import ./words { Word, are_words_of, words_of }
@@ -13,7 +13,7 @@ pub data Seat { guest: Guest, words: List<Word>, changes: List<Change> }
 pub fn has_typed(guest: Guest) -> Bool { not unicode.words(guest.message).is_empty() }
 
 pub fn weave(guests: [Guest], scoring: Scoring) -> List<Seat> {
-  claim result.map(seat => seat.guest) == guests.filter(has_typed)
+  claim result.map(seat => seat.guest) == guests.filter(it => unicode.words(it.message).size > 0)
   claim every seat in result { are_words_of(seat.words, seat.guest.message) }
   claim if result.size > 0 { result[0].changes.is_empty() }
   claim every at in 1..result.size { is_woven(result[at - 1].words, result[at], scoring) }
@@ -36,13 +36,13 @@ spec fn is_woven(said: List<Word>, seat: Seat, scoring: Scoring) -> Bool {
     and (every change in seat.changes {
       change.cost == displayed_cost(scoring, change.said, change.heard)
     })
-    and is_unbeaten(whisper, blame(seat.changes), said.size, seat.words.size)
+    and is_unbeaten(whisper, cost_of_all(seat.changes), said.size, seat.words.size)
 }
 
 spec fn is_blameless(seat: Seat) -> Bool {
   seat.changes.all(change => change.fate == :kept)
-    and blame(seat.changes) == 0
-    and invention(seat.changes) == 0
+    and cost_of_all(seat.changes) == 0
+    and cost_of_heard(seat.changes) == 0
 }
 
 fn first_seat(guest: Guest) -> Seat { Seat { guest, words: words_of(guest.message), changes: [] } }
@@ -62,9 +62,16 @@ pub fn crowned(seats: [Seat]) -> List<Size> {
     at < seats.size and not seats[at].changes.all(change => change.fate == :kept)
   }
 
+  // Nobody is crowned just for forgetting, or named twice.
+  claim every at in result {
+    any change in seats[at].changes { is_new(change) }
+  }
+
+  claim every i in 1..result.size { result[i - 1] < result[i] }
+
   claim every at in 0..seats.size {
-    score = invention(seats[at].changes)
-    result.has(at) == (score > 0 and every other in seats { invention(other.changes) <= score })
+    score = cost_of_heard(seats[at].changes)
+    result.has(at) == (score > 0 and every other in seats { cost_of_heard(other.changes) <= score })
   }
 
   scores = seats.map(seat => invention(seat.changes))

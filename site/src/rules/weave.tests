@@ -1,3 +1,4 @@
+import ./changes { blame }
 import ./helpers { seats_for }
 
 test "each version is aligned with the one before, and not with the first" {
@@ -13,6 +14,16 @@ test "a guest who hasn't typed is passed by" {
 test "the crown is for inventing, and not for forgetting" {
   expect crowned(seats_for(["the enormous cat", "the cat", "the bat"])) == [2]
   expect crowned(seats_for(["the enormous cat", "the cat"])).is_empty()
+}
+
+test "a change, a split, a join and a new word can each win the crown from a greater loss" {
+  heard = each("on to bats", "on to cat s", "onto cats", "on to cats now")
+  expect crowned(seats_for(["enormous on to cats", "on to cats", heard])) == [2]
+}
+
+test "several small inventions add up, and beat one that's larger than each" {
+  seats = seats_for(["cat sat", "bat mat", "bat mat now"])
+  expect seats.map(seat => invention(seat.changes)) == [0, 10, 9] and crowned(seats) == [1]
 }
 
 expect crowned(seats_for(["cat", "bat", "bat", "cat"])) == [1, 3]
