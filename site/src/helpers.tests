@@ -1,6 +1,7 @@
 import json
 import test_tabs { BrowserTab, css, open_blank_tab }
 import ./rules/party { Message, Name, Party }
+import ./rules/scoring { Scoring }
 import ./state/game { Game }
 
 const names: List<Name> = [
@@ -8,11 +9,11 @@ const names: List<Name> = [
 ]
 
 // Opens the page on a game in which Ann, Bo, Cy and so on typed these.
-pub fn open_game(messages: [Message]) -> BrowserTab {
+pub fn open_game(messages: [Message], scoring: Scoring = Scoring {}) -> BrowserTab {
   var party = Party()
   for at, message in messages { _ = party.add(names[at], message) }
   tab = open_blank_tab()
-  tab.store(:local, "game", json.encode(Game { party }))
+  tab.store(:local, "game", json.encode(Game { party, scoring }))
   tab.visit("/")
   tab
 }

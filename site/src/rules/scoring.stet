@@ -83,6 +83,39 @@ pub fn Scoring.cost(self, said: [Word], heard: [Word]) -> Int {
   letters * @letter + sounds * @sound + gaps * @gap + strays * @stray
 }
 
+// One line of a change's sum, such as "2 letters × 1".
+pub data Charge { count: Int, item: Item, price: Price }
+
+pub table Item | noun: Str {
+  letter       | "letter"
+  sound        | "sound step"
+  gap          | "gap"
+  stray        | "stray letter"
+}
+
+// The working that the Story shows beside a cost.
+pub fn Scoring.charges(self, said: [Word], heard: [Word]) -> List<Charge> {
+  claim result.sum(charge => charge.count * charge.price) == displayed_cost(self, said, heard)
+  claim every charge in result {
+    charge.count > 0 and match charge.item {
+      :letter => charge.count == letters_misheard(said, heard) and charge.price == @letter
+      :sound => charge.count == sound_steps(said, heard) and charge.price == @sound
+      :gap => charge.count == gaps_moved(said, heard) and charge.price == @gap
+      :stray => charge.count == stray_letters(said, heard) and charge.price == @stray
+    }
+  }
+
+  Bill { letters, sounds, gaps, strays } = bill(said, heard)
+  charges = [
+    Charge { count: letters, item: :letter, price: @letter },
+    Charge { count: sounds, item: :sound, price: @sound },
+    Charge { count: gaps, item: :gap, price: @gap },
+    Charge { count: strays, item: :stray, price: @stray },
+  ]
+
+  charges.filter(charge => charge.count > 0)
+}
+
 pub fn is_same_word(said: [Word], heard: [Word]) -> Bool {
   said.size == 1 and heard.size == 1 and said[0].letters == heard[0].letters
 }

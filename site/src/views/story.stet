@@ -1,6 +1,6 @@
 // Every version in order, with the changes at the chosen seat and what each of them cost.
 import /site/src/rules/changes { Change, blame }
-import /site/src/rules/scoring { Scoring, bill }
+import /site/src/rules/scoring { Scoring }
 import /site/src/rules/weave { Seat }
 import /site/src/rules/words { Word, phrase, without_punctuation }
 import /site/src/state/game
@@ -80,16 +80,7 @@ fn sounded_out(words: [Word]) -> Text {
 
 // Such as "2 letters × 1 + 1 gap × 4".
 fn itemized(change: Change, scoring: Scoring) -> Text {
-  counts = bill(change.said, change.heard)
-  items: List<(Int, Str, Int)> = [
-    (counts.letters, "letter", scoring.letter),
-    (counts.sounds, "sound step", scoring.sound),
-    (counts.gaps, "gap", scoring.gap),
-    (counts.strays, "stray letter", scoring.stray),
-  ]
-
-  items
-    .filter(((count, _, _)) => count > 0)
-    .map(((count, noun, price)) => "{count.with_noun(noun, "{noun}s")} × {price}")
+  scoring.charges(change.said, change.heard)
+    .map(it => "{it.count.with_noun(it.item.noun, "{it.item.noun}s")} × {it.price}")
     .join(" + ")
 }

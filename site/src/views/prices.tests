@@ -1,0 +1,142 @@
+// Holds the figures on the page to a slow model of the Scoring tab's words. All that the model
+// takes from the real code is the guess at how a word sounds.
+import test_tabs { BrowserTab, css }
+import /site/src/helpers { open_game }
+import /site/src/rules/party { Message }
+import /site/src/rules/sounds { sounds_of }
+
+with test_tabs
+
+// If these words change, so must the model below, and `displayed_cost` in rules/scoring.stet.
+test "the Scoring tab says what the claims take it to say, beside the right prices" {
+  tab = open_game(["cat"], scoring: Scoring { letter: 2, sound: 3, gap: 5, stray: 7 })
+  tab.click("Scoring")
+  expect tab.texts(css(".prices label > :not(input)")).chunks(3).map(row => row.join(": ")) == [
+    "Letter: 2: For each letter swapped, added or dropped in a misheard word.",
+    "Sound step: 3: Hearing a close sound, such as b for p or one vowel for another, is one step. Any other sound swapped, added or dropped is two.",
+    "Gap: 5: For each space that opens in a split, or closes in a join.",
+    "Stray letter: 7: For each letter of a word that vanishes, or appears from nowhere.",
+  ]
+  expect tab.texts(css(".prices p")) == [
+    "Each version is lined up with the one before it in the way that costs least at these prices. Words stay in order, and one can split into two or three, or be joined from as many.",
+    "A word that survives is free. So are capitals, and the punctuation around a word.",
+  ]
+}
+
+// The cheapest way from `a` to `b`, where a swap within one of `families` is one step.
+fn model_steps(a: [Char], b: [Char], slip: Int, families: [Str]) -> Int {
+  var steps = Map<(Int, Int), Int>()
+  for i in reverse 0..=a.size {
+    for j in reverse 0..=b.size {
+      var ways = List<Int>()
+      if i < a.size { ways.push(slip + steps[(i + 1, j)]) }
+      if j < b.size { ways.push(slip + steps[(i, j + 1)]) }
+      if i < a.size and j < b.size {
+        is_close = families.any(it => it.contains("{a[i]}") and it.contains("{b[j]}"))
+        ways.push(
+          steps[(i + 1, j + 1)] + if a[i] == b[j] { 0 } else if is_close { 1 } else { slip }
+        )
+      }
+
+      steps[(i, j)] = ways.min() else 0
+    }
+  }
+
+  steps[(0, 0)]
+}
+
+// Each count that's charged for, with its noun and its price.
+fn model_sum(said: [Str], heard: [Str], prices: Scoring) -> List<(Int, Text, Int)> {
+  (before, after) = (said.join("").char_list(), heard.join("").char_list())
+  if heard.is_empty() { return [(before.size, "stray letter", prices.stray)] }
+  if said.is_empty() { return [(after.size, "stray letter", prices.stray)] }
+
+  families = ["aeiouāēīōū", "bp", "dt", "gk", "fvθ", "szʃčj", "mnŋ", "lrw"]
+  (spoken, echoed) = (said.flat_map(it => sounds_of(it)), heard.flat_map(it => sounds_of(it)))
+  [
+    (model_steps(before, after, 1, []), "letter", prices.letter),
+    (model_steps(spoken, echoed, 2, families), "sound step", prices.sound),
+    ((said.size - heard.size).abs(), "gap", prices.gap),
+  ]
+}
+
+fn model_cost(said: [Str], heard: [Str], prices: Scoring) -> Int {
+  model_sum(said, heard, prices).sum(((count, _, price)) => count * price)
+}
+
+fn model_blame(said: [Str], heard: [Str], prices: Scoring) -> Int {
+  var costs = List<Int>()
+  for taken in 0..=min(3, said.size) {
+    for given in 0..=min(3, heard.size) {
+      if taken != 1 and given != 1 { continue }
+      rest = model_blame(said[taken..], heard[given..], prices)
+      costs.push(model_cost(said[..taken], heard[..given], prices) + rest)
+    }
+  }
+
+  costs.min() else 0
+}
+
+// Checks each change that the Story lists at the open seat, and returns their fates and costs.
+fn checked_changes(tab: BrowserTab, prices: Scoring) -> List<(Text, Int)> {
+  (sides, sums, costs) = (tab.texts(css(".what")), tab.texts(css(".sum")), tab.texts(css(".cost")))
+  var found = List<(Text, Int)>()
+  for i, fate in tab.texts(css(".fate")) {
+    (left, right) = sides[i].cut_text(" → ")
+    (before, after) = if fate == "appeared" { ("", left) } else { (left, right else "") }
+    (said, heard) = (before.words().list(), after.words().list())
+    working = model_sum(said, heard, prices)
+      .filter(((count, _, _)) => count > 0)
+      .map(((count, noun, price)) => "{count} {noun}{if count > 1 { "s" } else { "" }} × {price}")
+    cost = model_cost(said, heard, prices)
+    expect sums[i] == working.join(" + ") and costs[i] == "{cost}"
+    found.push((fate, cost))
+  }
+
+  found
+}
+
+fn check_figures(messages: [Message], prices: Scoring) {
+  tab = open_game(messages, scoring: prices)
+  names = tab.texts(css(".story .name"))
+  var rows = List<(Text, Int, Int)>()
+  for at in 1..messages.size {
+    tab.click(css("#retelling-{at} button"))
+    changes = checked_changes(tab, prices)
+    lowest = model_blame(messages[at - 1].words().list(), messages[at].words().list(), prices)
+    expect changes.sum(((_, cost)) => cost) == lowest
+    expect tab.texts(css(".open .blame"))
+      == [if lowest == 0 { "no blame" } else { "{lowest} blame" }]
+    lost = changes.sum(((fate, cost)) => if fate == "vanished" { cost } else { 0 })
+    rows.push((names[at], lowest, lowest - lost))
+  }
+
+  tab.click("Standings")
+  shown = tab.texts(css("tbody td")).chunks(4).map(cells => "{cells[0]} {cells[2]} {cells[3]}")
+  expect shown.sorted() == rows.map(row => "{row.0} {row.1} {row.2}").sorted()
+  winners = rows.filter(row => row.2 > 0 and rows.all(other => other.2 <= row.2))
+  expect tab.texts(css(".crowned")).sorted() == winners.map(row => row.0).sorted()
+}
+
+test "the figures for every kind of change are those that the Scoring tab describes" {
+  messages: List<Message> = [
+    "we get together", "we get to get her", "wet together", "old vet together", "old vet together",
+    "thin together", "fin",
+  ]
+  check_figures(messages, each(Scoring {}, Scoring { letter: 2, sound: 3, gap: 5, stray: 7 }))
+}
+
+// These run into each other in many ways.
+type Syllable = a | an | ice | nice | mice | fine | vine | to | do | get | her | together
+type Line = List<Syllable> where 1 <= it.size <= 4
+
+test "the figures of any game, at any prices, are those that the Scoring tab describes" (
+  a: Line,
+  b: Line,
+  c: Line,
+  d: Line,
+  prices: Scoring,
+) {
+  set_time_limit(120s)
+  check_figures([a, b, c, d].map(line => Message(line.map(it => it.name).join(" "))), prices)
+}
