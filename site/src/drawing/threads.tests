@@ -1,4 +1,6 @@
-import /site/src/rules/helpers { seats_for }
+import /site/src/rules/helpers { Line, message_of, seats_for }
+import /site/src/rules/weave { Seat }
+import ./beads { Bead }
 import ./dye { dye, gold, green }
 import ./loom { Layout }
 
@@ -32,4 +34,35 @@ test "a kept word is smooth, and a lost one frays before the next seat" {
   [lost, kept] = threads_between("old cat", "cat") else panic("there should be two threads")
   expect kept.fibers == "" and kept.start_hue == kept.end_hue
   expect lost.fibers != "" and lost.end.x < 95.0
+}
+
+// The positions of the beads that these points touch. Threads that meet at a word count once.
+fn beads_touched(points: [Point], loom: Loom, seats: [Seat], at: Int) -> List<Int> {
+  var touched = List<Int>()
+  for point in points {
+    for index, word in seats[at].words {
+      bead = loom.point(F64(at), Bead(loom, word.text, index, seats[at].words.size).across)
+      is_touched = bead.x.is_near(point.x, 0.01) and bead.y.is_near(point.y, 0.01)
+      if is_touched and touched.last() != index { touched.push(index) }
+    }
+  }
+
+  touched
+}
+
+type Lines = List<Line> where 2 <= it.size <= 12
+
+test "the threads between any two seats touch all of their beads, in order" (
+  lines: Lines,
+  layout: Layout,
+) {
+  seats = seats_for(lines.map(line => message_of(line)))
+  (loom, hues) = (Loom(layout, seats), dye(seats))
+  for at in 1..seats.size {
+    threads = threads_into(loom, at, seats[at].changes, hues[at - 1], hues[at])
+    expect beads_touched(threads.map(it => it.start), loom, seats, at - 1)
+      == List.filled_by(lines[at - 1].size, i => Int(i))
+    expect beads_touched(threads.map(it => it.end), loom, seats, at)
+      == List.filled_by(lines[at].size, i => Int(i))
+  }
 }

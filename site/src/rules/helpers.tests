@@ -7,3 +7,9 @@ pub fn seats_for(messages: [Message]) -> List<Seat> {
   for message in messages { _ = party.add("", message) }
   weave(party.guests, Scoring {})
 }
+
+// For generated games. These run into each other in many ways.
+pub type Syllable = a | an | ice | nice | mice | fine | vine | to | do | get | her | together
+pub type Line = List<Syllable> where 1 <= it.size <= 4
+
+pub fn message_of(line: Line) -> Message { line.map(it => it.name).join(" ") }

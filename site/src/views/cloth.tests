@@ -54,6 +54,26 @@ test "on the table, a thread is drawn between the two words that it ties" {
   expect (thread.y + thread.height).is_near(heard.y + heard.height / 2.0, 3.0)
 }
 
+test "in a real browser, the threads at later seats reach their words too" {
+  // The last word changes lanes at each seat, so its threads end at the corners of their boxes.
+  tab = open_game([
+    "we saw the old grey tabby cat",
+    "the old grey tabby bat",
+    "grey tabby hat",
+    "mat",
+  ])
+  tab.click(each("Table", "Unrolled"))
+  words = ["cat", "bat", "hat", "mat"].map(word => tab.bounding_box(css(".bead", text: word)))
+  (xs, ys) = (words.map(it => it.x + it.width / 2.0), words.map(it => it.y + it.height / 2.0))
+  for at in 1..4 {
+    thread = tab.bounding_box(css("[data-into='{at}'] [data-fate=changed] .under"))
+    expect thread.x.is_near(min(xs[at - 1], xs[at]), 3.0)
+    expect thread.y.is_near(min(ys[at - 1], ys[at]), 3.0)
+    expect (thread.x + thread.width).is_near(max(xs[at - 1], xs[at]), 3.0)
+    expect (thread.y + thread.height).is_near(max(ys[at - 1], ys[at]), 3.0)
+  }
+}
+
 test "unrolled, the seats run across and each one's words run down" {
   tab = open_game(["we advance", "we a dance"])
   tab.click("Unrolled")

@@ -21,6 +21,17 @@ test "choosing a seat turns it to the top, and morphs the sentence on the way" {
   expect tab.attribute(css(".turntable"), "transform") == "rotate(-270.00)"
 }
 
+test "between later seats, the morph is of their own two versions" {
+  tab = open_game(["the cat", "the bat", "the bit", "the big"])
+  tab.click("Turn to Cy")
+  wait(1s)
+  (button, leaves, arrives) = each(("Next seat", "t", "g"), ("Previous seat", "a", "i"))
+  tab.click(button)
+  wait(400ms)
+  expect tab.texts(css("[data-motion=leaves]")) == [leaves]
+  expect tab.texts(css("[data-motion=arrives]")) == [arrives]
+}
+
 test "the table turns to whoever is typing" {
   tab = open_guests(["cat", "", "hat"])
   tab.type("What Cy heard", "that")

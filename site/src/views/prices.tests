@@ -2,6 +2,7 @@
 // takes from the real code is the guess at how a word sounds.
 import test_tabs { BrowserTab, css }
 import /site/src/helpers { open_game }
+import /site/src/rules/helpers as games { Line, message_of }
 import /site/src/rules/party { Message }
 import /site/src/rules/sounds { sounds_of }
 
@@ -126,10 +127,6 @@ test "the figures for every kind of change are those that the Scoring tab descri
   check_figures(messages, each(Scoring {}, Scoring { letter: 2, sound: 3, gap: 5, stray: 7 }))
 }
 
-// These run into each other in many ways.
-type Syllable = a | an | ice | nice | mice | fine | vine | to | do | get | her | together
-type Line = List<Syllable> where 1 <= it.size <= 4
-
 test "the figures of any game, at any prices, are those that the Scoring tab describes" (
   a: Line,
   b: Line,
@@ -138,5 +135,5 @@ test "the figures of any game, at any prices, are those that the Scoring tab des
   prices: Scoring,
 ) {
   set_time_limit(120s)
-  check_figures([a, b, c, d].map(line => Message(line.map(it => it.name).join(" "))), prices)
+  check_figures([a, b, c, d].map(line => message_of(line)), prices)
 }
