@@ -1,6 +1,6 @@
 // Lines up what one guest said with what the next one heard, as cheaply as the scoring allows.
-import ./scoring { Scoring, displayed_cost }
-import ./words { Word }
+import ./scoring { Scoring, displayed_cost, highest_cost }
+import ./words { Word, Words }
 
 // How many words a link takes from each version. If two tie, the earlier row wins.
 pub table Shape | said: Size | heard: Size {
@@ -27,20 +27,36 @@ claim every shape: Shape { shape.said <= 3 and shape.heard <= 3 }
 pub data Link { shape: Shape, from: Size, to: Size }
 
 // One whisper, from a guest to their neighbor.
-pub data Whisper { said: List<Word>, heard: List<Word>, scoring: Scoring }
+pub data Whisper { said: Words, heard: Words, scoring: Scoring }
 
-pub fn Whisper.said_in(self, link: Link) -> [Word] { @said[link.from..link.from + link.shape.said] }
+pub fn Whisper.said_in(self, link: Link) -> [Word] {
+  proved require fits(self, link)
 
-pub fn Whisper.heard_in(self, link: Link) -> [Word] { @heard[link.to..link.to + link.shape.heard] }
+  @said[link.from..link.from + link.shape.said]
+}
+
+pub fn Whisper.heard_in(self, link: Link) -> [Word] {
+  proved require fits(self, link)
+
+  @heard[link.to..link.to + link.shape.heard]
+}
 
 pub fn Whisper.cost(self, link: Link) -> Int {
-  claim result == link_cost(self, link)
+  proved require fits(self, link)
+  claim result == link_cost(self, link) and 0 <= result <= highest_cost
 
   @scoring.cost(@said_in(link), @heard_in(link))
 }
 
 // The links use each of the first `said` and `heard` words exactly once, and in order.
 pub spec fn covers(links: [Link], said: Int, heard: Int) -> Bool {
+  claim if result { links.size <= said + heard }
+  claim if result {
+    every link in links {
+      link.from + link.shape.said <= said and link.to + link.shape.heard <= heard
+    }
+  }
+
   last = links.last() else return said == 0 and heard == 0
   last.from + last.shape.said == said
     and last.to + last.shape.heard == heard
@@ -78,6 +94,7 @@ pub spec fn is_unbeaten(whisper: Whisper, cost: Int, said: Int, heard: Int) -> B
 pub spec fn is_cheapest(whisper: Whisper, alignment: Alignment, said: Int, heard: Int) -> Bool {
   covers(alignment.links, said, heard)
     and alignment.cost == total_cost(whisper, alignment.links)
+    and 0 <= alignment.cost <= (said + heard) * highest_cost
     and is_unbeaten(whisper, alignment.cost, said, heard)
 }
 

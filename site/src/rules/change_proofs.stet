@@ -1,11 +1,12 @@
 // The two inductions behind the claims of `changes_in`. Nothing here runs.
-import ./alignment { Link, Whisper, covers, link_cost, total_cost }
+import ./alignment { Link, Whisper, covers, fits, link_cost, total_cost }
 import ./changes { Change, are_alike, cost_of_all }
 
 pub spec fn describes(whisper: Whisper, link: Link, change: Change) -> Bool {
   change.link == link
-    and change.said == whisper.said_in(link)
-    and change.heard == whisper.heard_in(link)
+    and fits(whisper, link)
+    and change.said == whisper.said[link.from..link.from + link.shape.said]
+    and change.heard == whisper.heard[link.to..link.to + link.shape.heard]
     and change.cost == link_cost(whisper, link)
 }
 

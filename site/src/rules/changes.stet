@@ -1,8 +1,8 @@
 // Tells what happened to each word in one whisper, and what the listener is to blame for.
-import ./alignment { Link, Whisper, align, is_unbeaten }
+import ./alignment { Link, Whisper, align, fits, is_unbeaten }
 import ./change_proofs { describes, follow_links, word_for_word_is_free }
-import ./scoring { displayed_cost, is_same_word, survives }
-import ./words { Word }
+import ./scoring { displayed_cost, highest_cost, is_same_word, survives }
+import ./words { Word, longest_run }
 
 pub type Fate = kept | changed | split | joined | vanished | appeared
 
@@ -16,7 +16,11 @@ pub type Change {
 }
   claim @said.size == @link.shape.said and @heard.size == @link.shape.heard
   claim deserves(@fate, @said, @heard)
-  claim @cost >= 0 and (@cost == 0) == (@fate == :kept)
+  claim 0 <= @cost <= highest_cost and (@cost == 0) == (@fate == :kept)
+
+const most_changes = 2 * longest_run
+
+pub type Changes = List<Change> where it.size <= most_changes
 
 spec fn deserves(fate: Fate, said: [Word], heard: [Word]) -> Bool {
   match fate {
@@ -29,7 +33,7 @@ spec fn deserves(fate: Fate, said: [Word], heard: [Word]) -> Bool {
   }
 }
 
-pub fn changes_in(whisper: Whisper) -> List<Change> {
+pub fn changes_in(whisper: Whisper) -> Changes {
   // Every word on each side is in exactly one change, and in order.
   claim result.flat_map(change => change.said) == whisper.said
   claim result.flat_map(change => change.heard) == whisper.heard
@@ -58,6 +62,7 @@ pub spec fn are_alike(said: [Word], heard: [Word]) -> Bool {
 }
 
 fn change_at(whisper: Whisper, link: Link) -> Change {
+  proved require fits(whisper, link)
   claim describes(whisper, link, result)
 
   (said, heard) = (whisper.said_in(link), whisper.heard_in(link))
@@ -75,6 +80,7 @@ fn fate_of(said: [Word], heard: [Word]) -> Fate {
 }
 
 pub fn blame(changes: [Change]) -> Int {
+  require changes.size <= most_changes
   claim result == cost_of_all(changes)
 
   changes.sum(change => change.cost)
@@ -82,6 +88,7 @@ pub fn blame(changes: [Change]) -> Int {
 
 // Forgetting a word earns blame, but it takes no imagination.
 pub fn invention(changes: [Change]) -> Int {
+  require changes.size <= most_changes
   claim result == cost_of_heard(changes)
   claim result == cost_of_all(changes) - cost_of_lost(changes)
   claim if changes.all(change => change.fate == :kept) { result == 0 }

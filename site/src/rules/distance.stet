@@ -26,7 +26,7 @@ spec fn steps_to_add_or_drop(sense: Sense) -> Int {
 // The fewest steps that turn the first `i` of `a` into the first `j` of `b`.
 pub spec fn fewest_steps(sense: Sense, a: [Char], b: [Char], i: Int, j: Int) -> Int {
   require 0 <= i <= a.size and 0 <= j <= b.size
-  claim result >= 0
+  claim 0 <= result <= 2 * (i + j)
   claim (result == 0) == (a[..i] == b[..j])
   decreases i + j
 

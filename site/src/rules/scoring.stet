@@ -1,9 +1,12 @@
 // What it costs to hear some words as others. The page shows these prices, and lets people set
 // them.
 import ./distance { distance, fewest_steps }
-import ./words { Word }
+import ./words { Word, longest_run }
 
 pub const highest_price = 9
+
+// No one change costs more. This is loose, since it's only for ruling out overflow.
+pub const highest_cost = 300 * longest_run
 
 pub type Price = Int where 1 <= it <= highest_price
 
@@ -59,6 +62,12 @@ pub data Bill {
 }
 
 pub fn bill(said: [Word], heard: [Word]) -> Bill {
+  spec most = (said.size + heard.size) * longest_run
+  claim result.letters == letters_misheard(said, heard) and 0 <= result.letters <= 2 * most
+  claim result.sounds == sound_steps(said, heard) and 0 <= result.sounds <= 2 * most
+  claim result.gaps == gaps_moved(said, heard)
+  claim result.strays == stray_letters(said, heard) and result.strays <= most
+
   if is_same_word(said, heard) { return Bill {} }
   (said_letters, heard_letters) = (letters_in(said), letters_in(heard))
   if said.is_empty() or heard.is_empty() {
@@ -73,8 +82,9 @@ pub fn bill(said: [Word], heard: [Word]) -> Bill {
 }
 
 pub fn Scoring.cost(self, said: [Word], heard: [Word]) -> Int {
+  require said.size <= 3 and heard.size <= 3
   claim result == displayed_cost(self, said, heard)
-  claim result >= 0
+  claim 0 <= result <= highest_cost
 
   // Nothing is free but a word that stays as it was.
   claim if said.size + heard.size > 0 { (result == 0) == survives(said, heard) }
@@ -120,6 +130,14 @@ pub fn is_same_word(said: [Word], heard: [Word]) -> Bool {
   said.size == 1 and heard.size == 1 and said[0].letters == heard[0].letters
 }
 
-pub fn letters_in(words: [Word]) -> List<Char> { words.flat_map(word => word.letters) }
+pub fn letters_in(words: [Word]) -> List<Char> {
+  claim result.size <= words.size * longest_run
 
-pub fn sounds_in(words: [Word]) -> List<Char> { words.flat_map(word => word.sounds) }
+  words.flat_map(word => word.letters)
+}
+
+pub fn sounds_in(words: [Word]) -> List<Char> {
+  claim result.size <= words.size * longest_run
+
+  words.flat_map(word => word.sounds)
+}

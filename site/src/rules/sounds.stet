@@ -97,6 +97,8 @@ fn without_marks(spelling: Str) -> Text {
 fn apply_rules(spelling: Str) -> Text {
   var rest = spelling, sounds = ""
   loop {
+    decreases rest.size
+
     if rule_for(rest) is some((letters, spoken)) {
       sounds.add(spoken)
       rest = rest[letters.size..]
@@ -107,6 +109,9 @@ fn apply_rules(spelling: Str) -> Text {
 }
 
 fn rule_for(rest: Str) -> (Text, Text)? {
+  // A rule for no letters would be applied forever.
+  claim if result is some(rule) { rule.0.size > 0 }
+
   for letters, spoken in spelling_rules {
     if rest.starts_with(letters) { return (letters, spoken) }
   }

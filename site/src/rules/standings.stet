@@ -21,6 +21,9 @@ pub fn standings(seats: [Seat]) -> List<Standing> {
       and row.invention == cost_of_heard(listener.changes)
   }
 
+  claim terminates
+  claim never panics
+
   var rows = List<Standing>()
   for at in 1..seats.size {
     changes = seats[at].changes

@@ -1,13 +1,13 @@
 // Aligns every guest's version with the one before it, and finds who has earned the crown.
 import unicode
 import ./alignment { Whisper, is_unbeaten }
-import ./changes { Change, changes_in, cost_of_all, cost_of_heard, invention, is_new }
+import ./changes { Changes, changes_in, cost_of_all, cost_of_heard, invention, is_new }
 import ./party { Guest }
 import ./scoring { Scoring, displayed_cost }
-import ./words { Word, are_words_of, words_of }
+import ./words { Words, are_words_of, impossible_size, words_of }
 
 // `changes` are the threads that arrive from the seat before, so the first seat has none.
-pub data Seat { guest: Guest, words: List<Word>, changes: List<Change> }
+pub data Seat { guest: Guest, words: Words, changes: Changes }
 
 // Someone who hasn't typed yet is passed by, so that their neighbor isn't blamed for every word.
 pub fn has_typed(guest: Guest) -> Bool { not unicode.words(guest.message).is_empty() }
@@ -21,6 +21,10 @@ pub fn weave(guests: [Guest], scoring: Scoring) -> List<Seat> {
     if result[at].guest.message == result[at - 1].guest.message { is_blameless(result[at]) }
   }
 
+  // The claims above are about calls that return, so this says that they do.
+  claim terminates
+  claim never panics except [impossible_size]
+
   seated = guests.filter(has_typed)
   List.filled_by(seated.size, at => {
     if at == 0 { first_seat(seated[0]) } else { next_seat(seated[at - 1], seated[at], scoring) }
@@ -29,7 +33,7 @@ pub fn weave(guests: [Guest], scoring: Scoring) -> List<Seat> {
 
 // The threads leave from exactly the words that were said, and arrive at exactly the seat's own.
 // They're charged by the scoring, and no other threads would cost less.
-spec fn is_woven(said: List<Word>, seat: Seat, scoring: Scoring) -> Bool {
+spec fn is_woven(said: Words, seat: Seat, scoring: Scoring) -> Bool {
   whisper = Whisper { said, heard: seat.words, scoring }
   seat.changes.flat_map(change => change.said) == said
     and seat.changes.flat_map(change => change.heard) == seat.words
@@ -73,6 +77,9 @@ pub fn crowned(seats: [Seat]) -> List<Size> {
     score = cost_of_heard(seats[at].changes)
     result.has(at) == (score > 0 and every other in seats { cost_of_heard(other.changes) <= score })
   }
+
+  claim terminates
+  claim never panics
 
   scores = seats.map(seat => invention(seat.changes))
   highest = scores.max() else 0

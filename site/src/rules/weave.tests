@@ -1,5 +1,6 @@
 import ./changes { blame }
 import ./helpers { seats_for }
+import ./party { Message }
 
 test "each version is aligned with the one before, and not with the first" {
   seats = seats_for(["cat", "bat", "bat", "cat"])
@@ -30,3 +31,13 @@ expect crowned(seats_for(["cat", "bat", "bat", "cat"])) == [1, 3]
 expect crowned(seats_for(["cat", "cat"])).is_empty()
 expect crowned(seats_for(["cat"])).is_empty()
 expect crowned([]).is_empty()
+
+test "a full table of the longest messages is woven" {
+  (said, heard, cost) = each(
+    ("a ".repeat(70), "b ".repeat(70), 70 * 5),
+    ("ab".repeat(70), "op".repeat(70), 140 * 3),
+    ("🐙".repeat(140), "🦇".repeat(140), 140 + 4),
+  )
+  seats = seats_for(List.filled_by(12, at => Message(if at % 2 == 0 { said } else { heard })))
+  expect seats[1..].all(seat => blame(seat.changes) == cost) and crowned(seats).size == 11
+}

@@ -4,14 +4,23 @@ import ./sounds { Sound, sounds_of }
 
 // `text` is exactly what was typed. `letters` leaves out capitals and the punctuation around the
 // word, since nobody can whisper those.
-pub data Word { text: Text, letters: Letters, sounds: List<Sound> }
+pub data Word { text: Text, letters: Letters, sounds: Sounds }
 
-type Letters = List<Char> where it.size > 0
+// A message of 140 characters has nowhere near this many words, letters or sounds. `unicode`
+// doesn't claim enough to prove that, so it's checked here. It's what keeps every cost from
+// overflowing.
+pub const longest_run = 1_000_000
 
-pub fn words_of(typed: Str) -> List<Word> {
+pub type Words = List<Word> where it.size <= longest_run
+type Letters = List<Char> where 0 < it.size <= longest_run
+type Sounds = List<Sound> where it.size <= longest_run
+
+pub fn impossible_size() -> never { panic("no message has so many parts, or an empty word") }
+
+pub fn words_of(typed: Str) -> Words {
   claim are_words_of(result, typed)
 
-  unicode.words(typed).map(word_from)
+  Words.of(unicode.words(typed).map(word_from)) else impossible_size()
 }
 
 // These are the words that were typed: all of them, in order, and character for character.
@@ -24,7 +33,11 @@ fn word_from(text: Str) -> Word {
   claim result.text == text
 
   spelling = spelling_of(text)
-  Word { text, letters: spelling.char_list(), sounds: sounds_of(spelling) }
+  Word {
+    text,
+    letters: Letters.of(spelling.char_list()) else impossible_size(),
+    sounds: Sounds.of(sounds_of(spelling)) else impossible_size(),
+  }
 }
 
 fn spelling_of(text: Str) -> Text {

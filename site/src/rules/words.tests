@@ -60,3 +60,14 @@ test "words are parted by every kind of space, and by nothing else" {
 test "any text has the words that were typed" (typed: Text) {
   expect phrase(words_of(typed)) == unicode.words(typed).join(" ")
 }
+
+// This is why `impossible_size` is never reached: no character grows much, or comes to nothing.
+test "every character of Unicode makes a word of a few letters and sounds" {
+  set_time_limit(120s)
+  plane = each(0..=16)
+  for code in plane * 0x10000..(plane + 1) * 0x10000 {
+    for word in words_of("{Char.of(code) else continue}") {
+      expect 1 <= word.letters.size <= 3 and word.sounds.size <= 5
+    }
+  }
+}
