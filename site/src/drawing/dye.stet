@@ -12,6 +12,12 @@ const teal = 185
 
 // For each seat, the hue of each of its words.
 pub fn dye(seats: [Seat]) -> List<List<Int>> {
+  claim result.size == seats.size
+  claim every at, seat in seats {
+    result[at].size
+      == if at == 0 { seat.words.size } else { seat.changes.flat_map(it => it.heard).size }
+  }
+
   var hues = List<List<Int>>()
   for seat in seats {
     row = if hues.last() is some(before) {

@@ -1,7 +1,8 @@
 // Turns the changes at a seat into threads: two twisted plies each, and any loose fibers.
 import math { pi }
-import /site/src/rules/changes { Change, Fate }
+import /site/src/rules/changes { Change, Fate, are_placed }
 import ./loom { Loom, Point }
+import ./thread_proofs { heard_ends, no_word, read_off, reads_every_word, said_ends }
 
 // `from` and `to` are the words that the thread ties, at the seat before and at its own.
 pub data Thread {
@@ -24,37 +25,59 @@ pub fn threads_into(
   before: [Int],
   after: [Int],
 ) -> List<Thread> {
+  // Reading along either end of the threads gives each of that seat's words once, in order.
+  claim if are_placed(changes, before.size, after.size) {
+    read_off(result.map(thread => thread.from else no_word)) == range_list(0, before.size)
+      and read_off(result.map(thread => thread.to else no_word)) == range_list(0, after.size)
+  }
+
+  // The threads tie just the words that the changes do.
+  claim result.map(thread => thread.from else no_word) == changes.flat_map(it => said_ends(it.link))
+  claim result.map(thread => thread.to else no_word) == changes.flat_map(it => heard_ends(it.link))
+
+  proof reads_every_word(changes, before.size, after.size)
   var threads = List<Thread>()
   for change in changes {
-    for (from, to) in ties(change) {
-      course = Course {
-        loom,
-        seat,
-        leaves: loom.across(lane(from, change.link.from), before.size),
-        arrives: loom.across(lane(to, change.link.to), after.size),
-      }
-
-      (first, last) = span(change.fate)
-      start_hue = if from is some(word) { before[word] } else { after[change.link.to] }
-      threads.push(Thread {
-        fate: change.fate,
-        from,
-        to,
-        start: course.point(first),
-        end: course.point(last),
-        start_hue,
-        end_hue: if to is some(word) { after[word] } else { start_hue },
-        plies: (course.ply(change, side: 1.0), course.ply(change, side: -1.0)),
-        fibers: course.fibers(change),
-      })
-    }
+    threads.append(threads_of(loom, seat, change, before, after))
   }
 
   threads
 }
 
+fn threads_of(loom: Loom, seat: Int, change: Change, before: [Int], after: [Int]) -> List<Thread> {
+  claim result.map(thread => thread.from else no_word) == said_ends(change.link)
+  claim result.map(thread => thread.to else no_word) == heard_ends(change.link)
+  claim every thread in result { thread.fate == change.fate }
+
+  ties(change).map(((from, to)) => {
+    course = Course {
+      loom,
+      seat,
+      leaves: loom.across(lane(from, change.link.from), before.size),
+      arrives: loom.across(lane(to, change.link.to), after.size),
+    }
+
+    (first, last) = span(change.fate)
+    start_hue = if from is some(word) { before[word] } else { after[change.link.to] }
+    Thread {
+      fate: change.fate,
+      from,
+      to,
+      start: course.point(first),
+      end: course.point(last),
+      start_hue,
+      end_hue: if to is some(word) { after[word] } else { start_hue },
+      plies: (course.ply(change, side: 1.0), course.ply(change, side: -1.0)),
+      fibers: course.fibers(change),
+    }
+  })
+}
+
 // Every word that was said is tied to every word that it was heard as.
 fn ties(change: Change) -> List<(Size?, Size?)> {
+  claim result.map(tie => tie.0 else no_word) == said_ends(change.link)
+  claim result.map(tie => tie.1 else no_word) == heard_ends(change.link)
+
   heard = ends(change.link.to, change.heard.size)
   ends(change.link.from, change.said.size).flat_map(from => heard.map(to => (from, to)))
 }

@@ -1,5 +1,5 @@
 // Tells what happened to each word in one whisper, and what the listener is to blame for.
-import ./alignment { Link, Whisper, align, fits, is_unbeaten }
+import ./alignment { Link, Whisper, align, covers, fits, is_unbeaten }
 import ./change_proofs { describes, follow_links, word_for_word_is_free }
 import ./scoring { displayed_cost, highest_cost, is_same_word, survives }
 import ./words { Word, longest_run }
@@ -37,6 +37,7 @@ pub fn changes_in(whisper: Whisper) -> Changes {
   // Every word on each side is in exactly one change, and in order.
   claim result.flat_map(change => change.said) == whisper.said
   claim result.flat_map(change => change.heard) == whisper.heard
+  claim are_placed(result, whisper.said.size, whisper.heard.size)
 
   // Each is charged by the scoring, and no alignment would come to less.
   claim every change in result {
@@ -51,9 +52,15 @@ pub fn changes_in(whisper: Whisper) -> Changes {
 
   links = align(whisper).links
   changes = links.map(link => change_at(whisper, link))
+  prove changes.map(change => change.link) == links
   proof follow_links(whisper, links, changes, whisper.said.size, whisper.heard.size)
   proof word_for_word_is_free(whisper, whisper.said.size)
   changes
+}
+
+// The links, by which threads are drawn, point at each word on each side once, and in order.
+pub spec fn are_placed(changes: [Change], said: Int, heard: Int) -> Bool {
+  covers(changes.map(change => change.link), said, heard)
 }
 
 // The two are the same words, apart from capitals and punctuation.

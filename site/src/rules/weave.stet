@@ -1,7 +1,7 @@
 // Aligns every guest's version with the one before it, and finds who has earned the crown.
 import unicode
 import ./alignment { Whisper, is_unbeaten }
-import ./changes { Changes, changes_in, cost_of_all, cost_of_heard, invention, is_new }
+import ./changes { Changes, are_placed, changes_in, cost_of_all, cost_of_heard, invention, is_new }
 import ./party { Guest }
 import ./scoring { Scoring, displayed_cost }
 import ./words { Words, are_words_of, impossible_size, words_of }
@@ -37,6 +37,7 @@ spec fn is_woven(said: Words, seat: Seat, scoring: Scoring) -> Bool {
   whisper = Whisper { said, heard: seat.words, scoring }
   seat.changes.flat_map(change => change.said) == said
     and seat.changes.flat_map(change => change.heard) == seat.words
+    and are_placed(seat.changes, said.size, seat.words.size)
     and (every change in seat.changes {
       change.cost == displayed_cost(scoring, change.said, change.heard)
     })
