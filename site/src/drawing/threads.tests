@@ -1,5 +1,7 @@
 import /site/src/rules/helpers { Line, message_of, seats_for }
-import /site/src/rules/weave { Seat }
+import /site/src/rules/party { Party }
+import /site/src/rules/scoring { Scoring }
+import /site/src/rules/weave { Seat, weave }
 import ./beads { Bead }
 import ./dye { dye, gold, green }
 import ./loom { Layout }
@@ -64,5 +66,20 @@ test "the threads between any two seats touch all of their beads, in order" (
       == List.filled_by(lines[at - 1].size, i => Int(i))
     expect beads_touched(threads.map(it => it.end), loom, seats, at)
       == List.filled_by(lines[at].size, i => Int(i))
+  }
+}
+
+test "any party that a link can hold is drawn with real numbers" (
+  party: Party,
+  scoring: Scoring,
+  layout: Layout,
+) {
+  seats = weave(party.guests, scoring)
+  (loom, hues) = (Loom(layout, seats), dye(seats))
+  for at in 1..seats.size {
+    for thread in threads_into(loom, at, seats[at].changes, hues[at - 1], hues[at]) {
+      paths = thread.plies.0 + thread.plies.1 + thread.fibers
+      expect paths.bytes.all(byte => byte is '0'..='9' | '.' | '-' | ' ' | 'M' | 'Q' | 'L')
+    }
   }
 }

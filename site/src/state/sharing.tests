@@ -85,6 +85,27 @@ test "a link whose game is at every limit opens" {
   expect seated(tab) == List.filled(12, "n".repeat(16)) and beads_at(tab, 11) == ["é".repeat(140)]
 }
 
+test "any game comes back from its link as it was" (shared: Game) {
+  expect game_in(codec.base64_url(json.encode(shared))) == shared
+}
+
+test "a link to a game with little or nothing in it can interrupt the show, and every tab copes" {
+  (messages, words) = each(
+    (List<Text>(), List<Text>()),
+    ([" ", ""], []),
+    (["alone"], ["alone"]),
+    (["'", "-"], ["'", "-"]),
+  )
+  tab = open_tab("/")
+  tab.set_frame_rate(4)
+  tab.click("Play")
+  wait(each(6s, 30s))
+  tab.visit(link_with(List.filled_by(messages.size, id => guest_with(id, message: messages[id]))))
+  wait(2s)
+  for panel in ["Guests", "Standings", "Scoring", "Story"] { tab.click(panel) }
+  expect tab.texts(css(".bead text")) == words and tab.texts(css(".story .words")) == words
+}
+
 test "an example replaces another at once, and asks once it has been edited" {
   tab = open_tab("/")
   tab.click("Play")
@@ -106,4 +127,15 @@ test "two tabs show the same game, even in the middle of a show" {
   second.click("Guests")
   second.click("Remove Ann")
   expect seated(first) == ["Bo", "Cy"] and first.texts(css(".sentence")) == ["bat"]
+}
+
+test "edits from two tabs are all kept, even if one hasn't yet heard of the other's" {
+  tab = open_game(["cat", "bat", "hat"])
+  tab.click("Guests")
+  var elsewhere = json.decode<Game>(tab.stored(:local, "game") else panic("nothing was saved"))
+  elsewhere.party.remove(1)
+  elsewhere.party.retell(3, "mat")
+  tab.store(:local, "game", json.encode(elsewhere), is_heard: false)
+  tab.type("What Bo heard", "rat")
+  expect seated(tab) == ["Bo", "Cy"] and tab.texts(css(".bead text")) == ["rat", "mat"]
 }

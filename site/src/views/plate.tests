@@ -90,6 +90,13 @@ test "the finale says who won and why, or why nobody did" {
   expect plate(tab) == finale
 }
 
+test "the finale names the winner's costliest invention, and not a costlier loss" {
+  tab = open_game(["enormous and cat and dog and pen", "and bat and frog and ten", "and bat"])
+  tab.click("Play")
+  wait(9s)
+  expect plate(tab) == "Bo: most inventive listener: dog → frog"
+}
+
 test "listeners who tie share the crown" {
   tab = open_game(["cat", "bat", "cat"])
   tab.click("Play")
