@@ -92,10 +92,13 @@ pub spec fn is_unbeaten(whisper: Whisper, cost: Int, said: Int, heard: Int) -> B
 }
 
 pub spec fn is_cheapest(whisper: Whisper, alignment: Alignment, said: Int, heard: Int) -> Bool {
+  is_priced(whisper, alignment, said, heard) and is_unbeaten(whisper, alignment.cost, said, heard)
+}
+
+spec fn is_priced(whisper: Whisper, alignment: Alignment, said: Int, heard: Int) -> Bool {
   covers(alignment.links, said, heard)
     and alignment.cost == total_cost(whisper, alignment.links)
     and 0 <= alignment.cost <= (said + heard) * highest_cost
-    and is_unbeaten(whisper, alignment.cost, said, heard)
 }
 
 pub fn align(whisper: Whisper) -> Alignment {
@@ -130,6 +133,14 @@ spec fn are_cheapest(whisper: Whisper, rows: [List<Alignment>]) -> Bool {
   }
 }
 
+// No alignment whose last link has this shape costs less than `cost`.
+spec fn is_unbeaten_by(whisper: Whisper, shape: Shape, cost: Int, said: Size, heard: Size) -> Bool {
+  require shape.said <= said and shape.heard <= heard
+
+  link = Link { shape, from: said - shape.said, to: heard - shape.heard }
+  is_unbeaten(whisper, cost - link_cost(whisper, link), link.from, link.to)
+}
+
 // The alignment that comes next in `row`. It tries each shape as the last link, after the best
 // alignment of the words before that.
 fn next_best(whisper: Whisper, above: [List<Alignment>], row: [Alignment]) -> Alignment {
@@ -139,7 +150,16 @@ fn next_best(whisper: Whisper, above: [List<Alignment>], row: [Alignment]) -> Al
 
   (said, heard) = (above.size, row.size)
   var best: Alignment? = none
-  for shape in Shape.all {
+  for tried, shape in Shape.all {
+    // The best so far is a real alignment, and none that ends in a shape that's been tried beats
+    // it.
+    invariant if best is some(found) { is_priced(whisper, found, said, heard) }
+    invariant every last in Shape.all[..tried] {
+      if last.said <= said and last.heard <= heard {
+        best is some(found) and is_unbeaten_by(whisper, last, found.cost, said, heard)
+      }
+    }
+
     if shape.said > said or shape.heard > heard { continue }
     link = Link { shape, from: said - shape.said, to: heard - shape.heard }
     start = if shape.said == 0 { row[link.to] } else { above[link.from][link.to] }
