@@ -18,14 +18,24 @@ In site/src, rules/ aligns the versions, drawing/ works out shapes and colors, s
 
 ## The rules
 
-These are proved for every input and every set of prices, in each call that returns. That the code never panics isn't proved.
+Each is proved for every game and every set of prices. Under it is where its proof stops.
 
-1. **A seat has exactly the words that its guest typed, in order.** So do the changes that arrive there, and those that leave. Words are what Stet's `unicode.words` finds between spaces. Drawing them as beads and threads is only tested.
-2. **No alignment costs less than the one that's found.** An alignment keeps the words in order, and each word is kept, changed, lost, added, split into two or three, or joined from two or three. Distances between spellings and between sounds are proved to be the fewest steps. That a change is charged as the Scoring tab describes, and that the sums on the page add up, is only tested.
-3. **Identical neighbors have no changes, and their listener has no blame.** Any listener whose words are spelled differently gets some. Leaving capitals and surrounding punctuation out of a spelling is only tested.
-4. **The crown goes to everyone who has the highest invention, if that's above zero.** It never goes to the first whisperer, or to someone who typed the same as their neighbor. What counts as invention is only tested.
+1. **A seat has exactly the words that its guest typed, in order.** The threads that arrive there are tied to all of those words, in order, and so are those that leave.
+   - Words are what Stet's `unicode.words` finds between spaces, which is only tested.
+   - That a thread is drawn to the very beads that it ties is only tested, at every seat and in both layouts.
+2. **No alignment costs less than the one that's found, by the Scoring tab's rules.** An alignment keeps the words in order, and each word is kept, changed, lost, added, split into two or three, or joined from two or three. Each change has the right one of those names. Its letters and sounds are charged for the fewest steps that any edits could take, with the close sounds that are listed below. The sum for each change adds up to its cost, and the costs add up to the listener's blame.
+   - The claims take the tab's rules from `displayed_cost` in rules/scoring.stet, which restates its sentences. A test fails if the tab's words change, and others hold the figures on the page to a separate model.
+   - Guessing a word's sounds is only tested, with an example for each spelling rule.
+3. **Identical neighbors have no changes, and their listener has no blame.** Any listener whose words are spelled differently gets some.
+   - Leaving capitals and surrounding punctuation out of a spelling is only tested.
+4. **The crown goes to everyone who has the highest invention, if that's above zero.** Invention is blame, less the cost of the words that were lost. The crown never goes to the first whisperer, to someone who typed the same as their neighbor, or to someone whose alignment shows only kept and lost words. The standings have those same figures.
+   - The deed that the finale names, and the count of words that made it all the way round, are only tested.
+5. **Adding, correcting, moving or removing a guest does just that,** and leaves the others as they were. A guest is refused only when all 12 seats are taken, and no two share an id.
+   - A link or a saved game is checked against those limits, and those on lengths and prices, whenever it's read.
 
-Everything else that you see is only tested: the guesses at sounds, the colors, the morph, the standings, the controls, saving and links.
+No edit to the guests can panic, whatever ids a link gave them. Weaving, crowning and the standings are proved to end, with no overflow or bad index. Weaving has one check left that's made on every call: that no spelling is empty, and that a message has at most a million words, and a word a million letters or sounds. A test tries that on every Unicode character.
+
+That the rest of the page never panics is only tested, so the claims about the threads and the Story's sums are about calls that return. No claim says what a view shows. That's only tested, as are the morph, tracing, the controls, saving, links and most of the colors.
 
 ## Choices that the brief left open
 
