@@ -2,10 +2,10 @@ import ./party { Message, Party }
 import ./scoring { Scoring }
 import ./weave { Seat, weave }
 
-pub fn seats_for(messages: [Message]) -> List<Seat> {
+pub fn seats_for(messages: [Message], scoring: Scoring = Scoring {}) -> List<Seat> {
   var party = Party()
   for message in messages { _ = party.add("", message) }
-  weave(party.guests, Scoring {})
+  weave(party.guests, scoring)
 }
 
 // For generated games. These run into each other in many ways.

@@ -17,6 +17,18 @@ test "the crown is for inventing, and not for forgetting" {
   expect crowned(seats_for(["the enormous cat", "the cat"])).is_empty()
 }
 
+test "forgetting wins nothing, even where it's cheapest to show it as a mishearing" {
+  expect crowned(seats_for(["we went to two parties", "we went to parties"])).is_empty()
+  expect crowned(seats_for(["I know no one", "I no one"])).is_empty()
+}
+
+test "a lost word isn't invention, even where it's cheapest to join it to its neighbor" {
+  messages: List<Message> = ["the enormous cat sat", "the cat mat", "the dog mat"]
+  seats = seats_for(messages, scoring: Scoring { stray: 6 })
+  expect seats[1].changes.any(change => change.fate == :joined)
+  expect invention(seats[1].changes) == 5 and crowned(seats) == [2]
+}
+
 test "a change, a split, a join and a new word can each win the crown from a greater loss" {
   heard = each("on to bats", "on to cat s", "onto cats", "on to cats now")
   expect crowned(seats_for(["enormous on to cats", "on to cats", heard])) == [2]
