@@ -2,6 +2,7 @@
 import unicode
 import ./alignment { Whisper, is_unbeaten }
 import ./changes { Changes, are_placed, changes_in, cost_of_all, cost_of_heard, invention, is_new }
+import ./forgetting { is_remnant }
 import ./party { Guest }
 import ./scoring { Scoring, displayed_cost }
 import ./words { Words, are_words_of, impossible_size, words_of }
@@ -97,6 +98,15 @@ pub proof fn the_innocent_are_never_crowned(guests: [Guest], scoring: Scoring) {
   claim if weave(guests, scoring) returns seats and crowned(seats) returns winners {
     every at in winners {
       at > 0 and seats[at].guest.message != seats[at - 1].guest.message
+    }
+  }
+}
+
+// Nor is anyone who only left words out, whatever the prices and however their threads run.
+pub proof fn the_forgetful_are_never_crowned(guests: [Guest], scoring: Scoring) {
+  claim if weave(guests, scoring) returns seats and crowned(seats) returns winners {
+    every at in winners {
+      at > 0 and not is_remnant(seats[at - 1].words, seats[at].words)
     }
   }
 }
