@@ -28,7 +28,7 @@ Each is proved for every game and every set of prices. Under it is where its pro
    - Guessing a word's sounds is only tested, with an example for each spelling rule.
 3. **Identical neighbors have no changes, and their listener has no blame.** Any listener whose words are spelled differently gets some.
    - Leaving capitals and surrounding punctuation out of a spelling is only tested.
-4. **The crown goes to everyone who has the highest invention, if that's above zero.** Invention is blame, less the cost of the words that were lost. The crown never goes to the first whisperer, to someone who typed the same as their neighbor, or to someone whose alignment shows only kept and lost words. The standings have those same figures.
+4. **The crown goes to everyone who has the highest invention, if that's above zero.** The crown never goes to the first whisperer, to someone who typed the same as their neighbor, or to someone who only left words out. The standings have those same figures.
    - The deed that the finale names, and the count of words that made it all the way round, are only tested.
 5. **Adding, correcting, moving or removing a guest does just that,** and leaves the others as they were. A guest is refused only when all 12 seats are taken, and no two share an id.
    - A link or a saved game is checked against those limits, and those on lengths and prices, whenever it's read.
@@ -39,7 +39,7 @@ That the rest of the page never panics is only tested, so the claims about the t
 
 ## Choices that the brief left open
 
-- **Blame** is the cost of a listener's alignment. **Invention** is that without the words they simply lost, so nobody is crowned for forgetting.
+- **Blame** is the cost of a listener's alignment. **Invention** is that without the words they simply lost, so nobody is crowned for forgetting. A join that leaves just one of its own words counts as a loss, and a listener who only left words out has no invention, however their threads run.
 - Where several alignments cost the least, the same one is always chosen. Blame doesn't depend on which, but invention can.
 - A guest who has typed nothing is skipped, and the next is compared with the last who did.
 - Sounds are guessed from English spelling, with no dictionary. Other scripts are compared by their letters, and a sentence with no spaces is one word.

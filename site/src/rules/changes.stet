@@ -1,6 +1,7 @@
 // Tells what happened to each word in one whisper, and what the listener is to blame for.
 import ./alignment { Link, Whisper, align, covers, fits, is_unbeaten }
 import ./change_proofs { describes, follow_links, word_for_word_is_free }
+import ./forgetting { is_remnant, only_forgot }
 import ./scoring { displayed_cost, highest_cost, is_same_word, survives }
 import ./words { Word, longest_run }
 
@@ -96,26 +97,35 @@ pub fn blame(changes: [Change]) -> Int {
 // Forgetting a word earns blame, but it takes no imagination.
 pub fn invention(changes: [Change]) -> Int {
   require changes.size <= most_changes
-  claim result == cost_of_heard(changes)
-  claim result == cost_of_all(changes) - cost_of_lost(changes)
+  claim result == cost_of_new(changes) and 0 <= result <= cost_of_all(changes)
   claim if changes.all(change => change.fate == :kept) { result == 0 }
-  claim (result > 0) == any change in changes { is_new(change) }
+  claim (result > 0) == (not is_all_forgetting(changes) and changes.any(is_new))
 
-  changes.sum(change => if change.fate is :kept | :vanished { 0 } else { change.cost })
+  if only_forgot(changes.flat_map(it => it.said), changes.flat_map(it => it.heard)) { return 0 }
+  changes.sum(change => if is_new(change) { change.cost } else { 0 })
 }
 
 pub spec fn cost_of_all(changes: [Change]) -> Int { changes.sum(change => change.cost) }
 
-spec fn cost_of_lost(changes: [Change]) -> Int {
-  changes.sum(change => if change.heard.is_empty() { change.cost } else { 0 })
+pub spec fn cost_of_new(changes: [Change]) -> Int {
+  if is_all_forgetting(changes) { 0 } else { changes.filter(is_new).sum(change => change.cost) }
 }
 
-// Invention, told by the words and not by the name of their fate.
-pub spec fn cost_of_heard(changes: [Change]) -> Int {
-  changes.sum(change => if change.heard.is_empty() { 0 } else { change.cost })
+spec fn is_all_forgetting(changes: [Change]) -> Bool {
+  is_remnant(changes.flat_map(change => change.said), changes.flat_map(change => change.heard))
 }
 
-// The listener typed something here, and it isn't what was said.
-pub spec fn is_new(change: Change) -> Bool {
-  not change.heard.is_empty() and not survives(change.said, change.heard)
+// The listener typed something here, and it isn't just one of the words that were said here.
+pub fn is_new(change: Change) -> Bool {
+  claim if change.fate is :kept | :vanished { not result }
+  claim if change.fate is :changed | :split | :appeared { result }
+  claim if change.fate == :joined {
+    result == every word in change.said { word.letters != change.heard[0].letters }
+  }
+
+  match change.heard {
+    [] => false
+    [heard] => change.said.all(said => said.letters != heard.letters)
+    else => true
+  }
 }

@@ -16,3 +16,26 @@ spec fn can_strike(said: [Word], heard: [Word], i: Int, j: Int) -> Bool {
   can_strike(said, heard, i - 1, j)
     or (said[i - 1].letters == heard[j - 1].letters and can_strike(said, heard, i - 1, j - 1))
 }
+
+pub fn only_forgot(said: [Word], heard: [Word]) -> Bool {
+  claim result == is_remnant(said, heard)
+
+  var unmatched = heard.size
+  for i in reverse 0..said.size {
+    invariant 0 <= unmatched <= heard.size
+    invariant can_strike(said, heard, i, unmatched) == is_remnant(said, heard)
+
+    proof can_strike_one_more(said, heard, i, unmatched)
+    if unmatched > 0 and said[i].letters == heard[unmatched - 1].letters { unmatched -= 1 }
+  }
+
+  unmatched == 0
+}
+
+// This is why it's safe to take the first match that's found.
+proof fn can_strike_one_more(said: [Word], heard: [Word], i: Int, j: Int) {
+  require 0 <= i <= said.size and 0 <= j <= heard.size
+  claim if j > 0 and can_strike(said, heard, i, j) { can_strike(said, heard, i, j - 1) }
+
+  if i > 0 { can_strike_one_more(said, heard, i - 1, j) }
+}

@@ -1,6 +1,6 @@
 // The figures for each listener.
 import fields
-import ./changes { blame, cost_of_all, cost_of_heard, invention }
+import ./changes { blame, cost_of_all, cost_of_new, invention }
 import ./scoring { survives }
 import ./weave { Seat }
 
@@ -18,7 +18,7 @@ pub fn standings(seats: [Seat]) -> List<Standing> {
       and row.given == seats[i].words.size
       and row.kept == listener.changes.count(change => survives(change.said, change.heard))
       and row.blame == cost_of_all(listener.changes)
-      and row.invention == cost_of_heard(listener.changes)
+      and row.invention == cost_of_new(listener.changes)
   }
 
   claim terminates

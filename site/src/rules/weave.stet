@@ -1,7 +1,7 @@
 // Aligns every guest's version with the one before it, and finds who has earned the crown.
 import unicode
 import ./alignment { Whisper, is_unbeaten }
-import ./changes { Changes, are_placed, changes_in, cost_of_all, cost_of_heard, invention, is_new }
+import ./changes { Changes, are_placed, changes_in, cost_of_all, cost_of_new, invention, is_new }
 import ./forgetting { is_remnant }
 import ./party { Guest }
 import ./scoring { Scoring, displayed_cost }
@@ -48,7 +48,7 @@ spec fn is_woven(said: Words, seat: Seat, scoring: Scoring) -> Bool {
 spec fn is_blameless(seat: Seat) -> Bool {
   seat.changes.all(change => change.fate == :kept)
     and cost_of_all(seat.changes) == 0
-    and cost_of_heard(seat.changes) == 0
+    and cost_of_new(seat.changes) == 0
 }
 
 fn first_seat(guest: Guest) -> Seat { Seat { guest, words: words_of(guest.message), changes: [] } }
@@ -76,8 +76,8 @@ pub fn crowned(seats: [Seat]) -> List<Size> {
   claim every i in 1..result.size { result[i - 1] < result[i] }
 
   claim every at in 0..seats.size {
-    score = cost_of_heard(seats[at].changes)
-    result.has(at) == (score > 0 and every other in seats { cost_of_heard(other.changes) <= score })
+    score = cost_of_new(seats[at].changes)
+    result.has(at) == (score > 0 and every other in seats { cost_of_new(other.changes) <= score })
   }
 
   claim terminates

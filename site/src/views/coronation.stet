@@ -1,5 +1,5 @@
 // The end of the show.
-import /site/src/rules/changes { Change, blame }
+import /site/src/rules/changes { Change, blame, is_new }
 import /site/src/rules/words { phrase, without_punctuation }
 import /site/src/state/game
 
@@ -27,7 +27,7 @@ pub view Coronation() {
 }
 
 fn boldest_deed(changes: [Change]) -> Text {
-  inventions = changes.filter(change => change.fate != :vanished)
+  inventions = changes.filter(is_new)
   deed = inventions.max_by(change => change.cost) else panic("a winner has invented something")
   said = without_punctuation(phrase(deed.said))
   heard = without_punctuation(phrase(deed.heard))

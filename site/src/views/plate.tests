@@ -1,6 +1,7 @@
 import test_tabs { BrowserTab, becomes_true, css, wait }
 import /site/src/helpers { open_game, open_guests }
 import /site/src/rules/party { Message }
+import /site/src/rules/scoring { Scoring }
 
 with test_tabs
 
@@ -95,6 +96,13 @@ test "the finale names the winner's costliest invention, and not a costlier loss
   tab.click("Play")
   wait(9s)
   expect plate(tab) == "Bo: most inventive listener: dog → frog"
+}
+
+test "the finale doesn't name a loss that's shown as a join" {
+  tab = open_game(["the enormous cat sat", "the cat mat"], scoring: Scoring { stray: 6 })
+  tab.click("Play")
+  wait(6s)
+  expect plate(tab) == "Bo: most inventive listener: sat → mat"
 }
 
 test "listeners who tie share the crown" {

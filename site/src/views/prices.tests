@@ -78,10 +78,17 @@ fn model_blame(said: [Str], heard: [Str], prices: Scoring) -> Int {
   costs.min() else 0
 }
 
-// Checks each change that the Story lists at the open seat, and returns their fates and costs.
-fn checked_changes(tab: BrowserTab, prices: Scoring) -> List<(Text, Int)> {
+// Whether striking out some of `said` can leave `heard`.
+fn model_is_loss(said: [Str], heard: [Str]) -> Bool {
+  if said.is_empty() or heard.is_empty() { return heard.is_empty() }
+  model_is_loss(said[1..], if said[0] == heard[0] { heard[1..] } else { heard })
+}
+
+// Checks each change that the Story lists at the open seat, and returns whether it's just a loss,
+// and its cost.
+fn checked_changes(tab: BrowserTab, prices: Scoring) -> List<(Bool, Int)> {
   (sides, sums, costs) = (tab.texts(css(".what")), tab.texts(css(".sum")), tab.texts(css(".cost")))
-  var found = List<(Text, Int)>()
+  var found = List<(Bool, Int)>()
   for i, fate in tab.texts(css(".fate")) {
     (left, right) = sides[i].cut_text(" → ")
     (before, after) = if fate == "appeared" { ("", left) } else { (left, right else "") }
@@ -91,7 +98,7 @@ fn checked_changes(tab: BrowserTab, prices: Scoring) -> List<(Text, Int)> {
       .map(((count, noun, price)) => "{count} {noun}{if count > 1 { "s" } else { "" }} × {price}")
     cost = model_cost(said, heard, prices)
     expect sums[i] == working.join(" + ") and costs[i] == "{cost}"
-    found.push((fate, cost))
+    found.push((model_is_loss(said, heard), cost))
   }
 
   found
@@ -104,12 +111,14 @@ fn check_figures(messages: [Message], prices: Scoring) {
   for at in 1..messages.size {
     tab.click(css("#retelling-{at} button"))
     changes = checked_changes(tab, prices)
-    lowest = model_blame(messages[at - 1].words().list(), messages[at].words().list(), prices)
+    (said, heard) = (messages[at - 1].words().list(), messages[at].words().list())
+    lowest = model_blame(said, heard, prices)
     expect changes.sum(((_, cost)) => cost) == lowest
     expect tab.texts(css(".open .blame"))
       == [if lowest == 0 { "no blame" } else { "{lowest} blame" }]
-    lost = changes.sum(((fate, cost)) => if fate == "vanished" { cost } else { 0 })
-    rows.push((names[at], lowest, lowest - lost))
+    lost = changes.sum(((is_loss, cost)) => if is_loss { cost } else { 0 })
+    rows.push((names[at], lowest, if model_is_loss(said, heard) { 0 } else { lowest - lost }))
+    expect model_is_loss(said, heard) or lost < lowest
   }
 
   tab.click("Standings")
