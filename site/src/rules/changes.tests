@@ -21,3 +21,13 @@ test "capitals and punctuation earn no blame" {
 }
 
 expect blame(changes_between("knight", "night")) == 1
+
+test "versions that look the same, or differ by a capital, earn no blame" {
+  (said, heard) = each(
+    ("I ❤ you", "I ❤\u{fe0f} you"),
+    ("hello!", "hello!\u{200e}"),
+    ("whisper", "whis\u{ad}per"),
+    ("iyi geceler", "İyi geceler"),
+  )
+  expect blame(changes_between(said, heard)) == 0
+}

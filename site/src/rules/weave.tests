@@ -12,6 +12,8 @@ test "a guest who hasn't typed is passed by" {
   expect seats.map(seat => (seat.guest.id, blame(seat.changes))) == [(2, 0), (4, 0)]
 }
 
+expect seats_for(["cat", "\u{200b}", "cat"]).size == 2
+
 test "the crown is for inventing, and not for forgetting" {
   expect crowned(seats_for(["the enormous cat", "the cat", "the bat"])) == [2]
   expect crowned(seats_for(["the enormous cat", "the cat"])).is_empty()
