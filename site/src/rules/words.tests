@@ -71,3 +71,23 @@ test "every character of Unicode makes a word of a few letters and sounds" {
     }
   }
 }
+
+fn characters_where(is_wanted: fn(Char) -> Bool) -> List<Char> {
+  List.filled_by(0x110000, code => code).filter_map(code => Char.of(code)).filter(is_wanted)
+}
+
+test "every capital of Unicode is free" {
+  for capital in characters_where(it => unicode.lower_char(it) != it) {
+    expect spelling_of("{capital}a") == spelling_of("{unicode.lower_char(capital)}a")
+  }
+}
+
+test "every invisible character is free, wherever it is in a word" {
+  for unseen in characters_where(unicode.is_default_ignorable) {
+    // Tags aren't seen themselves, but they tell one flag from another.
+    is_tag = unseen is '\u{e0020}'..='\u{e007f}'
+    for typed in ["{unseen}(what)", "wh{unseen}at", "what{unseen}!", "what!{unseen}"] {
+      expect (spelling_of(typed) == "what") == not is_tag
+    }
+  }
+}
