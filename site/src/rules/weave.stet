@@ -1,20 +1,19 @@
 // Aligns every guest's version with the one before it, and finds who has earned the crown.
-import unicode
 import ./alignment { Whisper, is_unbeaten }
 import ./changes { Changes, are_placed, changes_in, cost_of_all, cost_of_new, invention, is_new }
 import ./forgetting { is_remnant }
 import ./party { Guest }
 import ./scoring { Scoring, displayed_cost }
-import ./words { Words, are_words_of, impossible_size, words_of }
+import ./words { Words, are_words_of, has_words, impossible_size, words_of }
 
 // `changes` are the threads that arrive from the seat before, so the first seat has none.
 pub data Seat { guest: Guest, words: Words, changes: Changes }
 
 // Someone who hasn't typed yet is passed by, so that their neighbor isn't blamed for every word.
-pub fn has_typed(guest: Guest) -> Bool { not unicode.words(guest.message).is_empty() }
+pub fn has_typed(guest: Guest) -> Bool { has_words(guest.message) }
 
 pub fn weave(guests: [Guest], scoring: Scoring) -> List<Seat> {
-  claim result.map(seat => seat.guest) == guests.filter(it => unicode.words(it.message).size > 0)
+  claim result.map(seat => seat.guest) == guests.filter(it => has_words(it.message))
   claim every seat in result { are_words_of(seat.words, seat.guest.message) }
   claim if result.size > 0 { result[0].changes.is_empty() }
   claim every at in 1..result.size { is_woven(result[at - 1].words, result[at], scoring) }

@@ -2,8 +2,8 @@
 import unicode
 import ./sounds { Sound, sounds_of }
 
-// `text` is exactly what was typed. `letters` leaves out capitals and the punctuation around the
-// word, since nobody can whisper those.
+// `text` is exactly what was typed. `letters` leaves out capitals, invisible characters and the
+// punctuation around the word, since nobody can whisper those.
 pub data Word { text: Text, letters: Letters, sounds: Sounds }
 
 // A message of 140 characters has nowhere near this many words, letters or sounds. `unicode`
@@ -41,7 +41,25 @@ fn word_from(text: Str) -> Word {
 }
 
 fn spelling_of(text: Str) -> Text {
-  without_punctuation(unicode.nfc(unicode.lower(text)).replace("’", "'").replace("‘", "'"))
+  var seen = ""
+  for letter in text.chars {
+    if not is_invisible(letter) { seen.push_char(letter) }
+  }
+
+  if seen.is_empty() { return text }
+
+  // In lower case, İ is an i with a second dot.
+  lowered = unicode.lower(seen).replace("i\u{307}", "i")
+  without_punctuation(unicode.nfc(lowered).replace("’", "'").replace("‘", "'"))
+}
+
+// Keyboards and pastes slip these in. Tags are kept, since they tell one flag from another.
+fn is_invisible(letter: Char) -> Bool {
+  unicode.is_default_ignorable(letter) and letter is not '\u{e0020}'..='\u{e007f}'
+}
+
+pub fn has_words(typed: Str) -> Bool {
+  typed.char_list().any(letter => not letter.is_space() and not is_invisible(letter))
 }
 
 // Trims both ends, unless that would leave nothing.

@@ -89,5 +89,12 @@ test "every invisible character is free, wherever it is in a word" {
     for typed in ["{unseen}(what)", "wh{unseen}at", "what{unseen}!", "what!{unseen}"] {
       expect (spelling_of(typed) == "what") == not is_tag
     }
+
+    expect has_words(" {unseen} ") == is_tag
   }
+}
+
+test "any one character that can be seen makes a message" (letter: Char) {
+  if unicode.is_default_ignorable(letter) { return }
+  expect has_words("\u{200b} {letter}\n") == not unicode.words("{letter}").is_empty()
 }

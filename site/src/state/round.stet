@@ -1,7 +1,6 @@
 // A game that's still being typed in, as the device goes from guest to guest. It's saved apart from
 // the one on the table, so that a reload or a closed dialog neither loses it nor gives it away.
 import storage
-import unicode
 import /site/src/rules/party { Message, Name, Party, most_guests }
 import ./game { Game }
 import ./playback
@@ -10,8 +9,6 @@ live entered = storage.slot("round", Party())
 
 pub live names = @entered.value.guests.map(guest => guest.title())
 pub live is_last_seat = @names.size >= most_guests - 1
-
-pub fn has_words(message: Str) -> Bool { not unicode.trim(message).is_empty() }
 
 pub fn enter(name: Name, message: Message) {
   _ = @entered.change(party => party.add(name, message))

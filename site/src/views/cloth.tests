@@ -2,6 +2,7 @@ import test_tabs { BrowserTab, css, wait }
 import unicode
 import /site/src/helpers { beads_at, open_game }
 import /site/src/rules/party { Message }
+import /site/src/rules/words { has_words }
 
 with test_tabs
 
@@ -12,7 +13,7 @@ test "the words at every seat are those that were typed" (
 ) {
   set_time_limit(120s)
   tab = open_game([first, second, third])
-  versions = [first, second, third].filter(message => not unicode.trim(message).is_empty())
+  versions = [first, second, third].filter(message => has_words(message))
   for at, version in versions {
     expect beads_at(tab, at) == unicode.words(version).map(word => Text(word))
   }

@@ -3,8 +3,9 @@
 import icons { Icon }
 import widgets/dialog
 import /site/src/rules/party { Message, Name, longest_message, longest_name }
+import /site/src/rules/words { has_words }
 import /site/src/state/playback
-import /site/src/state/round { has_words }
+import /site/src/state/round
 import ./guests { LimitNotice }
 
 pub view NewGame() {
