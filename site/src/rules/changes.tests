@@ -31,3 +31,8 @@ test "versions that look the same, or differ by a capital, earn no blame" {
   )
   expect blame(changes_between(said, heard)) == 0
 }
+
+test "punctuation earns no blame when there's a space before it" {
+  (said, heard) = each(("quoi?", "quoi ?"), ("wait, what", "wait - what"), ("« oui »", "oui"))
+  expect blame(changes_between(said, heard)) == 0
+}
