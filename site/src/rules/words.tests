@@ -36,6 +36,24 @@ test "each mark is free before and after a word, and counts inside one or alone"
   }
 }
 
+// Up to two marks, each of which may have a space before it.
+type Marks = List<(u8, Bool)> where it.size <= 2
+
+test "no punctuation or spacing changes the words, and all of it is still shown" (
+  before: Marks,
+  between: Marks,
+  after: Marks,
+) {
+  all = marks.words().list()
+  [a, b, c] = [before, between, after].map(chosen => {
+    chosen.map(((n, is_spaced)) => "{if is_spaced { " " } else { "" }}{all[n % all.size]}").join("")
+  }) else panic("there are three places")
+
+  typed = "{a} wait{b} what{c}"
+  expect words_of(typed).map(word => word.letters) == ["wait".char_list(), "what".char_list()]
+  expect phrase(words_of(typed)) == typed.trim()
+}
+
 test "a mark that's read aloud is part of its word" {
   for mark in "# % & @ § ‰ ٪ ％ $ € + °".words() {
     expect spelling_of("({mark}5{mark})") == "{mark}5{mark}"
