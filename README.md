@@ -21,13 +21,13 @@ In site/src, rules/ aligns the versions, drawing/ works out shapes and colors, s
 Each is proved for every game and every set of prices. Under it is where its proof stops.
 
 1. **A seat has exactly the words that its guest typed, in order.** The threads that arrive there are tied to all of those words, in order, and so are those that leave.
-   - Words are what Stet's `unicode.words` finds between spaces, which is only tested.
+   - Words are what Stet's `unicode.words` finds between spaces, each with any punctuation that stands alone beside it. Finding the spaces, and telling which characters are punctuation or invisible, are only tested.
    - That a thread is drawn to the very beads that it ties is only tested, at every seat and in both layouts.
 2. **No alignment costs less than the one that's found, by the Scoring tab's rules.** An alignment keeps the words in order, and each word is kept, changed, lost, added, split into two or three, or joined from two or three. Each change has the right one of those names. Its letters and sounds are charged for the fewest steps that any edits could take, with the close sounds that are listed below. The sum for each change adds up to its cost, and the costs add up to the listener's blame.
    - The claims take the tab's rules from `displayed_cost` in rules/scoring.stet, which restates its sentences. A test fails if the tab's words change, and others hold the figures on the page to a separate model.
    - Guessing a word's sounds is only tested, with an example for each spelling rule.
 3. **Identical neighbors have no changes, and their listener has no blame.** Any listener whose words are spelled differently gets some.
-   - Leaving capitals and surrounding punctuation out of a spelling is only tested.
+   - Leaving capitals, invisible characters and surrounding punctuation out of a spelling is only tested.
 4. **The crown goes to everyone who has the highest invention, if that's above zero.** The crown never goes to the first whisperer, to someone who typed the same as their neighbor, or to someone who only left words out. The standings have those same figures.
    - The deed that the finale names, and the count of words that made it all the way round, are only tested.
 5. **Adding, correcting, moving or removing a guest does just that,** and leaves the others as they were. A guest is refused only when all 12 seats are taken, and no two share an id.
@@ -41,10 +41,10 @@ That the rest of the page never panics is only tested, so the claims about the t
 
 - **Blame** is the cost of a listener's alignment. **Invention** is that without the words they simply lost, so nobody is crowned for forgetting. A join that leaves just one of its own words counts as a loss, and a listener who only left words out has no invention, however their threads run.
 - Where several alignments cost the least, the same one is always chosen. Blame doesn't depend on which, but invention can.
-- A guest who has typed nothing is skipped, and the next is compared with the last who did.
+- A guest who has typed nothing that can be seen is skipped, and the next is compared with the last who did.
 - Sounds are guessed from English spelling, with no dictionary. Other scripts are compared by their letters, and a sentence with no spaces is one word.
 - Close sounds are those of one family: the vowels; b p; d t; g k; f v th; s z sh ch j; m n ng; and l r w.
-- Punctuation is whatever Unicode calls so, except a minus sign and marks that are read aloud, such as % and &. A mark that stands alone between spaces is a word.
+- Punctuation is whatever Unicode calls so, except a minus sign and marks that are read aloud, such as % and &. A mark that stands alone, as in "quoi ?", goes with the word before it, or else with the first. A message of nothing but marks is one word.
 
 ## Stet's parts
 

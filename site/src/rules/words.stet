@@ -20,13 +20,37 @@ pub fn impossible_size() -> never { panic("no message has so many parts, or an e
 pub fn words_of(typed: Str) -> Words {
   claim are_words_of(result, typed)
 
-  Words.of(unicode.words(typed).map(word_from)) else impossible_size()
+  groups = grouped(unicode.words(typed))
+  Words.of(groups.map(group => word_from(group.join(" ")))) else impossible_size()
 }
 
 // These are the words that were typed: all of them, in order, and character for character.
 pub spec fn are_words_of(words: [Word], typed: Str) -> Bool {
-  pieces = unicode.words(typed)
-  words.size == pieces.size and every i in 0..words.size { words[i].text == pieces[i] }
+  groups = grouped(unicode.words(typed))
+  words.size == groups.size and every i in 0..words.size { words[i].text == groups[i].join(" ") }
+}
+
+// Punctuation that stands alone, as in "quoi ?", goes with the word before it, or else the first.
+fn grouped(pieces: [Str]) -> List<List<Str>> {
+  claim result.flat_map(group => group) == pieces
+  claim if pieces.any(is_spoken) {
+    every group in result { group.count(is_spoken) == 1 }
+  }
+
+  var groups = List<List<Str>>(), group = List<Str>()
+  for piece in pieces {
+    if is_spoken(piece) and group.any(is_spoken) { groups.push(replace(edit group, [])) }
+    group.push(piece)
+  }
+
+  if not group.is_empty() { groups.push(group) }
+  groups
+}
+
+fn is_spoken(piece: Str) -> Bool { not piece.char_list().all(is_silent) }
+
+fn is_silent(letter: Char) -> Bool {
+  is_punctuation(letter) or is_invisible(letter) or letter == ' '
 }
 
 fn word_from(text: Str) -> Word {
@@ -64,7 +88,7 @@ pub fn has_words(typed: Str) -> Bool {
 
 // Trims both ends, unless that would leave nothing.
 pub fn without_punctuation(text: Str) -> Text {
-  bare = unicode.trim_where(text, is_punctuation)
+  bare = unicode.trim_where(text, is_silent)
   if bare.is_empty() { return text }
 
   // A hyphen before a number is its minus sign.

@@ -71,7 +71,7 @@ test "a word is sounded out without its capitals and punctuation" {
 test "words are parted by every kind of space, and by nothing else" {
   for space in [" ", "\t", "\n", "\r\n", "\u{a0}", "\u{2009}", "\u{3000}"] {
     typed = ["", "Well,then", "—", "", "it’s-a", "猫が好き", ""].join(space)
-    expect words_of(typed).map(word => word.text) == ["Well,then", "—", "it’s-a", "猫が好き"]
+    expect words_of(typed).map(word => word.text) == ["Well,then —", "it’s-a", "猫が好き"]
   }
 }
 
@@ -108,6 +108,7 @@ test "every invisible character is free, wherever it is in a word" {
       expect (spelling_of(typed) == "what") == not is_tag
     }
 
+    expect (words_of("what {unseen}").size == 2) == is_tag
     expect has_words(" {unseen} ") == is_tag
   }
 }

@@ -2,7 +2,7 @@ import test_tabs { BrowserTab, css, wait }
 import unicode
 import /site/src/helpers { beads_at, open_game }
 import /site/src/rules/party { Message }
-import /site/src/rules/words { has_words }
+import /site/src/rules/words { has_words, words_of }
 
 with test_tabs
 
@@ -15,7 +15,8 @@ test "the words at every seat are those that were typed" (
   tab = open_game([first, second, third])
   versions = [first, second, third].filter(message => has_words(message))
   for at, version in versions {
-    expect beads_at(tab, at) == unicode.words(version).map(word => Text(word))
+    expect beads_at(tab, at) == words_of(version).map(word => word.text)
+    expect beads_at(tab, at).join(" ") == unicode.words(version).join(" ")
   }
 }
 
