@@ -36,3 +36,8 @@ test "punctuation earns no blame when there's a space before it" {
   (said, heard) = each(("quoi?", "quoi ?"), ("wait, what", "wait - what"), ("« oui »", "oui"))
   expect blame(changes_between(said, heard)) == 0
 }
+
+test "a number that loses its point or its sign has changed" {
+  (said, heard) = each(("add .5 grams", "add 5 grams"), ("-$5", "$5"), ("–5 degrees", "5 degrees"))
+  expect blame(changes_between(said, heard)) > 0
+}
