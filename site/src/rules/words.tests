@@ -60,6 +60,17 @@ test "a mark that's read aloud is part of its word" {
   }
 }
 
+test "a number keeps its sign and its point, and nothing else that's before it" {
+  (sign, spelled) = each(("", ""), ("-", "-"), ("–", "-"), ("−", "-"))
+  number = each("5", "0.5", ".5", "$5", "€.50", "٥", "½")
+  for before in ["", "(", "“", "...", "- ", ". ", "—"] {
+    if before == "..." and sign == "" and number == ".5" { continue }  // That's just four dots.
+    expect spelling_of("{before}{sign}{number}.") == "{spelled}{number}"
+  }
+}
+
+expect spelling_of("--5") == "5" and spelling_of(".com") == "com"
+
 test "no letter or digit of any script is taken for punctuation" (letter: Char) {
   expect not (unicode.is_word_char(letter) and is_punctuation(letter))
 }
