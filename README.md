@@ -44,7 +44,7 @@ That the rest of the page never panics is only tested, so the claims about the t
 - A guest who has typed nothing that can be seen is skipped, and the next is compared with the last who did.
 - Sounds are guessed from English spelling, with no dictionary. Other scripts are compared by their letters, and a sentence with no spaces is one word.
 - Close sounds are those of one family: the vowels; b p; d t; g k; f v th; s z sh ch j; m n ng; and l r w.
-- Punctuation is whatever Unicode calls so, except a minus sign and marks that are read aloud, such as % and &. A mark that stands alone, as in "quoi ?", goes with the word before it, or else with the first. A message of nothing but marks is one word.
+- Punctuation is whatever Unicode calls so, except a number's minus sign and point, and marks that are read aloud, such as % and &. A mark that stands alone, as in "quoi ?", goes with the word before it, or else with the first. A message of nothing but marks is one word.
 
 ## Stet's parts
 

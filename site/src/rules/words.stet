@@ -74,7 +74,7 @@ fn spelling_of(text: Str) -> Text {
 
   // In lower case, İ is an i with a second dot.
   lowered = unicode.lower(seen).replace("i\u{307}", "i")
-  without_punctuation(unicode.nfc(lowered).replace("’", "'").replace("‘", "'"))
+  without_punctuation(unicode.nfc(lowered).replace("’", "'").replace("‘", "'").replace("−", "-"))
 }
 
 // Keyboards and pastes slip these in. Tags are kept, since they tell one flag from another.
@@ -90,9 +90,18 @@ pub fn has_words(typed: Str) -> Bool {
 pub fn without_punctuation(text: Str) -> Text {
   bare = unicode.trim_where(text, is_silent)
   if bare.is_empty() { return text }
+  if not is_number(bare) { return bare }
 
-  // A hyphen before a number is its minus sign.
-  if bare[0].is_digit() and text.contains("-{bare}") { "-{bare}" } else { bare }
+  // A number keeps its point and its minus sign, but two of either are an ellipsis or a dash.
+  lead = unicode.split_prefix_where(text, is_silent).0.replace("–", "-")
+  point = if lead.ends_with(".") and not lead.ends_with("..") { "." } else { "" }
+  sign = if lead.ends_with("-{point}") and not lead.ends_with("--{point}") { "-" } else { "" }
+  "{sign}{point}{bare}"
+}
+
+// It begins with a digit of any script, or with a currency's sign.
+fn is_number(word: Str) -> Bool {
+  word.char_list().first() is some(first) and unicode.category(first).label is "Nd" | "No" | "Sc"
 }
 
 // The punctuation of every script, apart from the marks that are read aloud, as in "5%".
