@@ -69,6 +69,28 @@ test "the twelfth guest ends the round" {
   expect seated(tab).size == 12 and seated(tab)[11] == "Guest 12" and tab.is_visible("Pause")
 }
 
+test "the twelfth guest doesn't end the round by pressing Enter after their name" {
+  tab = open_tab("/")
+  begin(tab)
+  for _ in 0..10 {
+    take_turn(tab, "", "purple")
+    tab.press("enter")
+  }
+
+  tab.type("Your name", "Last")
+  tab.press("enter")
+  expect seated(tab)[0] == "Ada" and tab.value("Your name") == "Last"
+}
+
+test "a turn that's half typed outlasts a reload" {
+  tab = open_tab("/")
+  begin(tab)
+  take_turn(tab, "Yan", "half a th")
+  tab.reload()
+  tab.click("Finish your game")
+  expect tab.value("Your name") == "Yan" and tab.value("What did you hear?") == "half a th"
+}
+
 test "a guest who left the last game can't be put back into the new one" {
   tab = open_guests(["cat", "bat"])
   tab.click("Remove Bo")
