@@ -91,6 +91,39 @@ test "a turn that's half typed outlasts a reload" {
   expect tab.value("Your name") == "Yan" and tab.value("What did you hear?") == "half a th"
 }
 
+type Slip = enter_too_soon | escape | reload | close_the_tab
+
+test "no slip loses a turn, at any seat" {
+  set_time_limit(120s)
+  slip = each(Slip.all)
+  var tab = open_tab("/")
+  tab.click("New game")
+  for seat in 0..12 {
+    (opener, field) = if seat == 0 {
+      ("New game", "What did you whisper?")
+    } else {
+      ("Finish your game", "What did you hear?")
+    }
+
+    tab.type("Your name", "G{seat}")
+    if slip == :enter_too_soon { tab.press("enter") }
+    tab.type(field, "w{seat}")
+    if slip == :escape { tab.press("escape") }
+    if slip == :reload { tab.reload() }
+    if slip == :close_the_tab {
+      tab.close()
+      tab = open_tab("/")
+    }
+
+    if slip != :enter_too_soon { tab.click(opener) }
+    tab.press_in(field, "enter")
+  }
+
+  tab.click("Turn to G0")
+  expect seated(tab) == List.filled_by(12, seat => "G{seat}")
+  expect tab.texts(css(".bead text")) == List.filled_by(12, seat => "w{seat}")
+}
+
 test "a guest who left the last game can't be put back into the new one" {
   tab = open_guests(["cat", "bat"])
   tab.click("Remove Bo")
