@@ -1,22 +1,42 @@
 // A game that's still being typed in, as the device goes from guest to guest. It's saved apart from
 // the one on the table, so that a reload or a closed dialog neither loses it nor gives it away.
+import json { Json }
 import storage
 import /site/src/rules/party { Message, Name, Party, most_guests }
+import /site/src/rules/words { has_words }
 import ./game { Game }
 import ./playback
 
-live entered = storage.slot("round", Party())
+// What the guest who has the device has typed, and not yet passed on.
+data Draft { name: Name = "", message: Message = "" }
+Draft is Json
 
+live entered = storage.slot("round", Party())
+live draft = storage.slot("draft", Draft {})
+
+pub live name = @draft.value.name
+pub live message = @draft.value.message
 pub live names = @entered.value.guests.map(guest => guest.title())
 pub live is_last_seat = @names.size >= most_guests - 1
 
-pub fn enter(name: Name, message: Message) {
-  _ = @entered.change(party => party.add(name, message))
+pub fn set_name(typed: Name) { @draft.change(it => it.name = typed) }
+
+pub fn set_message(typed: Message) { @draft.change(it => it.message = typed) }
+
+pub fn seal() {
+  turn = copy @draft.value
+  if has_words(turn.message) { _ = @entered.change(party => party.add(turn.name, turn.message)) }
+  @draft.set(Draft {})
 }
 
-pub fn start_over() { @entered.set(Party()) }
+pub fn start_over() {
+  @entered.set(Party())
+  @draft.set(Draft {})
+}
 
+// The last guest needn't pass the device on before the reveal.
 pub fn unveil() {
+  seal()
   game.replace_with(Game { party: @entered.value, scoring: game.scoring })
   start_over()
   playback.play_from_start()

@@ -10,8 +10,6 @@ import ./guests { LimitNotice }
 
 pub view NewGame() {
   var is_open = false
-  var name: Name = ""
-  var message: Message = ""
 
   // A show that ran on behind the dialog would rush the start of the next one.
   fn open() {
@@ -30,34 +28,19 @@ pub view NewGame() {
   </button>
   if @is_open {
     <dialog.Dialog aria-label="Take your turn" on.close={@is_open = false}>
-      <Turn
-        name={edit @name}
-        message={edit @message}
-        on.finish={unveil()}
-        on.close={@is_open = false}
-      />
+      <Turn on.finish={unveil()} on.close={@is_open = false}/>
     </dialog.Dialog>
   }
 }
 
-view Turn(edit name: Name, edit message: Message, on.finish, on.close) {
+view Turn(on.finish, on.close) {
   live is_first = round.names.is_empty()
-  live versions = round.names.size + (if has_words(@message) { 1 } else { 0 })
-
-  fn seal() {
-    if has_words(@message) { round.enter(@name, @message) }
-    (@name, @message) = ("", "")
-  }
+  live has_typed = has_words(round.message)
+  live versions = round.names.size + (if @has_typed { 1 } else { 0 })
 
   fn pass_on() {
-    seal()
+    round.seal()
     Window.focus("turn-name")
-  }
-
-  // The last guest needn't pass the device on before the reveal.
-  fn finish() {
-    seal()
-    on.finish()
   }
 
   fn start_over() {
@@ -70,11 +53,10 @@ view Turn(edit name: Name, edit message: Message, on.finish, on.close) {
     }
 
     round.start_over()
-    (@name, @message) = ("", "")
     Window.focus("turn-name")
   }
 
-  <form on.submit={if round.is_last_seat { finish() } else { pass_on() }}>
+  <form on.submit={if round.is_last_seat { on.finish() } else { pass_on() }}>
     <header>
       <h2>
         if round.names.last() is some(previous) {
@@ -101,25 +83,32 @@ view Turn(edit name: Name, edit message: Message, on.finish, on.close) {
         autofocus
         autocomplete="off"
         maxlength={longest_name}
-        value={edit @name}
+        value={Text(round.name)}
+        on.input={round.set_name(Name.of(value) else return)}
       />
     </label>
     <label>
       if @is_first { "What did you whisper?" } else { "What did you hear?" }
-      <input autocomplete="off" maxlength={longest_message} value={edit @message}/>
+      <input
+        autocomplete="off"
+        maxlength={longest_message}
+        value={Text(round.message)}
+        on.input={round.set_message(Message.of(value) else return)}
+      />
     </label>
-    <LimitNotice message={@message}/>
+    <LimitNotice message={round.message}/>
     <footer>
       if not @is_first {
         <button type="button" class="ghost" on.click={await start_over()}>"Start over"</button>
       }
-      if round.is_last_seat {
+      // Enter presses the primary button, so that can't be the reveal until they've typed.
+      if round.is_last_seat and @has_typed {
         <button class="primary">"Reveal the threads"</button>
       } else {
-        <button type="button" disabled={@versions < 2} on.click={finish()}>
+        <button type="button" disabled={@versions < 2} on.click={on.finish()}>
           "Reveal the threads"
         </button>
-        <button class="primary" disabled={not has_words(@message)}>"Pass it on"</button>
+        <button class="primary" disabled={not @has_typed}>"Pass it on"</button>
       }
     </footer>
   </form>
