@@ -143,3 +143,18 @@ test "a game that's begun in the middle of a show is still revealed from its sta
   tab.click("Reveal the threads")
   expect tab.texts(css(".story .words")) == ["purple elephant", "· · ·"]
 }
+
+test "the reveal asks before it replaces a game that was typed, and Cancel keeps both" {
+  tab = open_guests(["cat", "bat"])
+  begin(tab)
+  take_turn(tab, "Yan", "purple")
+  tab.click("Reveal the threads")
+  expect seated(tab) == ["Ann", "Bo"]
+  tab.click("Cancel")
+  tab.click("Close")
+  expect seated(tab) == ["Ann", "Bo"]
+  tab.click("Finish your game")
+  tab.click("Reveal the threads")
+  tab.click("Replace")
+  expect seated(tab) == ["Zed", "Yan"] and tab.is_visible("Pause")
+}
