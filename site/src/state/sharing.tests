@@ -1,5 +1,7 @@
 import test_tabs { css, open_tab, wait }
 import /site/src/helpers { beads_at, open_game, seated }
+import /site/src/rules/party { Party }
+import /site/src/rules/scoring { Scoring }
 
 with test_tabs
 
@@ -118,6 +120,40 @@ test "an example replaces another at once, and asks once it has been edited" {
   tab.click("The shopping list")
   tab.click("Cancel")
   expect beads_at(tab, 1) == ["something", "else"]
+}
+
+type Work = nothing | words | names_alone | prices | words_in_another_tab
+type Arrival = example | link | new_game
+
+test "whatever would erase someone's work asks first, and nothing else does" {
+  (work, arrival) = (each(Work.all), each(Arrival.all))
+  tab = open_tab("/")
+  own = Party.seating([("Ann", if work == :names_alone { "" } else { "cat" })]) else panic("full")
+  saved = json.encode(match work {
+    :nothing => Game { party: Sample.beach.party() }
+    :prices => Game { party: Sample.beach.party(), scoring: Scoring { gap: 7 } }
+    else => Game { party: own }
+  })
+
+  tab.store(:local, "game", saved, is_heard: work != :words_in_another_tab)
+  match arrival {
+    :example => for button in ["Examples", "The shopping list"] { tab.click(button) }
+    :link => tab.visit(link_with([guest_with(1)]))
+    :new_game => {
+      tab.store(:local, "round", json.encode(Sample.shopping.party()))
+      for button in ["Finish your game", "Reveal the threads"] { tab.click(button) }
+    }
+  }
+
+  wait(100ms)
+
+  // Only a link brings prices of its own.
+  if work == :nothing or (work == :prices and arrival != :link) {
+    expect seated(tab)[0] == if arrival == :link { "Al" } else { "Nia" }
+  } else {
+    tab.click("Cancel")
+    expect tab.stored(:local, "game") == saved
+  }
 }
 
 test "two tabs show the same game, even in the middle of a show" {
