@@ -2,11 +2,11 @@
 
 A page for the end of a whispering game. Each guest types what they thought they heard, and the page weaves the words round a table as threads. A thread stays gold until it's misheard, forks when a word splits, frays when one vanishes, and starts from a green spark when one appears from nowhere.
 
-- **New game** goes from hand to hand, so that everyone types in secret. It seats 12 guests, with 140 characters each. Its reveal replaces the game on the table.
+- **New game** goes from hand to hand, so that everyone types in secret. It seats 12 guests, with 140 characters each. A round outlasts a reload, even in the middle of a turn.
 - **Play** turns the table, morphs the sentence from seat to seat, and crowns the most inventive listener.
 - Point at a word, or click it, to follow its thread. Choose a guest to see each of their changes and its cost. **Unrolled** lays the threads flat, which suits a phone or a long sentence.
 - The tabs let you correct and reorder the guests, compare them, and set the scoring's prices.
-- The game is saved in your browser, and **Copy link** puts all of it in a link. Nothing is sent to a server.
+- The game is saved in your browser, and **Copy link** puts all of it in a link. Nothing is sent to a server. A reveal, an example or a link asks before it erases any names, words or prices of yours.
 
 It's written in Stet, whose pages are experimental, and it has only been tried in Chromium.
 

@@ -1,6 +1,7 @@
 // The party and its scoring, which are saved in the browser, and all that follows from them.
 import json { Json }
 import storage
+import widgets/dialog
 import widgets/toasts
 import /site/src/drawing/dye { dye }
 import /site/src/rules/party { Message, Name, Party }
@@ -19,10 +20,28 @@ pub live seats = weave(@party.guests, @scoring)
 pub live hues = dye(@seats)
 pub live winners = crowned(@seats)
 
-pub fn replace_with(next: Game) {
+// The one way to replace the game. It asks first if that would erase something that people made,
+// and returns false if they decline.
+pub fn offer(next: Game) -> Bool {
+  @saved.read_again()
+  if would_erase_work(@saved.value, next) {
+    detail = "This can't be undone. To keep it as it is, cancel and copy its link first."
+    if not await dialog.confirm("Replace the game on the table?", detail, accept: "Replace") {
+      return false
+    }
+  }
+
   // A guest who left the old game mustn't be put back into this one.
   remove_guest.stop()
   @saved.set(next)
+  true
+}
+
+fn would_erase_work(current: Game, next: Game) -> Bool {
+  is_typed = current.party.guests.any(guest => guest.name != "" or guest.message != "")
+    and Sample.all.all(sample => sample.party() != current.party)
+  (is_typed and next.party != current.party)
+    or (current.scoring != Scoring {} and next.scoring != current.scoring)
 }
 
 pub fn set_scoring(prices: Scoring) { @saved.change(game => game.scoring = prices) }

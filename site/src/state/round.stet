@@ -34,10 +34,14 @@ pub fn start_over() {
   @draft.set(Draft {})
 }
 
-// The last guest needn't pass the device on before the reveal.
-pub fn unveil() {
-  seal()
-  game.replace_with(Game { party: @entered.value, scoring: game.scoring })
+// The last guest needn't pass the device on before the reveal. If they keep the game on the table,
+// this returns false and leaves the round as it was.
+pub fn unveil() -> Bool {
+  @entered.read_again()
+  var party = copy @entered.value
+  if has_words(@message) { _ = party.add(@name, @message) }
+  if not await game.offer(Game { party, scoring: game.scoring }) { return false }
   start_over()
   playback.play_from_start()
+  true
 }

@@ -3,7 +3,6 @@ import browser
 import codec
 import json
 import router
-import widgets/dialog
 import widgets/toasts
 import /site/src/rules/samples { Sample }
 import ./game { Game }
@@ -32,7 +31,7 @@ task open_link {
   if game_in(fragment) is some(shared) {
     // A change of address declines any open question, so let this one finish before asking.
     _ = await Window.next_frame()
-    await offer(shared)
+    await open(shared)
   } else {
     toasts.show("That link is damaged, so its game couldn't be opened.", kind: :error)
   }
@@ -49,20 +48,9 @@ fn game_in(fragment: Str) -> Game? {
 pub action open_sample(sample: Sample) {
   skip if running
 
-  await offer(Game { party: sample.party(), scoring: game.scoring })
+  await open(Game { party: sample.party(), scoring: game.scoring })
 }
 
-// Asks first if that would erase something that people typed.
-fn offer(next: Game) {
-  is_own_work = not game.seats.is_empty() and Sample.all.all(sample => sample.party() != game.party)
-  if is_own_work and next.party != game.party {
-    detail =
-      "Its guests and their words will be cleared. To keep them, cancel and copy its link first."
-    if not await dialog.confirm("Replace the game on the table?", detail, accept: "Replace") {
-      return
-    }
-  }
-
-  game.replace_with(next)
-  playback.visit(0)
+fn open(next: Game) {
+  if await game.offer(next) { playback.visit(0) }
 }

@@ -17,9 +17,10 @@ pub view NewGame() {
     @is_open = true
   }
 
-  fn unveil() {
-    round.unveil()
-    @is_open = false
+  action unveil() {
+    skip if running
+
+    if await round.unveil() { @is_open = false }
   }
 
   <button on.click={open()}>

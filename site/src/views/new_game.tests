@@ -1,5 +1,7 @@
+import json
 import test_tabs { BrowserTab, css, open_tab, wait }
 import /site/src/helpers { beads_at, open_guests, seated }
+import /site/src/rules/party { Party }
 
 with test_tabs
 
@@ -131,6 +133,7 @@ test "a guest who left the last game can't be put back into the new one" {
   begin(tab)
   take_turn(tab, "Yan", "purple")
   tab.click("Reveal the threads")
+  tab.click("Replace")
   expect not tab.is_visible("Undo")
 }
 
@@ -157,4 +160,14 @@ test "the reveal asks before it replaces a game that was typed, and Cancel keeps
   tab.click("Reveal the threads")
   tab.click("Replace")
   expect seated(tab) == ["Zed", "Yan"] and tab.is_visible("Pause")
+}
+
+test "the reveal has the turns that were taken in another tab, even if this one hasn't heard" {
+  tab = open_tab("/")
+  begin(tab)
+  elsewhere = Party.seating([("Zed", "purple elephant"), ("Xi", "purple")]) else panic("full")
+  tab.store(:local, "round", json.encode(elsewhere), is_heard: false)
+  take_turn(tab, "Yan", "people")
+  tab.click("Reveal the threads")
+  expect seated(tab) == ["Zed", "Xi", "Yan"]
 }
