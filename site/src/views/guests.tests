@@ -1,4 +1,4 @@
-import test_tabs { css }
+import test_tabs { BrowserTab, css, open_tab }
 import /site/src/helpers { beads_at, open_guests, seated }
 
 with test_tabs
@@ -28,6 +28,35 @@ test "removing a guest joins their neighbors, and Undo gives them their seat bac
     and tab.attribute(css(".threads .thread"), "data-fate") == "kept"
   tab.click("Undo")
   expect seated(tab) == ["Ann", "Bo", "Cy"] and beads_at(tab, 1) == ["bat"]
+}
+
+fn undo(tab: BrowserTab, name: Str) {
+  toasts = tab.texts(css("[data-kind]"))
+  at = toasts.find_where(toast => toast.starts_with(name)) else panic("they have no toast")
+  tab.click(css("[data-kind]:nth-child({at + 1}) button", text: "Undo"))
+}
+
+test "two guests who are put back in the order that they left don't swap seats" {
+  tab = open_guests(["cat", "bat", "hat"])
+  for button in ["Remove Bo", "Remove Cy"] { tab.click(button) }
+  for name in ["Bo", "Cy"] { undo(tab, name) }
+  expect seated(tab) == ["Ann", "Bo", "Cy"]
+}
+
+test "a guest with no name comes back under the same title" {
+  tab = open_guests(["cat", "bat", "hat"])
+  tab.type("Name of guest 2", "")
+  for button in ["Remove Guest 2", "Undo"] { tab.click(button) }
+  expect seated(tab) == ["Ann", "Guest 2", "Cy"]
+}
+
+test "a guest can't be put back into a game that another tab has opened" {
+  tab = open_guests(["cat", "bat"])
+  tab.click("Remove Bo")
+  other = open_tab("/")
+  expect tab.is_visible("Undo")
+  for button in ["Examples", "The shopping list", "Replace"] { other.click(button) }
+  expect not tab.is_visible("Undo")
 }
 
 test "a full table takes nobody else, even by Undo" {
