@@ -24,6 +24,10 @@ pub fn open_guests(messages: [Message]) -> BrowserTab {
   tab
 }
 
+pub fn saved_game(tab: BrowserTab) -> Game {
+  json.decode<Game>(tab.stored(:local, "game") else panic("nothing was saved"))
+}
+
 pub fn seated(tab: BrowserTab) -> List<Text> { tab.texts(css(".place-card text")) }
 
 // The words on the threads at one seat.

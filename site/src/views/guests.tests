@@ -1,5 +1,5 @@
 import test_tabs { BrowserTab, css, open_tab }
-import /site/src/helpers { beads_at, open_guests, seated }
+import /site/src/helpers { beads_at, open_guests, saved_game, seated }
 
 with test_tabs
 
@@ -48,6 +48,27 @@ test "a guest with no name comes back under the same title" {
   tab.type("Name of guest 2", "")
   for button in ["Remove Guest 2", "Undo"] { tab.click(button) }
   expect seated(tab) == ["Ann", "Guest 2", "Cy"]
+}
+
+type Number = Int where 1 <= it <= 4
+type Numbers = List<Number> where it.size <= 7
+
+test "however guests leave and are put back, those who are there sit as they did" (steps: Numbers) {
+  set_time_limit(120s)
+  tab = open_guests(["", "", "", ""])
+  before = saved_game(tab).party.guests
+  var gone = Set<Int>()
+  for id in steps {
+    if gone.has(id) {
+      undo(tab, before[id - 1].name)
+      _ = gone.swap_remove(id)
+    } else {
+      tab.click("Remove {before[id - 1].name}")
+      gone.add(id)
+    }
+
+    expect saved_game(tab).party.guests == before.filter(guest => not gone.has(guest.id))
+  }
 }
 
 test "a guest can't be put back into a game that another tab has opened" {
