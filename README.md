@@ -30,7 +30,8 @@ Each is proved for every game and every set of prices. Under it is where its pro
    - Leaving capitals, invisible characters and surrounding punctuation out of a spelling is only tested.
 4. **The crown goes to everyone who has the highest invention, if that's above zero.** The crown never goes to the first whisperer, to someone who typed the same as their neighbor, or to someone who only left words out. The standings have those same figures.
    - The deed that the finale names, and the count of words that made it all the way round, are only tested.
-5. **Adding, correcting, moving or removing a guest does just that,** and leaves the others as they were. A guest is refused only when all 12 seats are taken, and no two share an id.
+5. **Adding, correcting, moving, removing or putting back a guest does just that,** and leaves the others as they were. A guest is refused only when all 12 seats are taken, and no two share an id.
+   - Which seat Undo chooses is only tested.
    - A link or a saved game is checked against those limits, and those on lengths and prices, whenever it's read.
 
 No edit to the guests can panic, whatever ids a link gave them. Weaving, crowning and the standings are proved to end, with no overflow or bad index. Weaving has one check left that's made on every call: that no spelling is empty, and that a message has at most a million words, and a word a million letters or sounds. A test tries that on every Unicode character.

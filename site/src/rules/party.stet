@@ -62,6 +62,27 @@ pub fn Party.add(edit self, name: Name, message: Message) -> Int? {
   id
 }
 
+// Seats a guest who had left, under the same id if that's still free. Returns false if the table is
+// full.
+pub fn Party.put_back(edit self, guest: Guest, to: Size) -> Bool {
+  claim result == (old @guests.size < most_guests)
+  claim if result {
+    seat = min(to, old @guests.size)
+    @guests.get(seat) is some(back)
+      and (back.name, back.message) == (guest.name, guest.message)
+      and (back.id == guest.id or (old @guests).any(it => it.id == guest.id))
+      and @guests.without(seat) == old @guests
+  } else {
+    @guests == old @guests
+  }
+
+  if @is_full() { return false }
+  ids = @guests.map(it => it.id)
+  id = if ids.has(guest.id) { unused_id(ids) } else { guest.id }
+  @guests.insert(min(to, @guests.size), Guest { ..guest, id })
+  true
+}
+
 // One more than the highest. A link can hold any ids, so if there's no such number, the lowest
 // that's free.
 fn unused_id(ids: [Int]) -> Int {

@@ -12,7 +12,11 @@ import /site/src/rules/weave { crowned, weave }
 pub data Game { party: Party, scoring: Scoring = Scoring {} }
 pub Game is Json
 
-live saved = storage.slot("game", Game { party: Sample.dispatch.party() })
+// Another tab may have brought a different game to the table, so its changes end any Undo.
+live saved = storage.slot("game", Game { party: Sample.dispatch.party() }, on.outside_change: remove_guest.stop())
+
+// The guests' ids in order, with those who have left still among them, for Undo.
+var places = List<Int>()
 
 pub live party = @saved.value.party
 pub live scoring = @saved.value.scoring
@@ -59,12 +63,18 @@ pub action remove_guest(id: Int) {
 
   position = @party.position_of(id) else return
   guest = copy @party.guests[position]
+  ids = @party.guests.map(it => it.id)
+  if @places.filter(it => ids.has(it)) != ids { @places = ids }
   @saved.change(game => game.party.remove(id))
   if not await toasts.show_with_button("{guest.title()} left the table.", "Undo") { return }
 
-  if @saved.change(game => game.party.add(guest.name, guest.message)) is some(new_id) {
-    move_guest(new_id, position)
-  } else {
+  seat = seat_kept_for(id) else position
+  if not @saved.change(game => game.party.put_back(guest, seat)) {
     toasts.show("There's no seat left for {guest.title()}.", kind: :warning)
   }
+}
+
+// It's none if the table has been rearranged, and `places` has begun again without them.
+fn seat_kept_for(id: Int) -> Size? {
+  @places[..try @places.find(id)].count(other => @party.position_of(other) is not none)
 }
