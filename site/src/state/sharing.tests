@@ -1,5 +1,5 @@
 import test_tabs { css, open_tab, wait }
-import /site/src/helpers { beads_at, open_game, seated }
+import /site/src/helpers { beads_at, open_game, saved_game, seated }
 import /site/src/rules/party { Party }
 import /site/src/rules/scoring { Scoring }
 
@@ -168,10 +168,19 @@ test "two tabs show the same game, even in the middle of a show" {
 test "edits from two tabs are all kept, even if one hasn't yet heard of the other's" {
   tab = open_game(["cat", "bat", "hat"])
   tab.click("Guests")
-  var elsewhere = json.decode<Game>(tab.stored(:local, "game") else panic("nothing was saved"))
+  var elsewhere = saved_game(tab)
   elsewhere.party.remove(1)
   elsewhere.party.retell(3, "mat")
   tab.store(:local, "game", json.encode(elsewhere), is_heard: false)
   tab.type("What Bo heard", "rat")
   expect seated(tab) == ["Bo", "Cy"] and tab.texts(css(".bead text")) == ["rat", "mat"]
+}
+
+test "a slider leaves alone a price that another tab has set" {
+  tab = open_game(["cat", "bat"])
+  tab.click("Scoring")
+  elsewhere = Game { ..saved_game(tab), scoring: Scoring { gap: 7 } }
+  tab.store(:local, "game", json.encode(elsewhere), is_heard: false)
+  tab.type("Letter", "5")
+  expect saved_game(tab).scoring == Scoring { letter: 5, gap: 7 }
 }
