@@ -176,11 +176,18 @@ test "edits from two tabs are all kept, even if one hasn't yet heard of the othe
   expect seated(tab) == ["Bo", "Cy"] and tab.texts(css(".bead text")) == ["rat", "mat"]
 }
 
-test "a slider leaves alone a price that another tab has set" {
+test "each slider changes its own price, and nothing that another tab has set" {
+  prices = Scoring { letter: 6, sound: 7, gap: 8, stray: 9 }
+  (slider, scoring) = each(
+    ("Letter", Scoring { ..prices, letter: 5 }),
+    ("Sound step", Scoring { ..prices, sound: 5 }),
+    ("Gap", Scoring { ..prices, gap: 5 }),
+    ("Stray letter", Scoring { ..prices, stray: 5 }),
+  )
   tab = open_game(["cat", "bat"])
   tab.click("Scoring")
-  elsewhere = Game { ..saved_game(tab), scoring: Scoring { gap: 7 } }
-  tab.store(:local, "game", json.encode(elsewhere), is_heard: false)
-  tab.type("Letter", "5")
-  expect saved_game(tab).scoring == Scoring { letter: 5, gap: 7 }
+  party = Sample.beach.party()
+  tab.store(:local, "game", json.encode(Game { party, scoring: prices }), is_heard: false)
+  tab.type(slider, "5")
+  expect saved_game(tab) == Game { party, scoring }
 }
