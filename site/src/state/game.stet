@@ -6,7 +6,7 @@ import widgets/toasts
 import /site/src/drawing/dye { dye }
 import /site/src/rules/party { Message, Name, Party }
 import /site/src/rules/samples { Sample }
-import /site/src/rules/scoring { Scoring }
+import /site/src/rules/scoring { Item, Price, Scoring }
 import /site/src/rules/weave { crowned, weave }
 
 pub data Game { party: Party, scoring: Scoring = Scoring {} }
@@ -48,7 +48,16 @@ fn would_erase_work(current: Game, next: Game) -> Bool {
     or (current.scoring != Scoring {} and next.scoring != current.scoring)
 }
 
-pub fn set_scoring(prices: Scoring) { @saved.change(game => game.scoring = prices) }
+pub fn set_price(item: Item, price: Price) {
+  @saved.change(game => match item {
+    :letter => game.scoring.letter = price
+    :sound => game.scoring.sound = price
+    :gap => game.scoring.gap = price
+    :stray => game.scoring.stray = price
+  })
+}
+
+pub fn reset_prices() { @saved.change(game => game.scoring = Scoring {}) }
 
 pub fn add_guest() -> Int? { @saved.change(game => game.party.add("", "")) }
 
