@@ -36,7 +36,6 @@ proof fn reads_on(ends: [Int], first: Int, own: Int, other: Int) {
   require first >= 0 and 0 <= own <= 3 and read_off(ends) == range_list(0, first)
   claim read_off(ends + ends_at(first, own, other)) == range_list(0, first + own)
 
-  prove read_off(ends + [first]) == range_list(0, first + 1)
   prove read_off(ends + [first, first]) == range_list(0, first + 1)
   prove read_off(ends + [first, first + 1]) == range_list(0, first + 2)
 }

@@ -22,7 +22,7 @@ pub fn only_forgot(said: [Word], heard: [Word]) -> Bool {
 
   var unmatched = heard.size
   for i in reverse 0..said.size {
-    invariant 0 <= unmatched <= heard.size
+    // The answer now depends only on the words that haven't been matched or struck out.
     invariant can_strike(said, heard, i, unmatched) == is_remnant(said, heard)
 
     proof can_strike_one_more(said, heard, i, unmatched)

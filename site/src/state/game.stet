@@ -13,7 +13,11 @@ pub data Game { party: Party, scoring: Scoring = Scoring {} }
 pub Game is Json
 
 // Another tab may have brought a different game to the table, so its changes end any Undo.
-live saved = storage.slot("game", Game { party: Sample.dispatch.party() }, on.outside_change: remove_guest.stop())
+live saved = storage.slot(
+  "game",
+  Game { party: Sample.dispatch.party() },
+  on.outside_change: remove_guest.stop(),
+)
 
 // The guests' ids in order, with those who have left still among them, for Undo.
 var places = List<Int>()

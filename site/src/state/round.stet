@@ -25,7 +25,10 @@ pub fn set_message(typed: Message) { @draft.change(it => it.message = typed) }
 
 pub fn seal() {
   turn = copy @draft.value
-  if has_words(turn.message) { _ = @entered.change(party => party.add(turn.name, turn.message)) }
+  if has_words(turn.message) {
+    _ = @entered.change(party => party.add(turn.name, turn.message))
+  }
+
   @draft.set(Draft {})
 }
 

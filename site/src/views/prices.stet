@@ -7,32 +7,16 @@ pub view Prices() {
     <p>
       "Each version is lined up with the one before it in the way that costs least at these prices. Words stay in order, and one can split into two or three, or be joined from as many."
     </p>
-    <Slider
-      title="Letter"
-      price={game.scoring.letter}
-      on.set={game.set_price(:letter, value)}
-    >
+    <Slider title="Letter" price={game.scoring.letter} on.set={game.set_price(:letter, value)}>
       "For each letter swapped, added or dropped in a misheard word."
     </Slider>
-    <Slider
-      title="Sound step"
-      price={game.scoring.sound}
-      on.set={game.set_price(:sound, value)}
-    >
+    <Slider title="Sound step" price={game.scoring.sound} on.set={game.set_price(:sound, value)}>
       "Hearing a close sound, such as b for p or one vowel for another, is one step. Any other sound swapped, added or dropped is two."
     </Slider>
-    <Slider
-      title="Gap"
-      price={game.scoring.gap}
-      on.set={game.set_price(:gap, value)}
-    >
+    <Slider title="Gap" price={game.scoring.gap} on.set={game.set_price(:gap, value)}>
       "For each space that opens in a split, or closes in a join."
     </Slider>
-    <Slider
-      title="Stray letter"
-      price={game.scoring.stray}
-      on.set={game.set_price(:stray, value)}
-    >
+    <Slider title="Stray letter" price={game.scoring.stray} on.set={game.set_price(:stray, value)}>
       "For each letter of a word that vanishes, or appears from nowhere."
     </Slider>
     <p>"A word that survives is free. So are capitals, and the punctuation around a word."</p>
