@@ -41,3 +41,13 @@ test "a number that loses its point or its sign has changed" {
   (said, heard) = each(("add .5 grams", "add 5 grams"), ("-$5", "$5"), ("–5 degrees", "5 degrees"))
   expect blame(changes_between(said, heard)) > 0
 }
+
+test "a mark between two words earns no blame, with or without spaces" {
+  (one, other) = each(
+    ("wait...what", "wait what"),
+    ("wait—what", "wait — what"),
+    ("COVID-19", "COVID 19"),
+    ("jack-in-the-box", "jack in the box"),
+  )
+  expect blame(changes_between(one, other)) == 0 and blame(changes_between(other, one)) == 0
+}

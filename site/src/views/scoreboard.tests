@@ -1,13 +1,16 @@
-import test_tabs { css }
-import /site/src/helpers { open_game }
+import test_tabs { BrowserTab, css }
+import /site/src/helpers { beads_at, open_game }
 
 with test_tabs
 
+fn open_standings(tab: BrowserTab) -> List<Text> {
+  tab.click("Standings")
+  tab.texts(css("tbody td")).chunks(4).map(cells => cells.join(", "))
+}
+
 test "the standings rank listeners by invention, and not by blame" {
   tab = open_game(["the enormous cat sat", "the cat sat", "the bat sat", "the cat sat up"])
-  tab.click("Standings")
-  rows = tab.texts(css("tbody td")).chunks(4).map(cells => cells.join(", "))
-  expect rows == ["Di, 2 of 3, 11, 11", "Cy, 2 of 3, 5, 5", "Bo, 3 of 4, 24, 0"]
+  expect open_standings(tab) == ["Di, 2 of 3, 11, 11", "Cy, 2 of 3, 5, 5", "Bo, 3 of 4, 24, 0"]
   expect tab.texts(css(".crowned")) == ["Di"]
 
   // The cat came back, but it didn't survive.
@@ -18,4 +21,31 @@ test "one guest has no standings" {
   tab = open_game(["hello"])
   tab.click("Standings")
   expect tab.is_visible("Nobody has listened yet.") and tab.count(css(".survivors")) == 0
+}
+
+test "a listener who leaves out the hyphens isn't blamed or crowned" {
+  tab = open_game([
+    "my mother-in-law likes ice-cream",
+    "my mother in law likes ice cream",
+    "my brother in law likes ice cream",
+  ])
+  expect tab.texts(css(".story .words"))[0] == "my mother-in-law likes ice-cream"
+  expect open_standings(tab) == ["Cy, 6 of 7, 10, 10", "Bo, 7 of 7, 0, 0"]
+  expect tab.texts(css(".crowned")) == ["Cy"]
+  expect beads_at(tab, 0) == ["my", "mother-", "in-", "law", "likes", "ice-", "cream"]
+}
+
+test "a listener who leaves out the spaces after commas isn't blamed or crowned" {
+  tab = open_game([
+    "buy eggs, milk, bread, jam",
+    "buy eggs,milk,bread,jam",
+    "buy eggs, silk, bread, ham",
+  ])
+  expect open_standings(tab) == ["Cy, 3 of 5, 10, 10", "Bo, 5 of 5, 0, 0"]
+  expect tab.texts(css(".crowned")) == ["Cy"]
+}
+
+test "losing part of a hyphenated word is no invention" {
+  tab = open_game(["a merry-go-round", "a merry round"])
+  expect open_standings(tab) == ["Bo, 3 of 4, 6, 0"] and tab.count(css(".crowned")) == 0
 }
