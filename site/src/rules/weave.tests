@@ -1,5 +1,6 @@
+import unicode
 import ./changes { blame }
-import ./helpers { seats_for }
+import ./helpers { Syllable, seats_for }
 import ./party { Message }
 
 test "each version is aligned with the one before, and not with the first" {
@@ -45,6 +46,37 @@ expect crowned(seats_for(["cat", "bat", "bat", "cat"])) == [1, 3]
 expect crowned(seats_for(["cat", "cat"])).is_empty()
 expect crowned(seats_for(["cat"])).is_empty()
 expect crowned([]).is_empty()
+
+// A word of letters, which may end in one of any script, and whether a hyphen comes before it.
+data Typed { syllable: Syllable, ending: Char?, is_hyphenated: Bool }
+type Version = List<Typed> where 2 <= it.size <= 5
+type Versions = List<Version> where 2 <= it.size <= 4
+
+fn typed_out(version: Version, hyphen: Str) -> Message {
+  var message = ""
+  for at, word in version {
+    if at > 0 {
+      message.add(if word.is_hyphenated { hyphen } else { " " })
+    }
+
+    message.add(word.syllable.name)
+    if word.ending is some(ending) and unicode.is_letter(ending) { message.push_char(ending) }
+  }
+
+  message
+}
+
+test "hyphens in place of spaces change nobody's blame or invention" (
+  versions: Versions,
+  scoring: Scoring,
+) {
+  figures = [" ", "-", "\u{2010}", "\u{2011}"].map(hyphen => {
+    seats = seats_for(versions.map(version => typed_out(version, hyphen)), scoring: scoring)
+    seats.map(seat => (blame(seat.changes), invention(seat.changes)))
+  })
+
+  expect figures.all(it => it == figures[0])
+}
 
 test "a full table of the longest messages is woven" {
   (said, heard, cost) = each(

@@ -105,6 +105,29 @@ fn characters_where(is_wanted: fn(Char) -> Bool) -> List<Char> {
   List.filled_by(0x110000, code => code).filter_map(code => Char.of(code)).filter(is_wanted)
 }
 
+fn texts_of(typed: Str) -> List<Text> { words_of(typed).map(word => word.text) }
+
+fn spellings_of(typed: Str) -> List<Text> {
+  words_of(typed).map(word => Text.from_chars(word.letters))
+}
+
+test "every mark of Unicode parts a word and is free, but for the three exceptions" {
+  for mark in characters_where(is_punctuation) {
+    for (left, right) in [("a", "b"), ("猫", "я"), ("a", "2"), ("1", "b"), ("1", "2"), ("٥", "٦")] {
+      is_in_number = (left + right).char_list().all(unicode.is_digit)
+      for run in ["{mark}", "{mark}{mark}", "{mark}\u{200b}", "\u{200e}{mark}", "'{mark}'"] {
+        typed = "{left}{run}{right}"
+        is_alone = run.char_list().count(is_punctuation) == 1
+        if is_alone and (is_in_number or mark is '\'' | '’' | '‘' | '.') {
+          expect texts_of(typed) == [typed]
+        } else {
+          expect texts_of(typed) == ["{left}{run}", right] and spellings_of(typed) == [left, right]
+        }
+      }
+    }
+  }
+}
+
 test "every capital of Unicode is free" {
   for capital in characters_where(it => unicode.lower_char(it) != it) {
     expect spelling_of("{capital}a") == spelling_of("{unicode.lower_char(capital)}a")
