@@ -21,21 +21,21 @@ In site/src, rules/ aligns the versions, drawing/ works out shapes and colors, s
 - **Should a tie between alignments be able to move the crown?** "so" heard as "axe" costs 15 as a change, which is all invention, or as a loss and a new word, of which 9 is. The page always picks the same one. It could prefer the least invention instead.
 - **Should invention go by the threads at all?** Dropping "two" from "to two" is cheapest as "two → to", and that counts as invention if the listener also changed something else. Invention could be a second alignment in which losses are free, but then it wouldn't add up from the Story.
 - **Are "STRASSE" and "straße" the same word, or "Işık" and "ışık"?** They earn blame, though capitals are free. Making them equal would do the same for "Masse" and "Maße", and for every i and ı.
-- **Should a mark inside a word part it?** "yes,no" and "well-known" are one word each, so "yes, no" and "well known" earn blame. And since a lone mark is free, "5 - 3" is the same as "5 3".
+- **Should a lone mark be free?** It makes "5 - 3" the same as "5 3".
 - **Should saves outlast a browser that's killed?** That can lose the last minute. Stet's `:unsent` storage wouldn't, but the games that are already saved would have to be moved there.
 
 ## The rules
 
 Each is proved for every game and every set of prices. Under it is where its proof stops.
 
-1. **A seat has exactly the words that its guest typed, in order.** The threads that arrive there are tied to all of those words, in order, and so are those that leave.
-   - Words are what Stet's `unicode.words` finds between spaces, each with any punctuation that stands alone beside it. Finding the spaces, telling which characters are punctuation or invisible, and telling who has typed nothing are only tested.
+1. **A seat has exactly the words that its guest typed, in order.** Read one after another, they give all that was typed and nothing else, with one space wherever the guest left any. The threads that arrive there are tied to all of those words, in order, and so are those that leave.
+   - Words are what Stet's `unicode.words` finds between spaces, each with any punctuation that stands alone beside it, and parted again by any punctuation inside it. Finding the spaces, choosing where a word is parted, telling which characters are punctuation or invisible, and telling who has typed nothing are only tested.
    - That a thread is drawn to the very beads that it ties is only tested, at every seat and in both layouts.
 2. **No alignment costs less than the one that's found, by the Scoring tab's rules.** An alignment keeps the words in order, and each word is kept, changed, lost, added, split into two or three, or joined from two or three. Each change has the right one of those names. Its letters and sounds are charged for the fewest steps that any edits could take, with the close sounds that are listed below. The sum for each change adds up to its cost, and the costs add up to the listener's blame.
    - The claims take the tab's rules from `displayed_cost` in rules/scoring.stet, which restates its sentences. A test fails if the tab's words change, and others hold the figures on the page to a separate model.
    - Guessing a word's sounds is only tested, with an example for each spelling rule.
 3. **Identical neighbors have no changes, and their listener has no blame.** Any listener whose words are spelled differently gets some.
-   - Leaving capitals, invisible characters and surrounding punctuation out of a spelling is only tested.
+   - Leaving capitals, invisible characters and surrounding punctuation out of a spelling is only tested. So is the rule that a hyphen in place of the space between two words of letters never changes anyone's blame or invention.
 4. **The crown goes to everyone who has the highest invention, if that's above zero.** The crown never goes to the first whisperer, to someone who typed the same as their neighbor, or to someone who only left words out. The standings have those same figures.
    - That every other listener has some invention is only tested, as are the deed that the finale names, and the count of words that made it all the way round.
 5. **Adding, correcting, moving, removing or putting back a guest does just that,** and leaves the others as they were. A guest is refused only when all 12 seats are taken, and no two share an id.
@@ -51,9 +51,11 @@ That the rest of the page never panics is only tested, so the claims about the t
 - **Blame** is the cost of a listener's alignment. **Invention** is that without the words they simply lost, so nobody is crowned for forgetting. A join that leaves just one of its own words counts as a loss, and a listener who only left words out has no invention, however their threads run.
 - A guest who has typed nothing that can be seen is skipped, and the next is compared with the last who did.
 - A guest who is removed can be put back for ten seconds, or until the game is replaced or another tab changes it.
-- Sounds are guessed from English spelling, with no dictionary. Other scripts are compared by their letters, and a sentence with no spaces is one word.
+- Sounds are guessed from English spelling, with no dictionary. Other scripts are compared by their letters, and a sentence with no spaces or punctuation is one word.
 - Close sounds are those of one family: the vowels; b p; d t; g k; f v th; s z sh ch j; m n ng; and l r w.
 - Punctuation is whatever Unicode calls so, except a number's minus sign and point, and marks that are read aloud, such as % and &. A mark that stands alone, as in "quoi ?", goes with the word before it, or else with the first. A message of nothing but marks is one word.
+- Punctuation inside a word parts it, as if a space followed the marks, though no space is shown. The marks stay on the bead before them, and are free. One apostrophe ("we're"), one full stop ("U.S.A.") or one mark between two digits ("7:30") stays inside its word. The rule is a guess, and has its limit: "e-mail" heard as "email" is a join.
+- A number that's parted from a word keeps its sign and point, so "3,-5" is "3," and "-5". A dash straight after the word or its full stop is no sign, as in "COVID-19" or "9 a.m.-5".
 
 ## Stet's parts
 

@@ -44,12 +44,11 @@ fn runs(change: Change) -> List<(Text, Motion)> {
   found
 }
 
-// Each word's letters, and a space after it.
+// Each word's letters, and any space after it.
 fn spelled_out(words: [Word]) -> List<Text> {
   var letters = List<Text>()
   for word in words {
-    for letter in unicode.graphemes(word.text) { letters.push(letter) }
-    letters.push(" ")
+    for letter in unicode.graphemes(word.in_sentence()) { letters.push(letter) }
   }
 
   letters

@@ -3,8 +3,15 @@ import unicode
 import ./sounds { Sound, sounds_of }
 
 // `text` is exactly what was typed. `letters` leaves out capitals, invisible characters and the
-// punctuation around the word, since nobody can whisper those.
-pub data Word { text: Text, letters: Letters, sounds: Sounds }
+// punctuation around the word, since nobody can whisper those. A word `runs_on` if the next was
+// typed with no space between them, as "ice-" does in "ice-cream".
+pub data Word { text: Text, runs_on: Bool, letters: Letters, sounds: Sounds }
+
+pub fn Word.in_sentence(self) -> Text {
+  claim result.bytes == written_out([self])
+
+  if @runs_on { @text } else { "{@text} " }
+}
 
 // A message of 140 characters has nowhere near this many words, letters or sounds. `unicode`
 // doesn't claim enough to prove that, so it's checked here. It's what keeps every cost from
@@ -21,18 +28,40 @@ pub fn words_of(typed: Str) -> Words {
   claim are_words_of(result, typed)
 
   groups = grouped(unicode.words(typed))
-  Words.of(groups.map(group => word_from(group.join(" ")))) else impossible_size()
+  var words = List<Word>()
+  for at, group in groups {
+    invariant written_out(words) == spaced_out(groups[..at].flat_map(it => it))
+    invariant words.map(word => word.text) == groups[..at].flat_map(it => parted(it))
+
+    words.append(words_in(group))
+  }
+
+  Words.of(words) else impossible_size()
 }
 
 // These are the words that were typed: all of them, in order, and character for character.
 pub spec fn are_words_of(words: [Word], typed: Str) -> Bool {
-  groups = grouped(unicode.words(typed))
-  words.size == groups.size and every i in 0..words.size { words[i].text == groups[i].join(" ") }
+  pieces = unicode.words(typed)
+  written_out(words) == spaced_out(pieces)
+    and words.map(word => word.text) == grouped(pieces).flat_map(group => parted(group))
+}
+
+spec fn written_out(words: [Word]) -> [u8] {
+  words.flat_map(word => if word.runs_on { word.text.bytes } else { word.text.bytes + [' '] })
+}
+
+spec fn spaced_out(pieces: [Str]) -> [u8] { pieces.flat_map(piece => piece.bytes + [' ']) }
+
+proof fn join_spaces_out(pieces: [Str]) {
+  require pieces.size > 0
+  claim pieces.join(" ").bytes + [' '] == spaced_out(pieces)
+
+  if pieces.size > 1 { join_spaces_out(pieces[..pieces.size - 1]) }
 }
 
 // Punctuation that stands alone, as in "quoi ?", goes with the word before it, or else the first.
 fn grouped(pieces: [Str]) -> List<List<Str>> {
-  claim result.flat_map(group => group) == pieces
+  claim result.flat_map(group => group) == pieces and result.all(group => group.size > 0)
   claim if pieces.any(is_spoken) {
     every group in result { group.count(is_spoken) == 1 }
   }
@@ -53,23 +82,95 @@ fn is_silent(letter: Char) -> Bool {
   is_punctuation(letter) or is_invisible(letter) or letter == ' '
 }
 
-fn word_from(text: Str) -> Word {
-  claim result.text == text
+fn words_in(group: [Str]) -> List<Word> {
+  proved require group.size > 0
+  claim result.map(word => word.text) == parted(group)
+  claim written_out(result) == spaced_out(group)
+
+  parts = parted(group)
+  var words = List<Word>()
+  for at, part in parts {
+    invariant words.map(word => word.text) == parts[..at]
+    invariant written_out(words)
+      == parts[..at].flat_map(it => it.bytes) + (if at < parts.size { "" } else { " " }).bytes
+
+    words.push(word_from(part, runs_on: at < parts.size - 1))
+  }
+
+  proof join_spaces_out(group)
+  words
+}
+
+// Cuts "mother-in-law" into "mother-", "in-" and "law".
+fn parted(group: [Str]) -> List<Text> {
+  claim result.size > 0 and result.flat_map(part => part.bytes) == group.join(" ").bytes
+
+  text = group.join(" ")
+  var parts = List<Text>(), start = 0
+  for at in 0..text.size {
+    if text.is_boundary(at) and is_parting(text[..at], text[at..]) {
+      parts.push(text[start..at])
+      start = at
+    }
+  }
+
+  parts.push(text[start..])
+  parts
+}
+
+// Punctuation inside a word parts it, as if a space followed the marks.
+fn is_parting(before: Str, after: Str) -> Bool {
+  // What can't be seen by itself, such as an accent, stays with the character before it.
+  next = first_of(after) else return false
+  if is_invisible(next) or unicode.mark_category(next) is not none { return false }
+
+  (left, trail) = unicode.split_suffix_where(before, is_silent)
+  (lead, right) = unicode.split_prefix_where(after, is_silent)
+  (some(last), some(first)) = (last_of(left), first_of(right)) else return false
+  marks = visible(trail + lead)
+  is_one_word = match marks.char_list() {
+    [] | ['\'' | '’' | '‘' | '.'] => true
+    [_] => unicode.is_digit(last) and unicode.is_digit(first)
+    else => false
+  }
+
+  not is_one_word and visible(lead).char_count() == marks_kept_by(right, marks)
+}
+
+// A number keeps its sign and point, as in "3,-5", but "COVID-19" and "9 a.m.-5" have hyphens.
+fn marks_kept_by(word: Str, marks: Str) -> Int {
+  if not is_number(word) { return 0 }
+  past_a_hyphen = marks.replace("–", "-").trim_prefix(".").trim_prefix("-")
+  min(sign_and_point(marks).size, sign_and_point(past_a_hyphen).size)
+}
+
+fn first_of(take text: Str) -> Char? { text.next_char() }
+
+fn last_of(take text: Str) -> Char? { text.next_back() }
+
+fn word_from(text: Str, runs_on: Bool) -> Word {
+  claim result.text == text and result.runs_on == runs_on
 
   spelling = spelling_of(text)
   Word {
     text,
+    runs_on,
     letters: Letters.of(spelling.char_list()) else impossible_size(),
     sounds: Sounds.of(sounds_of(spelling)) else impossible_size(),
   }
 }
 
-fn spelling_of(text: Str) -> Text {
+fn visible(text: Str) -> Text {
   var seen = ""
   for letter in text.chars {
     if not is_invisible(letter) { seen.push_char(letter) }
   }
 
+  seen
+}
+
+fn spelling_of(text: Str) -> Text {
+  seen = visible(text)
   if seen.is_empty() { return text }
 
   // In lower case, İ is an i with a second dot.
@@ -91,17 +192,20 @@ pub fn without_punctuation(text: Str) -> Text {
   bare = unicode.trim_where(text, is_silent)
   if bare.is_empty() { return text }
   if not is_number(bare) { return bare }
+  sign_and_point(unicode.split_prefix_where(text, is_silent).0) + bare
+}
 
-  // A number keeps its point and its minus sign, but two of either are an ellipsis or a dash.
-  lead = unicode.split_prefix_where(text, is_silent).0.replace("–", "-")
+// What a number keeps of the marks before it. Two points are an ellipsis, and two signs a dash.
+fn sign_and_point(marks: Str) -> Text {
+  lead = marks.replace("–", "-")
   point = if lead.ends_with(".") and not lead.ends_with("..") { "." } else { "" }
   sign = if lead.ends_with("-{point}") and not lead.ends_with("--{point}") { "-" } else { "" }
-  "{sign}{point}{bare}"
+  "{sign}{point}"
 }
 
 // It begins with a digit of any script, or with a currency's sign.
 fn is_number(word: Str) -> Bool {
-  word.char_list().first() is some(first) and unicode.category(first).label is "Nd" | "No" | "Sc"
+  first_of(word) is some(first) and unicode.category(first).label is "Nd" | "No" | "Sc"
 }
 
 // The punctuation of every script, apart from the marks that are read aloud, as in "5%".
@@ -110,4 +214,6 @@ fn is_punctuation(mark: Char) -> Bool {
     and mark is not '#' | '%' | '&' | '@' | '§' | '‰' | '٪' | '％'
 }
 
-pub fn phrase(words: [Word]) -> Text { words.map(word => word.text).join(" ") }
+pub fn phrase(words: [Word]) -> Text {
+  words.map(word => word.in_sentence()).join("").trim_suffix(" ")
+}

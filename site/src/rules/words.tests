@@ -11,7 +11,7 @@ test "a spelling leaves out capitals and the punctuation around a word" {
     (":-)", ":-)"),
     ("(-5)", "-5"),
     ("(5-5)", "5-5"),
-    ("-well-known-", "well-known"),
+    ("-known-", "known"),
     ("Hawai‘i", "hawai'i"),
     ("ÉCOLE", "école"),
     ("ΟΔΟΣ!", "οδος"),
@@ -25,13 +25,13 @@ const marks = """
   . , ; : ! ? ¡ ¿ … ‽ " ' “ ” „ ‘ ’ ‚ « » ‹ › ( ) [ ] \{ } - – — _ * / 。 、 ， ！ ？ 「 」 ؟ ، ।
   """
 
-test "each mark is free before and after a word, and counts inside one or alone" {
+test "each mark is free before and after a word, and counts inside a number or alone" {
   for mark in marks.words() {
     for typed in ["{mark}what", "what{mark}", "{mark}{mark}What{mark}!"] {
       expect spelling_of(typed) == "what"
     }
 
-    expect spelling_of("wh{mark}at").char_count() == 5
+    expect words_of("12{mark}34").map(word => word.letters.size) == [5]
     expect spelling_of(mark).char_count() == 1
   }
 }
@@ -79,10 +79,10 @@ test "a word is sounded out without its capitals and punctuation" {
   expect words_of("“Knight?”")[0].sounds == "nīt".char_list()
 }
 
-test "words are parted by every kind of space, and by nothing else" {
+test "words are parted by every kind of space, and after the marks inside them" {
   for space in [" ", "\t", "\n", "\r\n", "\u{a0}", "\u{2009}", "\u{3000}"] {
     typed = ["", "Well,then", "—", "", "it’s-a", "猫が好き", ""].join(space)
-    expect words_of(typed).map(word => word.text) == ["Well,then —", "it’s-a", "猫が好き"]
+    expect texts_of(typed) == ["Well,", "then —", "it’s-", "a", "猫が好き"]
   }
 }
 
@@ -126,6 +126,36 @@ test "every mark of Unicode parts a word and is free, but for the three exceptio
       }
     }
   }
+}
+
+expect spellings_of("-well-known-") == ["well", "known"]
+
+test texts_of {
+  "« ice-cream »"      => ["« ice-", "cream »"]
+  "R&D/50%off"         => ["R&D/", "50%off"]
+  "rock'n'roll"        => ["rock'n'roll"]
+  "1*\u{fe0f}\u{20e3}" => ["1*\u{fe0f}\u{20e3}"]
+  "-.5 (-$5)"          => ["-.5", "(-$5)"]
+  "3,-5"               => ["3,", "-5"]
+  "low:\u{200e}–.5"    => ["low:\u{200e}", "–.5"]
+  "0-.5"               => ["0-", ".5"]
+  "$5–$6"              => ["$5–", "$6"]
+  "a.m.-5"             => ["a.m.-", "5"]
+  "4...5--6"           => ["4...", "5--", "6"]
+}
+
+expect words_of("we're in the U.S.A. at 7:30 with 1,000 cats").size == 9
+
+type Keys = List<u8> where it.size <= 12
+
+test "however words, numbers and marks run together, just what was typed is shown" (keys: Keys) {
+  keyboard = "aé猫5$-.,'( \u{200b}\u{301}".char_list()
+  typed = Text.from_chars(keys.map(key => keyboard[key % keyboard.size]))
+  expect texts_of(typed).join("").replace(" ", "") == typed.replace(" ", "")
+  expect phrase(words_of(typed)) == typed.words().list().join(" ")
+
+  // A space where a word is parted would have made no difference.
+  expect texts_of(texts_of(typed).join(" ")) == texts_of(typed)
 }
 
 test "every capital of Unicode is free" {

@@ -16,7 +16,8 @@ test "the words at every seat are those that were typed" (
   versions = [first, second, third].filter(message => has_words(message))
   for at, version in versions {
     expect beads_at(tab, at) == words_of(version).map(word => word.text)
-    expect beads_at(tab, at).join(" ") == unicode.words(version).join(" ")
+    expect beads_at(tab, at).join("").replace(" ", "") == unicode.words(version).join("")
+    expect tab.texts(css("#retelling-{at} .words")) == [unicode.words(version).join(" ")]
   }
 }
 

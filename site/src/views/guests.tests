@@ -8,7 +8,7 @@ test "the threads at a seat read exactly what was typed, and outlast a reload" {
   tab.type("What Bo heard", "  THE <b>bat</b>,\nthe bat — 🦇! ")
   tab.type("Name of guest 2", "Bodhi")
   tab.reload()
-  expect beads_at(tab, 1) == ["THE", "<b>bat</b>,", "the", "bat —", "🦇!"]
+  expect beads_at(tab, 1) == ["THE", "<b>bat</", "b>,", "the", "bat —", "🦇!"]
   expect seated(tab) == ["Ann", "Bodhi"]
 }
 

@@ -43,7 +43,7 @@ pub view Sentence(at: Int) {
       class.dimmed={tracing.is_dimmed(at, index)}
       style.--hue={game.hues[at][index]}
     >
-      "{word.text} "
+      {word.in_sentence()}
     </span>
   }
 }

@@ -105,6 +105,18 @@ test "the finale doesn't name a loss that's shown as a join" {
   expect plate(tab) == "Bo: most inventive listener: sat → mat"
 }
 
+test "no space is added after a hyphen, in the sentence, the morph or the finale" {
+  tab = open_game(["my mother-in-law", "my motherinlaw"])
+  expect plate(tab) == "Ann whispered: my mother-in-law"
+  tab.click("Next seat")
+  wait(300ms)
+  expect tab.texts(css("[data-motion=leaves]")) == ["-", "-"]
+  expect tab.texts(css(".sentence")) == ["my mother-in-law"]
+  tab.click("Play")
+  wait(6s)
+  expect plate(tab) == "Bo: most inventive listener: mother-in-law → motherinlaw"
+}
+
 test "listeners who tie share the crown" {
   tab = open_game(["cat", "bat", "cat"])
   tab.click("Play")

@@ -20,6 +20,9 @@ pub view Prices() {
       "For each letter of a word that vanishes, or appears from nowhere."
     </Slider>
     <p>"A word that survives is free. So are capitals, and the punctuation around a word."</p>
+    <p>
+      "Punctuation inside a word parts it as a space would, and is free too. But one apostrophe, one full stop, or one mark between two digits stays in its word, and counts as a letter."
+    </p>
     <div>
       <button disabled={game.scoring == Scoring {}} on.click={game.reset_prices()}>
         "Reset the prices"

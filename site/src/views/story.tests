@@ -1,5 +1,6 @@
 import test_tabs { css }
 import /site/src/helpers { open_game }
+import /site/src/rules/party { Message }
 
 with test_tabs
 
@@ -18,6 +19,17 @@ test "the story lists each change at a seat, with sums that add up to its blame"
     "1 sound step × 2 + 1 gap × 4",
     "3 stray letters × 3",
   ]
+}
+
+test "a mark that's left out of a word can still make a join or a split" {
+  (said, heard, row) = each(
+    (Message("e-mail me"), Message("email me"), "joined: e-mail → email: 4"),
+    (Message("email me"), Message("e-mail me"), "split: email → e-mail: 4"),
+    (Message("3.5"), Message("3 5"), "split: 3.5 → 3 5: 9"),
+  )
+  tab = open_game([said, heard])
+  tab.click("Turn to Bo")
+  expect tab.texts(css(".fate, .what, .cost")).join(": ") == row
 }
 
 test "a listener who repeats their neighbor shows no changes and gets no blame" {
