@@ -12,6 +12,10 @@ const names: List<Name> = [
 pub fn open_game(messages: [Message], scoring: Scoring = Scoring {}) -> BrowserTab {
   var party = Party()
   for at, message in messages { _ = party.add(names[at], message) }
+  open_party(party, scoring: scoring)
+}
+
+pub fn open_party(party: Party, scoring: Scoring = Scoring {}) -> BrowserTab {
   tab = open_blank_tab()
   tab.store(:local, "game", json.encode(Game { party, scoring }))
   tab.visit("/")

@@ -1,7 +1,8 @@
-import test_tabs { BrowserTab, css, wait }
+import test_tabs { BoundingBox, BrowserTab, css, wait }
 import unicode
-import /site/src/helpers { beads_at, open_game }
-import /site/src/rules/party { Message }
+import /site/src/drawing/loom { Layout }
+import /site/src/helpers { beads_at, open_game, open_party, seated }
+import /site/src/rules/party { Message, Name, Party }
 import /site/src/rules/words { has_words, words_of }
 
 with test_tabs
@@ -105,6 +106,52 @@ test "the table, its buttons and its key never overlap or leave the window" {
   table = tab.bounding_box(css(".round"))
   expect table.y >= 0.0 and not table.overlaps(tab.bounding_box(css(".legend")))
   expect not tab.overflows_horizontally(css("html"))
+}
+
+fn open_cards(names: [Name], layout: Layout) -> BrowserTab {
+  tab = open_party(Party.seating(names.map(name => (name, Message("cat")))) else panic("too many"))
+  tab.set_reduced_motion(true)
+  tab.click(layout.label)
+  expect seated(tab) == names.map(name => Text(name))
+  tab
+}
+
+fn is_within(inner: BoundingBox, outer: BoundingBox) -> Bool {
+  outer.x < inner.x
+    and inner.x + inner.width < outer.x + outer.width
+    and outer.y < inner.y
+    and inner.y + inner.height < outer.y + outer.height
+}
+
+// Every card is whole and clear of the others, and has all of its name on it.
+fn check_cards(tab: BrowserTab, layout: Layout) {
+  for at in 0..seated(tab).size {
+    // Only an upright card fills its box.
+    if layout == :round { tab.click(css("[data-seat='{at}'] .place-card")) }
+    cards = tab.bounding_boxes(css(".place-card rect"))
+    (card, picture) = (cards[at], tab.bounding_box(css("svg[role=group]")))
+    expect cards.count(other => other.overlaps(card)) == 1 and is_within(card, picture)
+    expect is_within(tab.bounding_box(css("[data-seat='{at}'] .place-card text")), card)
+
+    // Its corners stay in the picture as the table turns.
+    if layout == :round {
+      radius = picture.width / 2.0
+      expect (picture.x + radius - card.x).hypot(picture.y + radius - card.y) < radius
+    }
+  }
+}
+
+test "a long name's card doesn't cover its neighbor's, and a short one's keeps its size" {
+  layout = each(Layout.all)
+  tab = open_cards(["Ada", "Bartholomew-John", "Maximiliana"], layout)
+  width = tab.attribute(css("[data-seat='0'] .place-card rect"), "width")?.to_float()
+  expect width.map(it => it.round_to(2)) == 74.72
+  check_cards(tab, layout)
+}
+
+test "twelve of the widest names all have whole cards" {
+  layout = each(Layout.all)
+  check_cards(open_cards(List.filled(12, Name("W".repeat(16))), layout), layout)
 }
 
 test "zooming in goes to the words at the chosen seat" {
