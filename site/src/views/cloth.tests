@@ -2,7 +2,7 @@ import test_tabs { BoundingBox, BrowserTab, css, wait }
 import unicode
 import /site/src/drawing/loom { Layout }
 import /site/src/helpers { beads_at, open_game, open_party, seated }
-import /site/src/rules/party { Message, Name, Party }
+import /site/src/rules/party { Message, Name, Party, longest_name, most_guests }
 import /site/src/rules/words { has_words, words_of }
 
 with test_tabs
@@ -152,6 +152,32 @@ test "a long name's card doesn't cover its neighbor's, and a short one's keeps i
 test "twelve of the widest names all have whole cards" {
   layout = each(Layout.all)
   check_cards(open_cards(List.filled(12, Name("W".repeat(16))), layout), layout)
+}
+
+test "at a table of any size, the longest names of any script have whole cards" {
+  set_time_limit(120s)
+  (guests, layout) = (each(1..=most_guests), each(Layout.all))
+
+  // Narrow and wide letters, and those that are far wider than a guess would make them.
+  letters = "WmMir@%—ÆШ猫🐙ش⸻ǄO".char_list()
+  names = List.filled_by(guests, at => {
+    Name("{letters[(guests + at) % letters.size]}".repeat(longest_name))
+  })
+
+  check_cards(open_cards(names, layout), layout)
+}
+
+test "a card still fits its name when that changes" {
+  layout = each(Layout.all)
+  tab = open_cards(["Zoë", "Bo"], layout)
+  tab.click("Guests")
+  for name in ["ШШШШШ", "ЖЖЖЖЖЖЖЖЖЖЖЖЖЖЖЖ", "Bo"] {
+    tab.type("Name of guest 1", name)
+    check_cards(tab, layout)
+  }
+
+  widths = [0, 1].map(at => tab.attribute(css("[data-seat='{at}'] .place-card rect"), "width"))
+  expect widths[0] == widths[1]
 }
 
 test "zooming in goes to the words at the chosen seat" {
