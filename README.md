@@ -41,6 +41,8 @@ Each is proved for every game and every set of prices. Under it is where its pro
 5. **Adding, correcting, moving, removing or putting back a guest does just that,** and leaves the others as they were. A guest is refused only when all 12 seats are taken, and no two share an id.
    - Which seat Undo chooses is only tested.
    - A link or a saved game is checked against those limits, and those on lengths and prices, whenever it's read.
+6. **No place card is wider than its layout has room for.** A long name is written smaller.
+   - That this room keeps every card whole and clear of the others is only tested, for each number of guests in both layouts. So is that all of a name is on its card. The width of a name in plain English letters is guessed, and the browser measures any other.
 
 No edit to the guests can panic, whatever ids a link gave them. Weaving, crowning and the standings are proved to end, with no overflow or bad index. Weaving has one check left that's made on every call: that no spelling is empty, and that a message has at most a million words, and a word a million letters or sounds. A test tries that on every Unicode character.
 

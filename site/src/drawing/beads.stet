@@ -13,6 +13,11 @@ pub fn Bead.new(loom: Loom, word: Str, index: Int, words: Int) -> Bead {
   Bead { across, width: ems * font_size, height: font_size * 1.26, font_size }
 }
 
+// Any other character may be several times as wide as the guess below.
+pub fn can_guess_width(text: Str) -> Bool {
+  text.bytes.all(byte => byte is 'a'..='z' | 'A'..='Z' | '0'..='9' | ' ' | '-' | '.' | '\'')
+}
+
 // A guess, since the page's serif font differs from one device to another.
 pub fn width_in_ems(text: Str) -> F64 {
   text.char_list().sum(letter => match letter {

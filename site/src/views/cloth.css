@@ -15,7 +15,7 @@ text {
 .unreached .bead { opacity: 0; visibility: hidden; }
 
 .place-card rect { fill: #2a1c17; stroke: #a8805a; }
-.place-card text { fill: var(--paper); font-size: 22px; font-style: italic; }
+.place-card text { fill: var(--paper); font-style: italic; }
 .place-card { cursor: pointer; outline: none; }
 .place-card:is(:hover, :focus-visible) rect { stroke: var(--gold); stroke-width: 3; }
 .place-card[aria-current="true"] rect { fill: var(--paper); }

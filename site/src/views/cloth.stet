@@ -1,6 +1,8 @@
 // The threads and the words on them, in either layout.
-import /site/src/drawing/beads { Bead, width_in_ems }
-import /site/src/drawing/loom { Loom }
+import browser
+import /site/src/drawing/beads { Bead, can_guess_width, width_in_ems }
+import /site/src/drawing/cards { Card }
+import /site/src/drawing/loom { Layout, Loom }
 import /site/src/drawing/threads { Thread, threads_into }
 import /site/src/rules/lineage { Spot }
 import /site/src/rules/weave { Seat }
@@ -61,7 +63,7 @@ view Place(loom: Loom, at: Int, seat: Seat, cards_at: F64) {
     transform="translate({@middle.x} {@middle.y}) rotate({@degrees})"
   >
     <g transform="translate(0 {cards_at}) rotate({@flip})">
-      <PlaceCard at={at} name={seat.guest.title()}/>
+      <PlaceCard key={seat.guest.title()} layout={loom.layout} at={at} name={seat.guest.title()}/>
     </g>
     for index, word in seat.words key index {
       bead = Bead(loom, word.text, index, seat.words.size)
@@ -103,8 +105,16 @@ view WordBead(bead: Bead, spot: Spot, word: Str) {
   </g>
 }
 
-view PlaceCard(at: Int, name: Str) {
-  width = width_in_ems(name) * 22.0 + 36.0
+view PlaceCard(layout: Layout, at: Int, name: Str) {
+  var ems = width_in_ems(name)
+  live card = Card(layout, @ems)
+
+  // Measuring a plain name too would move every page test to Chromium.
+  fn measure(text: SVGTextElement) {
+    if not can_guess_width(name) {
+      @ems = max(@ems, text.get_computed_text_length() / @card.font_size)
+    }
+  }
 
   <g
     class="place-card"
@@ -116,7 +126,7 @@ view PlaceCard(at: Int, name: Str) {
     on.keydown.enter={playback.visit(at)}
     on.keydown.space.prevent={playback.visit(at)}
   >
-    <rect x={-width / 2.0} y="-19" width={width} height="38" rx="6"/>
-    <text>{name}</text>
+    <rect x={-@card.width / 2.0} y="-19" width={@card.width} height="38" rx="6"/>
+    <text font-size={@card.font_size} on.mount={measure(element)}>{name}</text>
   </g>
 }

@@ -146,6 +146,7 @@ test "a long name's card doesn't cover its neighbor's, and a short one's keeps i
   tab = open_cards(["Ada", "Bartholomew-John", "Maximiliana"], layout)
   width = tab.attribute(css("[data-seat='0'] .place-card rect"), "width")?.to_float()
   expect width.map(it => it.round_to(2)) == 74.72
+  expect tab.attribute(css("[data-seat='0'] .place-card text"), "font-size")?.to_float() == 22.0
   check_cards(tab, layout)
 }
 
