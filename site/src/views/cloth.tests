@@ -181,6 +181,24 @@ test "a card still fits its name when that changes" {
   expect widths[0] == widths[1]
 }
 
+test "no button lies over the rim, where the cards stand, on a screen of any size" {
+  tab = open_game(["one", "won"])
+  for (width, height) in [
+    (390, 800), (320, 600), (575, 800), (576, 800), (1000, 620), (1280, 800),
+  ] {
+    tab.resize(width, height)
+    table = tab.bounding_box(css("svg[role=group]"))
+    radius = table.width / 2.0
+    (x, y) = (table.x + radius, table.y + radius)
+    for name in ["Zoom in", "Zoom out", "Show all", "Table", "Unrolled"] {
+      button = tab.bounding_box(name)
+      nearest_x = x.clamp(button.x, button.x + button.width)
+      nearest_y = y.clamp(button.y, button.y + button.height)
+      expect (nearest_x - x).hypot(nearest_y - y) > radius
+    }
+  }
+}
+
 test "zooming in goes to the words at the chosen seat" {
   tab = open_game(["one", "won"])
   tab.click("Zoom in")
