@@ -3,7 +3,7 @@
 A page for the end of a whispering game. Each guest types what they thought they heard, and the page weaves the words round a table as threads. A thread stays gold until it's misheard, forks when a word splits, frays when one vanishes, and starts from a green spark when one appears from nowhere.
 
 - **New game** goes from hand to hand, so that everyone types in secret. It seats 12 guests, with 140 characters each. A round outlasts a reload, even in the middle of a turn.
-- **Play** turns the table, morphs the sentence from seat to seat, and crowns the most inventive listener.
+- **Play** turns the table, morphs the sentence from seat to seat, and crowns the most inventive listener. If its largest beads would have a font under 9 pixels on the round table, the show zooms in until the crown, or until it's left.
 - Point at a word, or click it, to follow its thread. Choose a guest to see each of their changes and its cost. **Unrolled** lays the threads flat, which suits a phone or a long sentence.
 - The tabs let you correct and reorder the guests, compare them, and set the scoring's prices.
 - The game is saved in your browser, and **Copy link** puts all of it in a link. Nothing is sent to a server. A reveal, an example or a link asks before it erases any names, words or prices of yours.
@@ -46,13 +46,14 @@ Each is proved for every game and every set of prices. Under it is where its pro
 
 No edit to the guests can panic, whatever ids a link gave them. Weaving, crowning and the standings are proved to end, with no overflow or bad index. Weaving has one check left that's made on every call: that no spelling is empty, and that a message has at most a million words, and a word a million letters or sounds. A test tries that on every Unicode character.
 
-That the rest of the page never panics is only tested, so the claims about the threads and the Story's sums are about calls that return. No claim says what a view shows. That's only tested, as are the morph, tracing, the controls, saving, links and most of the colors.
+That the rest of the page never panics is only tested, so the claims about the threads and the Story's sums are about calls that return. No claim says what a view shows. That's only tested, as are the morph, tracing, the controls, the show's zoom, saving, links and most of the colors.
 
 ## Choices that the brief left open
 
 - **Blame** is the cost of a listener's alignment. **Invention** is that without the words they simply lost, so nobody is crowned for forgetting. A join that leaves just one of its own words counts as a loss, and a listener who only left words out has no invention, however their threads run.
 - A guest who has typed nothing that can be seen is skipped, and the next is compared with the last who did.
 - A guest who is removed can be put back for ten seconds, or until the game is replaced or another tab changes it.
+- A show decides whether to zoom as it starts. Once someone has set the zoom, even back to the whole table, no show changes it. That lasts until a reload, or a change of layout between shows. Dragging the table doesn't count as setting it.
 - Sounds are guessed from English spelling, with no dictionary. Other scripts are compared by their letters, and a sentence with no spaces or punctuation is one word.
 - Close sounds are those of one family: the vowels; b p; d t; g k; f v th; s z sh ch j; m n ng; and l r w.
 - Punctuation is whatever Unicode calls so, except a number's minus sign and point, and marks that are read aloud, such as % and &. A mark that stands alone, as in "quoi ?", goes with the word before it, or else with the first. A message of nothing but marks is one word.

@@ -1,5 +1,6 @@
 // Each word is written on a bead, which its threads run into and out of.
 import unicode
+import /site/src/rules/weave { Seat }
 import ./loom { Loom }
 
 pub data Bead { across: F64, width: F64, height: F64, font_size: F64 }
@@ -11,6 +12,15 @@ pub fn Bead.new(loom: Loom, word: Str, index: Int, words: Int) -> Bead {
   // A long word is written smaller, to leave some of its threads in sight.
   font_size = min(min(loom.lane_width() * 0.72, 21.0), loom.reach(across) * 0.8 / ems)
   Bead { across, width: ems * font_size, height: font_size * 1.26, font_size }
+}
+
+// It's none if there are no beads.
+pub fn largest_font(loom: Loom, seats: [Seat]) -> F64? {
+  fonts = seats.flat_map(seat => {
+    List.filled_by(seat.words.size, i => Bead(loom, seat.words[i].text, i, seat.words.size).font_size)
+  })
+
+  fonts.max()
 }
 
 // Any other character may be several times as wide as the guess below.

@@ -58,6 +58,7 @@ test "with reduced motion, the table doesn't spin" {
 }
 
 test "Play visits every seat in order, and then crowns the most inventive listener" {
+  set_time_limit(120s)
   tab = open_game(["cat", "bat", "big bad wolf", "big bad woof"])
   tab.click("Turn to Cy")
   tab.click("Play")

@@ -1,6 +1,7 @@
 // The threads, woven around a table or unrolled in a strip.
 import page
-import extra/zoomable { Zoomable }
+import extra/zoomable { Zoom, Zoomable }
+import /site/src/drawing/beads { largest_font }
 import /site/src/drawing/loom { Layout, Loom, flat_seat_width }
 import /site/src/state/game
 import /site/src/state/playback
@@ -10,27 +11,66 @@ import ./furniture { Furniture }
 import ./legend { Legend }
 import ./plate { Plate }
 
+// The scale after one press of Zoom in.
+const one_zoom_in = 2.0
+
+// In the screen's pixels.
+const smallest_readable_font = 9.0
+
+// The round table's drawing is this many units across.
+const table_size = 1000.0
+
+fn are_beads_too_small() -> Bool {
+  frame = page.rect(".round") else return false
+  font = largest_font(Loom(:round, game.seats), game.seats) else return false
+  font * frame.width / table_size < smallest_readable_font
+}
+
 pub view Stage() {
   var layout = Layout.round
+  var zoom = Zoom()
+
+  // The scale that the page chose. It's none once someone has set the zoom themselves.
+  var automatic_scale: F64? = 1.0
+
+  fn zoom_to(scale: F64) { (@zoom, @automatic_scale) = (Zoom(scale: scale), scale) }
+
+  fn choose(choice: Layout) {
+    if choice != @layout and not playback.is_veiled { zoom_to(1.0) }
+    @layout = choice
+  }
+
+  task notice_a_zoom_by_hand {
+    run while @automatic_scale != @zoom.scale
+
+    @automatic_scale = none
+  }
+
+  task zoom_for_the_show {
+    run while @automatic_scale is not none
+    restart on playback.is_veiled
+
+    is_needed = playback.is_veiled and @layout == :round and are_beads_too_small()
+    zoom_to(if is_needed { one_zoom_in } else { 1.0 })
+  }
 
   <div class="stage" role="presentation" on.click={tracing.release()}>
     <div class="segmented" role="group" aria-label="Layout">
       for choice in Layout.all {
-        <button class="small" aria-pressed={@layout == choice} on.click={@layout = choice}>
+        <button class="small" aria-pressed={@layout == choice} on.click={choose(choice)}>
           {choice.label}
         </button>
       }
     </div>
     match @layout {
-      :round => <RoundTable/>
+      :round => <RoundTable zoom={edit @zoom}/>
       :flat => <Strip/>
     }
     <Legend/>
   </div>
 }
 
-view RoundTable() {
-  var zoom = zoomable.Zoom.new()
+view RoundTable(edit zoom: Zoom) {
   live loom = Loom(:round, game.seats)
   live turn = -@loom.degrees(playback.position)
 
@@ -39,12 +79,16 @@ view RoundTable() {
   task zoom_to_the_words {
     run while @zoom.scale > 1.0
 
-    if @zoom.x == 0.5 and @zoom.y == 0.5 { @zoom = zoomable.Zoom.new(scale: @zoom.scale, y: 0.25) }
+    if @zoom.x == 0.5 and @zoom.y == 0.5 { @zoom = Zoom(scale: @zoom.scale, y: 0.25) }
   }
 
   <div class="round" class.zoomed={@zoom.scale > 1.0}>
     <Zoomable label="The table" zoom={edit @zoom}>
-      <svg viewBox="-500 -500 1000 1000" role="group" aria-label="The guests and their words">
+      <svg
+        viewBox="{-table_size / 2.0} {-table_size / 2.0} {table_size} {table_size}"
+        role="group"
+        aria-label="The guests and their words"
+      >
         <g class="turntable" transform="rotate({@turn.to_fixed(2)})">
           <Furniture/>
           <Cloth loom={@loom} cards_at={-158.0}/>

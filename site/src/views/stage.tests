@@ -73,6 +73,10 @@ test "on any screen, a show zooms in just if its largest beads have a font under
     tab.click("Play")
     expect magnification(tab) == if is_too_small { 2.0 } else { 1.0 }
     tab.click("Turn to Ann")
+    expect magnification(tab) == 1.0
+
+    // Otherwise the next click on the card would make a double click, which zooms.
+    wait(1s)
   }
 }
 
