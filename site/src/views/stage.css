@@ -41,6 +41,5 @@ svg { display: block; user-select: none; }
   .round :global(.plate) { position: static; height: 10.5rem; margin-block: 0.75rem; font-size: 1.25rem; }
 
   /* The corners are too small for buttons, which would hide a place card, so those go above. */
-  .round { margin-top: 2.25rem; }
-  .round :global(.zoomable-buttons) { inset: -2.25rem 0 auto auto; margin: 0; }
+  .round :global(.zoomable-buttons) { inset: -2.1rem 0 auto auto; }
 }
