@@ -50,6 +50,23 @@ test "a guest with no name comes back under the same title" {
   expect seated(tab) == ["Ann", "Guest 2", "Cy"]
 }
 
+fn move_down(tab: BrowserTab, seat: Int) {
+  tab.focus(css(".guests li:nth-child({seat + 1}) .sortable-handle"))
+  for key in ["space", "down", "space"] { tab.press(key) }
+}
+
+test "after a change of seats, Undo puts a guest back where they sat last" {
+  tab = open_guests(["cat", "bat", "hat"])
+  for button in ["Remove Cy", "Undo"] { tab.click(button) }
+  for (moved, order) in [(0, "Bo Ann Cy"), (1, "Bo Cy Ann"), (0, "Cy Bo Ann")] {
+    move_down(tab, moved)
+    for name in ["Bo", "Ann", "Cy"] {
+      for button in ["Remove {name}", "Undo"] { tab.click(button) }
+      expect seated(tab).join(" ") == order
+    }
+  }
+}
+
 type Number = Int where 1 <= it <= 4
 type Numbers = List<Number> where it.size <= 7
 
@@ -91,8 +108,7 @@ test "a full table takes nobody else, even by Undo" {
 
 test "guests can change seats" {
   tab = open_guests(["one", "two", "three"])
-  tab.focus(css(".guests li:first-child .sortable-handle"))
-  for key in ["space", "down", "space"] { tab.press(key) }
+  move_down(tab, 0)
   expect seated(tab) == ["Bo", "Ann", "Cy"] and beads_at(tab, 0) == ["two"]
 }
 
