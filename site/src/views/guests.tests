@@ -67,6 +67,13 @@ test "after a change of seats, Undo puts a guest back where they sat last" {
   }
 }
 
+test "a newcomer doesn't make Undo swap two guests" {
+  tab = open_guests(["cat", "bat", "hat"])
+  for button in ["Remove Bo", "Add a guest", "Remove Ann"] { tab.click(button) }
+  for name in ["Bo", "Ann"] { undo(tab, name) }
+  expect seated(tab) == ["Ann", "Bo", "Cy"]
+}
+
 type Number = Int where 1 <= it <= 4
 type Numbers = List<Number> where it.size <= 7
 
