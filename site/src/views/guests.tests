@@ -74,6 +74,22 @@ test "a newcomer doesn't make Undo swap two guests" {
   expect seated(tab) == ["Ann", "Bo", "Cy"]
 }
 
+test "whenever a newcomer arrives, any two guests are put back where they sat" {
+  names = ["Ann", "Bo", "Cy"]
+  (first, second) = (each(names), each(names))
+  if first == second { return }
+  steps = each([first, second, first, second], [first, second, second, first])
+  arrival = each(0..4)
+
+  tab = open_guests(["", "", ""])
+  for at, name in steps {
+    if at == arrival { tab.click("Add a guest") }
+    if at < 2 { tab.click("Remove {name}") } else { undo(tab, name) }
+  }
+
+  expect saved_game(tab).party.guests.map(guest => Text(guest.name)) == ["Ann", "Bo", "Cy", ""]
+}
+
 type Number = Int where 1 <= it <= 4
 type Numbers = List<Number> where it.size <= 7
 
