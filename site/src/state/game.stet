@@ -16,11 +16,15 @@ pub Game is Json
 live saved = storage.slot(
   "game",
   Game { party: Sample.dispatch.party() },
-  on.outside_change: remove_guest.stop(),
+  on.outside_change: end_undos(),
 )
 
-// The guests' ids in order, with those who have left still among them, for Undo.
-var places = List<Int>()
+// A place that's kept doesn't go by its guest's id, since a newcomer may be given that.
+type Place = taken(id: Int) | kept(departure: Int)
+
+// The guests' places in order, with those of any who have left still among them, for Undo.
+var places = List<Place>()
+var departures = 0
 
 pub live party = @saved.value.party
 pub live scoring = @saved.value.scoring
@@ -40,7 +44,7 @@ pub fn offer(next: Game) -> Bool {
   }
 
   // A guest who left the old game mustn't be put back into this one.
-  remove_guest.stop()
+  end_undos()
   @saved.set(next)
   true
 }
@@ -63,7 +67,11 @@ pub fn set_price(item: Item, price: Price) {
 
 pub fn reset_prices() { @saved.change(game => game.scoring = Scoring {}) }
 
-pub fn add_guest() -> Int? { @saved.change(game => game.party.add("", "")) }
+pub fn add_guest() -> Int? {
+  id = try @saved.change(game => game.party.add("", ""))
+  @places.push(:taken(id))
+  id
+}
 
 pub fn rename(id: Int, name: Name) { @saved.change(game => game.party.rename(id, name)) }
 
@@ -76,18 +84,32 @@ pub action remove_guest(id: Int) {
 
   position = @party.position_of(id) else return
   guest = copy @party.guests[position]
-  ids = @party.guests.map(it => it.id)
+  ids = @party.guests.map(it => Place.taken(it.id))
   if @places.filter(it => ids.has(it)) != ids { @places = ids }
+  @departures += 1
+  kept = Place.kept(@departures)
+  change_place(:taken(id), kept)
   @saved.change(game => game.party.remove(id))
   if not await toasts.show_with_button("{guest.title()} left the table.", "Undo") { return }
 
-  seat = seat_kept_for(id) else position
-  if not @saved.change(game => game.party.put_back(guest, seat)) {
+  seat = seat_of(kept) else position
+  if @saved.change(game => game.party.put_back(guest, seat)) {
+    if @party.guests.get(seat) is some(back) { change_place(kept, :taken(back.id)) }
+  } else {
     toasts.show("There's no seat left for {guest.title()}.", kind: :warning)
   }
 }
 
-// It's none if the table has been rearranged, and `places` has begun again without them.
-fn seat_kept_for(id: Int) -> Size? {
-  @places[..try @places.find(id)].count(other => @party.position_of(other) is not none)
+// It's none if the table has been rearranged, and `places` has begun again without that place.
+fn seat_of(place: Place) -> Size? {
+  @places[..try @places.find(place)].count(other => other is :taken(_))
+}
+
+fn change_place(from: Place, to: Place) {
+  @places = @places.map(place => if place == from { to } else { place })
+}
+
+fn end_undos() {
+  remove_guest.stop()
+  @places.clear()
 }
