@@ -16,14 +16,6 @@ It's written in Stet, whose pages are experimental, and it has only been tried i
 
 In site/src, rules/ aligns the versions, drawing/ works out shapes and colors, state/ holds what changes, and views/ shows it.
 
-## Questions for the owner
-
-- **Should a tie between alignments be able to move the crown?** "so" heard as "axe" costs 15 as a change, which is all invention, or as a loss and a new word, of which 9 is. The page always picks the same one. It could prefer the least invention instead.
-- **Should invention go by the threads at all?** Dropping "two" from "to two" is cheapest as "two → to", and that counts as invention if the listener also changed something else. Invention could be a second alignment in which losses are free, but then it wouldn't add up from the Story.
-- **Are "STRASSE" and "straße" the same word, or "Işık" and "ışık"?** They earn blame, though capitals are free. Making them equal would do the same for "Masse" and "Maße", and for every i and ı.
-- **Should a lone mark be free?** It makes "5 - 3" the same as "5 3".
-- **Should saves outlast a browser that's killed?** That can lose the last minute. Stet's `:unsent` storage wouldn't, but the games that are already saved would have to be moved there.
-
 ## The rules
 
 Each is proved for every game and every set of prices. Under it is where its proof stops.
@@ -48,15 +40,19 @@ No edit to the guests can panic, whatever ids a link gave them. Weaving, crownin
 
 That the rest of the page never panics is only tested, so the claims about the threads and the Story's sums are about calls that return. No claim says what a view shows. That's only tested, as are the morph, tracing, the controls, the show's zoom, saving, links and most of the colors.
 
-## Choices that the brief left open
+## Choices and limits
 
 - **Blame** is the cost of a listener's alignment. **Invention** is that without the words they simply lost, so nobody is crowned for forgetting. A join that leaves just one of its own words counts as a loss, and a listener who only left words out has no invention, however their threads run.
+- Otherwise invention goes by the threads, so that it adds up from the Story. A loss that's cheapest to show as a mishearing then counts.
+- A tie between alignments is always settled the same way, even where that decides the invention.
 - A guest who has typed nothing that can be seen is skipped, and the next is compared with the last who did.
-- A guest who is removed can be put back for ten seconds, or until the game is replaced or another tab changes it.
+- A guest who is removed can be put back for ten seconds, or until the game is replaced or another tab changes it. If the others have changed seats meanwhile, the guest gets the same seat number, and may have new neighbors.
+- A browser that's killed may lose its latest saves.
 - A show decides whether to zoom as it starts. Once someone has set the zoom, even back to the whole table, no show changes it. That lasts until a reload, or a change of layout between shows. Dragging the table doesn't count as setting it.
 - Sounds are guessed from English spelling, with no dictionary. Other scripts are compared by their letters, and a sentence with no spaces or punctuation is one word.
+- Capitals are free, but "ß" isn't "ss", and "ı" isn't "i".
 - Close sounds are those of one family: the vowels; b p; d t; g k; f v th; s z sh ch j; m n ng; and l r w.
-- Punctuation is whatever Unicode calls so, except a number's minus sign and point, and marks that are read aloud, such as % and &. A mark that stands alone, as in "quoi ?", goes with the word before it, or else with the first. A message of nothing but marks is one word.
+- Punctuation is whatever Unicode calls so, except a number's minus sign and point, and marks that are read aloud, such as % and &. A mark that stands alone, as in "quoi ?", goes with the word before it, or else with the first. So "5 - 3" is the same as "5 3". A message of nothing but marks is one word.
 - Punctuation inside a word parts it, as if a space followed the marks, though no space is shown. The marks stay on the bead before them, and are free. One apostrophe ("we're"), one full stop ("U.S.A.") or one mark between two digits ("7:30") stays inside its word. The rule is a guess, and has its limit: "e-mail" heard as "email" is a join.
 - A number that's parted from a word keeps its sign and point, so "3,-5" is "3," and "-5". A dash straight after the word or its full stop is no sign, as in "COVID-19" or "9 a.m.-5".
 
