@@ -17,7 +17,10 @@ pub fn Bead.new(loom: Loom, word: Str, index: Int, words: Int) -> Bead {
 // It's none if there are no beads.
 pub fn largest_font(loom: Loom, seats: [Seat]) -> F64? {
   fonts = seats.flat_map(seat => {
-    List.filled_by(seat.words.size, i => Bead(loom, seat.words[i].text, i, seat.words.size).font_size)
+    List.filled_by(
+      seat.words.size,
+      i => Bead(loom, seat.words[i].text, i, seat.words.size).font_size,
+    )
   })
 
   fonts.max()

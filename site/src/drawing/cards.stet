@@ -10,7 +10,7 @@ const margins = 36.0
 // touch its neighbor in the strip.
 table widest_card(layout: Layout) -> F64 {
   :round => 228.0
-  :flat => flat_seat_width - 8.0
+  :flat  => flat_seat_width - 8.0
 }
 
 // A name that's too many `ems` wide for the room is written smaller.

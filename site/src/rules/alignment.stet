@@ -107,6 +107,7 @@ pub fn align(whisper: Whisper) -> Alignment {
   // best[i][j] aligns the first i words that were said with the first j that were heard.
   var best = List<List<Alignment>>()
   for _ in 0..=whisper.said.size {
+    // Every finished row has only the cheapest alignments.
     invariant are_cheapest(whisper, best)
 
     var row = List<Alignment>()

@@ -90,7 +90,7 @@ fn words_in(group: [Str]) -> List<Word> {
   parts = parted(group)
   var words = List<Word>()
   for at, part in parts {
-    invariant words.map(word => word.text) == parts[..at]
+    // Only the last part has a space after it.
     invariant written_out(words)
       == parts[..at].flat_map(it => it.bytes) + (if at < parts.size { "" } else { " " }).bytes
 

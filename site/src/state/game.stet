@@ -13,11 +13,8 @@ pub data Game { party: Party, scoring: Scoring = Scoring {} }
 pub Game is Json
 
 // Another tab may have brought a different game to the table, so its changes end any Undo.
-live saved = storage.slot(
-  "game",
-  Game { party: Sample.dispatch.party() },
-  on.outside_change: end_undos(),
-)
+live saved =
+  storage.slot("game", Game { party: Sample.dispatch.party() }, on.outside_change: end_undos())
 
 // A place that's kept doesn't go by its guest's id, since a newcomer may be given that.
 type Place = taken(id: Int) | kept(departure: Int)
