@@ -33,8 +33,8 @@ Each is proved for every game and every set of prices. Under it is where its pro
 5. **Adding, correcting, moving, removing or putting back a guest does just that,** and leaves the others as they were. A guest is refused only when all 12 seats are taken, and no two share an id.
    - Which seat Undo chooses is only tested.
    - A link or a saved game is checked against those limits, and those on lengths and prices, whenever it's read.
-6. **No place card is wider than its layout has room for.** A long name is written smaller.
-   - That this room keeps every card whole and clear of the others is only tested, for each number of guests in both layouts. So is that all of a name is on its card. The width of a name in plain English letters is guessed, and the browser measures any other.
+6. **No place card is wider than its layout has room for.**
+   - That this room keeps every card whole and clear of the others is only tested, for each number of guests in both layouts. So is that all of a name is on its card, in smaller letters if need be. The width of a name in plain English letters is guessed, and the browser measures any other.
 
 No edit to the guests can panic, whatever ids a link gave them. Weaving, crowning and the standings are proved to end, with no overflow or bad index. Weaving has one check left that's made on every call: that no spelling is empty, and that a message has at most a million words, and a word a million letters or sounds. A test tries that on every Unicode character.
 
@@ -53,7 +53,7 @@ That the rest of the page never panics is only tested, so the claims about the t
 - Capitals are free, but "ß" isn't "ss", and "ı" isn't "i".
 - Close sounds are those of one family: the vowels; b p; d t; g k; f v th; s z sh ch j; m n ng; and l r w.
 - Punctuation is whatever Unicode calls so, except a number's minus sign and point, and marks that are read aloud, such as % and &. A mark that stands alone, as in "quoi ?", goes with the word before it, or else with the first. So "5 - 3" is the same as "5 3". A message of nothing but marks is one word.
-- Punctuation inside a word parts it, as if a space followed the marks, though no space is shown. The marks stay on the bead before them, and are free. One apostrophe ("we're"), one full stop ("U.S.A.") or one mark between two digits ("7:30") stays inside its word. The rule is a guess, and has its limit: "e-mail" heard as "email" is a join.
+- Punctuation inside a word parts it, as if a space followed the marks, though no space is shown. The marks stay on the bead before them, and are free. One apostrophe ("we're"), one full stop ("U.S.A.") or one mark between two digits ("7:30") stays inside its word. The rule is a guess, and has its limit: "e-mail" heard as "email" is a join. No word is parted just before a combining character, so the keycap *️⃣ stays whole.
 - A number that's parted from a word keeps its sign and point, so "3,-5" is "3," and "-5". A dash straight after the word or its full stop is no sign, as in "COVID-19" or "9 a.m.-5".
 
 ## Stet's parts
