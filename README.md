@@ -2,11 +2,13 @@
 
 A page for the end of a whispering game. Each guest types what they thought they heard, and the page weaves the words round a table as threads. A thread stays gold until it's misheard, forks when a word splits, frays when one vanishes, and starts from a green spark when one appears from nowhere.
 
-- **New game** goes from hand to hand, so that everyone types in secret. It seats 12 guests, with 140 characters each. A round outlasts a reload, even in the middle of a turn.
+- **New game** goes from hand to hand, so that everyone types in secret. It seats 12 guests, with 140 characters each. A round outlasts a reload, even in the middle of a turn, and **Take back** reopens the last turn without its words.
+- **Next round** makes an evening of it, of up to 12 rounds. It calls the latest round's guests by name, starting just after whoever really began it. Anyone may sit out, and newcomers follow the last guest.
+- With two rounds or more, any of them can be chosen, corrected or deleted, and the **Evening** tab adds them up. The leader has the most crowns, and then the most invention. The latest round's finale names them.
 - **Play** turns the table, morphs the sentence from seat to seat, and crowns the most inventive listener. If its largest beads would have a font under 9 pixels on the round table, the show zooms in until the crown, or until it's left.
 - Point at a word, or click it, to follow its thread. Choose a guest to see each of their changes and its cost. **Unrolled** lays the threads flat, which suits a phone or a long sentence.
 - The tabs let you correct and reorder the guests, compare them, and set the scoring's prices.
-- The game is saved in your browser, and **Copy link** puts all of it in a link. Nothing is sent to a server. A reveal, an example or a link asks before it erases any names, words or prices of yours.
+- The evening is saved in your browser, and **Copy link** puts all of its rounds in a link. Nothing is sent to a server. New game's reveal, an example or a link replaces the whole evening, and asks before it erases any names, words or prices of yours.
 
 It's written in Stet, whose pages are experimental, and it has only been tried in Chromium.
 
@@ -46,7 +48,12 @@ That the rest of the page never panics is only tested, so the claims about the t
 - Otherwise invention goes by the threads, so that it adds up from the Story. A loss that's cheapest to show as a mishearing then counts.
 - A tie between alignments is always settled the same way, even where that decides the invention.
 - A guest who has typed nothing that can be seen is skipped, and the next is compared with the last who did.
-- A guest who is removed can be put back for ten seconds, or until the game is replaced or another tab changes it. If the others have changed seats meanwhile, the guest gets the same seat number, and may have new neighbors.
+- Guests are told apart by a number, and never by name. A new name holds in every round, including one that's unfinished. Any other edit is to one round alone.
+- A next round's guests and their order are settled once its first turn is typed or sat out. Later edits to the evening don't change who is called.
+- There's one unfinished round at a time, so starting one of the other kind asks before it discards the first. An example or a link discards an unfinished next round, and leaves an unfinished new game.
+- The Evening tab keeps its tally hidden while a show is playing or paused.
+- Rounds are numbered by their order, so deleting one renumbers those after it. The latest is then on show.
+- A guest who is removed can be put back for ten seconds, or until their round is deleted, the evening is replaced or another tab changes it. If the others have changed seats meanwhile, the guest gets the same seat number, and may have new neighbors.
 - A browser that's killed may lose its latest saves.
 - A show decides whether to zoom as it starts. Once someone has set the zoom, even back to the whole table, no show changes it. That lasts until a reload, or a change of layout between shows. Dragging the table doesn't count as setting it.
 - Sounds are guessed from English spelling, with no dictionary. Other scripts are compared by their letters, and a sentence with no spaces or punctuation is one word.
