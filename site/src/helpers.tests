@@ -17,7 +17,7 @@ pub fn open_game(messages: [Message], scoring: Scoring = Scoring {}) -> BrowserT
 
 pub fn open_party(party: Party, scoring: Scoring = Scoring {}) -> BrowserTab {
   tab = open_blank_tab()
-  tab.store(:local, "game", json.encode(Game { party, scoring }))
+  tab.store(:local, "game", json.encode(Game(party, scoring: scoring)))
   tab.visit("/")
   tab
 }
@@ -31,6 +31,8 @@ pub fn open_guests(messages: [Message]) -> BrowserTab {
 pub fn saved_game(tab: BrowserTab) -> Game {
   json.decode<Game>(tab.stored(:local, "game") else panic("nothing was saved"))
 }
+
+pub fn saved_party(tab: BrowserTab) -> Party { saved_game(tab).evening.latest().party }
 
 pub fn seated(tab: BrowserTab) -> List<Text> { tab.texts(css(".place-card text")) }
 

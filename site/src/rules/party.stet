@@ -20,6 +20,11 @@ pub fn Guest.title(self) -> Text {
   if name.is_empty() { "Guest {@id}" } else { name }
 }
 
+// The same guest, under any name that they've been given since.
+pub fn Guest.named_as_in(self, others: [Guest]) -> Guest {
+  Guest { ..self, name: others.first_where(it => it.id == @id)?.name else @name }
+}
+
 pub type Party { pub readonly guests: List<Guest> }
   claim @guests.size <= most_guests
   // allow(slow-guard): The claim above keeps the list short.
@@ -47,45 +52,49 @@ pub fn Party.lines(self) -> List<(Name, Message)> {
 
 pub fn Party.is_full(self) -> Bool { @guests.size == most_guests }
 
-// Returns the new guest's id, or none if the table is full.
-pub fn Party.add(edit self, name: Name, message: Message) -> Int? {
+pub fn Party.ids(self) -> List<Int> { @guests.map(guest => guest.id) }
+
+// Returns the new guest's id, or none if the table is full. `elsewhere` has the ids of people who
+// may not be at this table, so that a newcomer is never taken for one of them.
+pub fn Party.add(edit self, name: Name, message: Message, elsewhere: [Int] = []) -> Int? {
   claim (result is none) == (old @guests.size == most_guests)
   claim if result is some(new_id) {
-    @guests == old @guests + [Guest { id: new_id, name, message }]
+    @guests == old @guests + [Guest { id: new_id, name, message }] and not elsewhere.has(new_id)
   } else {
     @guests == old @guests
   }
 
   if @is_full() { return none }
-  id = unused_id(@guests.map(guest => guest.id))
+  id = unused_id(@ids() + elsewhere)
   @guests.push(Guest { id, name, message })
   id
 }
 
 // Seats a guest who had left, under the same id if that's still free. Returns false if the table is
 // full.
-pub fn Party.put_back(edit self, guest: Guest, to: Size) -> Bool {
+pub fn Party.put_back(edit self, guest: Guest, to: Size, elsewhere: [Int] = []) -> Bool {
   claim result == (old @guests.size < most_guests)
   claim if result {
     seat = min(to, old @guests.size)
     @guests.get(seat) is some(back)
       and (back.name, back.message) == (guest.name, guest.message)
       and (back.id == guest.id or (old @guests).any(it => it.id == guest.id))
+      and (back.id == guest.id or not elsewhere.has(back.id))
       and @guests.without(seat) == old @guests
   } else {
     @guests == old @guests
   }
 
   if @is_full() { return false }
-  ids = @guests.map(it => it.id)
-  id = if ids.has(guest.id) { unused_id(ids) } else { guest.id }
+  ids = @ids()
+  id = if ids.has(guest.id) { unused_id(ids + elsewhere) } else { guest.id }
   @guests.insert(min(to, @guests.size), Guest { ..guest, id })
   true
 }
 
 // One more than the highest. A link can hold any ids, so if there's no such number, the lowest
 // that's free.
-fn unused_id(ids: [Int]) -> Int {
+pub fn unused_id(ids: [Int]) -> Int {
   claim not ids.has(result)
 
   if (ids.max() else 0).checked_add(1) is some(next) { return next }
@@ -119,16 +128,19 @@ pub fn Party.remove(edit self, id: Int) {
 }
 
 pub fn Party.move(edit self, id: Int, to: Size) {
-  claim if (old @guests).find_where(it => it.id == id) is some(from) {
-    seat = min(to, old @guests.size - 1)
-    @guests.get(seat) == (old @guests)[from]
-      and @guests.without(seat) == (old @guests).without(from)
-  } else {
-    @guests == old @guests
-  }
+  claim is_moved(old @guests, @guests, id, to)
 
   guest = @guests.remove(@position_of(id) else return)
   @guests.insert(min(to, @guests.size), guest)
+}
+
+pub spec fn is_moved(before: [Guest], after: [Guest], id: Int, to: Size) -> Bool {
+  if before.find_where(it => it.id == id) is some(from) {
+    seat = min(to, before.size - 1)
+    after.get(seat) == before[from] and after.without(seat) == before.without(from)
+  } else {
+    after == before
+  }
 }
 
 pub fn Party.position_of(self, id: Int) -> Size? { @guests.find_where(guest => guest.id == id) }

@@ -1,29 +1,47 @@
-// The party and its scoring, which are saved in the browser, and all that follows from them.
+// The evening and its scoring, which are saved in the browser, and all that follows from them.
 import json { Json }
 import storage
 import widgets/dialog
 import widgets/toasts
 import /site/src/drawing/dye { dye }
-import /site/src/rules/party { Message, Name, Party }
+import /site/src/rules/evening { Evening }
+import /site/src/rules/party { Guest, Message, Name, Party }
 import /site/src/rules/samples { Sample }
 import /site/src/rules/scoring { Item, Price, Scoring }
 import /site/src/rules/weave { crowned, weave }
 
-pub data Game { party: Party, scoring: Scoring = Scoring {} }
-pub Game is Json
+pub data Game { evening: Evening, scoring: Scoring = Scoring {} }
+
+pub Game is Json {
+  is_saved = true
+  version = 2
+  fn upgrade(take old: GameV1) -> Game { Game(old.party, scoring: old.scoring) }
+}
+
+// What was saved, and put in links, before there were evenings.
+data GameV1 { party: Party, scoring: Scoring = Scoring {} }
+pub GameV1 is Json
+
+pub fn Game.new(party: Party, scoring: Scoring = Scoring {}) -> Game {
+  Game { evening: Evening(party), scoring }
+}
 
 // Another tab may have brought a different game to the table, so its changes end any Undo.
-live saved =
-  storage.slot("game", Game { party: Sample.dispatch.party() }, on.outside_change: end_undos())
+live saved = storage.slot("game", Game(Sample.dispatch.party()), on.outside_change: end_undos())
 
-// A place that's kept doesn't go by its guest's id, since a newcomer may be given that.
+// A place that's kept doesn't go by its guest's id, since a newcomer may be given that later.
 type Place = taken(id: Int) | kept(departure: Int)
 
 // The guests' places in order, with those of any who have left still among them, for Undo.
 var places = List<Place>()
 var departures = 0
 
-pub live party = @saved.value.party
+// Those who can still be put back, by their departure.
+var absent = Map<Int, Guest>()
+
+pub live evening = @saved.value.evening
+pub live round = @evening.latest()
+pub live party = @round.party
 pub live scoring = @saved.value.scoring
 pub live seats = weave(@party.guests, @scoring)
 pub live hues = dye(@seats)
@@ -47,9 +65,10 @@ pub fn offer(next: Game) -> Bool {
 }
 
 fn would_erase_work(current: Game, next: Game) -> Bool {
-  is_typed = current.party.guests.any(guest => guest.name != "" or guest.message != "")
-    and Sample.all.all(sample => sample.party() != current.party)
-  (is_typed and next.party != current.party)
+  parties = current.evening.parties()
+  is_typed = current.evening.guests().any(guest => guest.name != "" or guest.message != "")
+    and Sample.all.all(sample => parties != [sample.party()])
+  (is_typed and next.evening.parties() != parties)
     or (current.scoring != Scoring {} and next.scoring != current.scoring)
 }
 
@@ -65,32 +84,43 @@ pub fn set_price(item: Item, price: Price) {
 pub fn reset_prices() { @saved.change(game => game.scoring = Scoring {}) }
 
 pub fn add_guest() -> Int? {
-  id = try @saved.change(game => game.party.add("", ""))
+  (round_id, away) = (@round.id, @absent.values().map(guest => guest.id))
+  id = try @saved.change(game => game.evening.add_guest(round_id, away))
   @places.push(:taken(id))
   id
 }
 
-pub fn rename(id: Int, name: Name) { @saved.change(game => game.party.rename(id, name)) }
+pub fn rename(id: Int, name: Name) { @saved.change(game => game.evening.rename(id, name)) }
 
-pub fn retell(id: Int, message: Message) { @saved.change(game => game.party.retell(id, message)) }
+pub fn retell(id: Int, message: Message) {
+  round_id = @round.id
+  @saved.change(game => game.evening.retell(round_id, id, message))
+}
 
-pub fn move_guest(id: Int, to: Size) { @saved.change(game => game.party.move(id, to)) }
+pub fn move_guest(id: Int, to: Size) {
+  round_id = @round.id
+  @saved.change(game => game.evening.move(round_id, id, to))
+}
 
 pub action remove_guest(id: Int) {
   overlap if running
 
+  round_id = @round.id
   position = @party.position_of(id) else return
-  guest = copy @party.guests[position]
+  leaver = copy @party.guests[position]
   ids = @party.guests.map(it => Place.taken(it.id))
   if @places.filter(it => ids.has(it)) != ids { @places = ids }
   @departures += 1
-  kept = Place.kept(@departures)
+  (departure, kept) = (@departures, Place.kept(@departures))
+  @absent[departure] = leaver
   change_place(:taken(id), kept)
-  @saved.change(game => game.party.remove(id))
-  if not await toasts.show_with_button("{guest.title()} left the table.", "Undo") { return }
+  @saved.change(game => game.evening.remove(round_id, id))
+  is_undone = await toasts.show_with_button("{leaver.title()} left the table.", "Undo")
+  guest = @absent.swap_remove(departure) else return
+  if not is_undone { return }
 
   seat = seat_of(kept) else position
-  if @saved.change(game => game.party.put_back(guest, seat)) {
+  if @saved.change(game => game.evening.put_back(round_id, guest, seat)) {
     if @party.guests.get(seat) is some(back) { change_place(kept, :taken(back.id)) }
   } else {
     toasts.show("There's no seat left for {guest.title()}.", kind: :warning)
@@ -109,4 +139,5 @@ fn change_place(from: Place, to: Place) {
 fn end_undos() {
   remove_guest.stop()
   @places.clear()
+  @absent.clear()
 }

@@ -43,7 +43,7 @@ pub fn unveil() -> Bool {
   @entered.read_again()
   var party = copy @entered.value
   if has_words(@message) { _ = party.add(@name, @message) }
-  if not await game.offer(Game { party, scoring: game.scoring }) { return false }
+  if not await game.offer(Game(party, scoring: game.scoring)) { return false }
   start_over()
   playback.play_from_start()
   true

@@ -8,7 +8,7 @@ import /site/src/rules/samples { Sample }
 import ./game { Game }
 import ./playback
 
-live current = Game { party: game.party, scoring: game.scoring }
+live current = Game { evening: game.evening, scoring: game.scoring }
 
 // The game is in the link's fragment, which a browser never sends to a server.
 pub action copy_link() {
@@ -48,7 +48,7 @@ fn game_in(fragment: Str) -> Game? {
 pub action open_sample(sample: Sample) {
   skip if running
 
-  await open(Game { party: sample.party(), scoring: game.scoring })
+  await open(Game(sample.party(), scoring: game.scoring))
 }
 
 fn open(next: Game) {

@@ -87,6 +87,24 @@ test "a link whose game is at every limit opens" {
   expect seated(tab) == List.filled(12, "n".repeat(16)) and beads_at(tab, 11) == ["é".repeat(140)]
 }
 
+test "a game that was saved or linked before there were evenings opens with its figures" {
+  before = `{"party":{"guests":[{"id":4,"name":"Ann","message":"my mother likes cream"},`
+    + `{"id":2,"name":"","message":"my brother likes"}]},`
+    + `"scoring":{"letter":1,"sound":1,"gap":4,"stray":2}}`
+  tab = open_tab("/")
+  if each(true, false) {
+    tab.store(:local, "game", before)
+    tab.reload()
+  } else {
+    tab.visit("/#{codec.base64_url(before)}")
+    wait(100ms)
+  }
+
+  tab.click("Standings")
+  expect seated(tab) == ["Ann", "Guest 2"]
+  expect tab.texts(css("tbody td")) == ["Guest 2", "2 of 4", "16", "6"]
+}
+
 test "any game comes back from its link as it was" (shared: Game) {
   expect game_in(codec.base64_url(json.encode(shared))) == shared
 }
@@ -130,9 +148,9 @@ test "whatever would erase someone's work asks first, and nothing else does" {
   tab = open_tab("/")
   own = Party.seating([("Ann", if work == :names_alone { "" } else { "cat" })]) else panic("full")
   saved = json.encode(match work {
-    :nothing => Game { party: Sample.beach.party() }
-    :prices => Game { party: Sample.beach.party(), scoring: Scoring { gap: 7 } }
-    else => Game { party: own }
+    :nothing => Game(Sample.beach.party())
+    :prices => Game(Sample.beach.party(), scoring: Scoring { gap: 7 })
+    else => Game(own)
   })
 
   tab.store(:local, "game", saved, is_heard: work != :words_in_another_tab)
@@ -169,8 +187,8 @@ test "edits from two tabs are all kept, even if one hasn't yet heard of the othe
   tab = open_game(["cat", "bat", "hat"])
   tab.click("Guests")
   var elsewhere = saved_game(tab)
-  elsewhere.party.remove(1)
-  elsewhere.party.retell(3, "mat")
+  elsewhere.evening.remove(1, 1)
+  elsewhere.evening.retell(1, 3, "mat")
   tab.store(:local, "game", json.encode(elsewhere), is_heard: false)
   tab.type("What Bo heard", "rat")
   expect seated(tab) == ["Bo", "Cy"] and tab.texts(css(".bead text")) == ["rat", "mat"]
@@ -187,7 +205,7 @@ test "each slider changes its own price, and nothing that another tab has set" {
   tab = open_game(["cat", "bat"])
   tab.click("Scoring")
   party = Sample.beach.party()
-  tab.store(:local, "game", json.encode(Game { party, scoring: prices }), is_heard: false)
+  tab.store(:local, "game", json.encode(Game(party, scoring: prices)), is_heard: false)
   tab.type(slider, "5")
-  expect saved_game(tab) == Game { party, scoring }
+  expect saved_game(tab) == Game(party, scoring: scoring)
 }

@@ -1,5 +1,5 @@
 import test_tabs { BrowserTab, css, open_tab }
-import /site/src/helpers { beads_at, open_guests, saved_game, seated }
+import /site/src/helpers { beads_at, open_guests, saved_party, seated }
 
 with test_tabs
 
@@ -87,7 +87,7 @@ test "whenever a newcomer arrives, any two guests are put back where they sat" {
     if at < 2 { tab.click("Remove {name}") } else { undo(tab, name) }
   }
 
-  expect saved_game(tab).party.guests.map(guest => Text(guest.name)) == ["Ann", "Bo", "Cy", ""]
+  expect saved_party(tab).guests.map(guest => Text(guest.name)) == ["Ann", "Bo", "Cy", ""]
 }
 
 type Number = Int where 1 <= it <= 4
@@ -96,7 +96,7 @@ type Numbers = List<Number> where it.size <= 7
 test "however guests leave and are put back, those who are there sit as they did" (steps: Numbers) {
   set_time_limit(120s)
   tab = open_guests(["", "", "", ""])
-  before = saved_game(tab).party.guests
+  before = saved_party(tab).guests
   var gone = Set<Int>()
   for id in steps {
     if gone.has(id) {
@@ -107,7 +107,7 @@ test "however guests leave and are put back, those who are there sit as they did
       gone.add(id)
     }
 
-    expect saved_game(tab).party.guests == before.filter(guest => not gone.has(guest.id))
+    expect saved_party(tab).guests == before.filter(guest => not gone.has(guest.id))
   }
 }
 

@@ -1,6 +1,6 @@
 import json
 import test_tabs { BrowserTab, css, open_tab, wait }
-import /site/src/helpers { beads_at, open_game, saved_game, seated }
+import /site/src/helpers { beads_at, open_game, saved_party, seated }
 import /site/src/rules/party { Message }
 
 with test_tabs
@@ -91,7 +91,7 @@ test "however a show starts, it zooms as the button does, and stays there throug
     tab.click("Play")
     wait_for_the_crown(tab)
   } else if start == "Reveal the threads" {
-    tab.store(:local, "round", json.encode(saved_game(tab).party))
+    tab.store(:local, "round", json.encode(saved_party(tab)))
     tab.store(:local, "game", none)
     tab.click("Finish your game")
   }
