@@ -9,6 +9,7 @@ import ./state/sharing
 import ./state/tracing
 import ./views/new_game { NewGame }
 import ./views/panels { Panels }
+import ./views/rounds { Rounds }
 import ./views/stage { Stage }
 
 view Page() {
@@ -19,6 +20,7 @@ view Page() {
         "One sentence went round the table. Press Play to watch it unravel, or point at a word to follow its thread."
       </p>
       <Toolbar/>
+      <Rounds/>
     </header>
     <Stage/>
     <Panels/>

@@ -1,6 +1,7 @@
 import json
 import test_tabs { BrowserTab, css, open_blank_tab }
-import ./rules/party { Message, Name, Party }
+import ./rules/evening { Evening }
+import ./rules/party { Guest, Message, Name, Party }
 import ./rules/scoring { Scoring }
 import ./state/game { Game }
 
@@ -16,10 +17,61 @@ pub fn open_game(messages: [Message], scoring: Scoring = Scoring {}) -> BrowserT
 }
 
 pub fn open_party(party: Party, scoring: Scoring = Scoring {}) -> BrowserTab {
+  open_saved(Game(party, scoring: scoring))
+}
+
+pub fn open_saved(game: Game) -> BrowserTab {
   tab = open_blank_tab()
-  tab.store(:local, "game", json.encode(Game(party, scoring: scoring)))
+  tab.store(:local, "game", json.encode(game))
   tab.visit("/")
   tab
+}
+
+// Each round is written as in "Ann: cat / Bo: bat / Cy:", where Cy sat out.
+pub fn evening_of(rounds: [Text]) -> Evening {
+  parties = rounds.map(round => party_of(round))
+  var evening = Evening(parties[0])
+  for party in parties[1..] { expect evening.add_round(party) }
+  evening
+}
+
+fn party_of(round: Str) -> Party {
+  var party = Party()
+  for seat, line in round.split_text(" / ").list() {
+    (name, typed) = line.cut(':')
+    id = (names.find_where(it => it == name) else panic("no such guest")) + 1
+    message = Message((typed else panic("no colon")).trim())
+    expect party.put_back(Guest { id, name: Name(name), message }, seat)
+  }
+
+  party
+}
+
+// The evening at the end of the ticket's case 2.
+pub const three_rounds: List<Text> = [
+  "Ann: my mother likes cream / Bo: my brother likes cream / Cy: my brother likes scream / Di: my brother likes scream",
+  "Bo: the cat went home / Cy: the dog went home / Di: the dog want home / Ann: dog want home",
+  "Cy: / Di: buy milk and jam / Ann: buy silk and jam / Bo: buy silk and ham / Ed: buy silk and ham",
+]
+
+pub fn open_evening(rounds: [Text]) -> BrowserTab { open_saved(Game { evening: evening_of(rounds) }) }
+
+// The saved rounds, written as `evening_of` takes them.
+pub fn saved_rounds(tab: BrowserTab) -> List<Text> {
+  saved_game(tab).evening.parties().map(party => {
+    party.guests.map(guest => Text("{guest.title()}: {guest.message}".trim())).join(" / ")
+  })
+}
+
+pub fn press(tab: BrowserTab, buttons: Str) {
+  for button in buttons.split_text(", ") { tab.click(button) }
+}
+
+// Presses Undo on one guest's toast.
+pub fn undo(tab: BrowserTab, name: Str) {
+  toasts = tab.texts(css("[data-kind]"))
+  at = toasts.find_where(toast => toast.starts_with(name)) else panic("they have no toast")
+  tab.click(css("[data-kind]:nth-child({at + 1}) button", text: "Undo"))
 }
 
 pub fn open_guests(messages: [Message]) -> BrowserTab {

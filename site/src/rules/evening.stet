@@ -2,7 +2,7 @@
 must not panic
 
 import json { Json }
-import ./party { Guest, Message, Name, Party, is_moved, most_guests }
+import ./party { Guest, Message, Name, Party, is_moved, most_guests, unused_id }
 
 pub const most_rounds = 12
 
@@ -44,6 +44,32 @@ pub fn Evening.guest_ids(self) -> List<Int> { @guests().map(guest => guest.id) }
 
 pub fn Evening.position_of(self, round_id: Int) -> Size? {
   @rounds.find_where(round => round.id == round_id)
+}
+
+pub fn Evening.is_full(self) -> Bool { @rounds.size == most_rounds }
+
+// Returns false if the evening is full. Those who are in it already keep the names that they have.
+pub fn Evening.add_round(edit self, party: Party) -> Bool {
+  claim result == (old @rounds.size < most_rounds)
+  claim if result {
+    @rounds.size == old @rounds.size + 1
+      and @rounds[..old @rounds.size] == old @rounds
+      and @latest().party.guests == party.guests.map(it => it.named_as_in((old self).guests()))
+  } else {
+    self == old self
+  }
+
+  if @is_full() { return false }
+  id = unused_id(@rounds.map(round => round.id))
+  @rounds.push(Round { id, party: party.named_as_in(@guests()) })
+  true
+}
+
+// The only round is never deleted.
+pub fn Evening.delete_round(edit self, round_id: Int) {
+  claim @rounds == (old @rounds).filter(round => round.id != round_id or old @rounds.size == 1)
+
+  if @rounds.size > 1 and @position_of(round_id) is some(at) { _ = @rounds.remove(at) }
 }
 
 pub fn Evening.rename(edit self, id: Int, name: Name) {

@@ -50,6 +50,12 @@ pub fn Party.lines(self) -> List<(Name, Message)> {
   @guests.map(guest => (guest.name, guest.message))
 }
 
+pub fn Party.named_as_in(self, others: [Guest]) -> Party {
+  claim result.guests == @guests.map(guest => guest.named_as_in(others))
+
+  Party { guests: @guests.map(guest => guest.named_as_in(others)) }
+}
+
 pub fn Party.is_full(self) -> Bool { @guests.size == most_guests }
 
 pub fn Party.ids(self) -> List<Int> { @guests.map(guest => guest.id) }

@@ -29,18 +29,23 @@ pub fn Game.new(party: Party, scoring: Scoring = Scoring {}) -> Game {
 // Another tab may have brought a different game to the table, so its changes end any Undo.
 live saved = storage.slot("game", Game(Sample.dispatch.party()), on.outside_change: end_undos())
 
-// A place that's kept doesn't go by its guest's id, since a newcomer may be given that later.
+// A place that's kept doesn't go by its guest's id, since a later newcomer may be given that.
 type Place = taken(id: Int) | kept(departure: Int)
 
-// The guests' places in order, with those of any who have left still among them, for Undo.
-var places = List<Place>()
+// Each round's places in order, with those of any who have left still among them, for Undo.
+var places = Map<Int, List<Place>>()
 var departures = 0
 
 // Those who can still be put back, by their departure.
 var absent = Map<Int, Guest>()
 
+// The id of the round that's on show, or none for the latest.
+var chosen: Int? = none
+
 pub live evening = @saved.value.evening
-pub live round = @evening.latest()
+pub live round_count = @evening.rounds.size
+pub live round_number = (@evening.rounds.find_where(it => it.id == @chosen) else @round_count - 1) + 1
+pub live round = @evening.rounds[@round_number - 1]
 pub live party = @round.party
 pub live scoring = @saved.value.scoring
 pub live seats = weave(@party.guests, @scoring)
@@ -52,7 +57,8 @@ pub live winners = crowned(@seats)
 pub fn offer(next: Game) -> Bool {
   @saved.read_again()
   if would_erase_work(@saved.value, next) {
-    detail = "This can't be undone. To keep it as it is, cancel and copy its link first."
+    detail = "{@round_count.with_noun("round", "rounds")} would go. This can't be undone. "
+      + "To keep it as it is, cancel and copy its link first."
     if not await dialog.confirm("Replace the game on the table?", detail, accept: "Replace") {
       return false
     }
@@ -61,6 +67,7 @@ pub fn offer(next: Game) -> Bool {
   // A guest who left the old game mustn't be put back into this one.
   end_undos()
   @saved.set(next)
+  @chosen = none
   true
 }
 
@@ -70,6 +77,28 @@ fn would_erase_work(current: Game, next: Game) -> Bool {
     and Sample.all.all(sample => parties != [sample.party()])
   (is_typed and next.evening.parties() != parties)
     or (current.scoring != Scoring {} and next.scoring != current.scoring)
+}
+
+pub fn choose_round(id: Int) { @chosen = id }
+
+// Deletes the round that's on show. It asks first, and returns false if they decline.
+pub fn delete_round() -> Bool {
+  doomed = copy @round
+  question = "Delete round {@round_number}?"
+  detail = "Its words and figures go, and the other rounds stay. This can't be undone."
+  if not await dialog.confirm(question, detail, accept: "Delete", is_destructive: true) {
+    return false
+  }
+
+  // While the question was open, another tab may have put something else under that id.
+  @saved.change(game => if game.evening.rounds.has(doomed) { game.evening.delete_round(doomed.id) })
+  if @evening.position_of(doomed.id) is not none {
+    toasts.show("Another tab has changed the evening, so the round wasn't deleted.", kind: :warning)
+    return false
+  }
+
+  @chosen = none
+  true
 }
 
 pub fn set_price(item: Item, price: Price) {
@@ -86,11 +115,16 @@ pub fn reset_prices() { @saved.change(game => game.scoring = Scoring {}) }
 pub fn add_guest() -> Int? {
   (round_id, away) = (@round.id, @absent.values().map(guest => guest.id))
   id = try @saved.change(game => game.evening.add_guest(round_id, away))
-  @places.push(:taken(id))
+  @places.get_or_insert(round_id, []).push(:taken(id))
   id
 }
 
-pub fn rename(id: Int, name: Name) { @saved.change(game => game.evening.rename(id, name)) }
+pub fn rename(id: Int, name: Name) {
+  @saved.change(game => game.evening.rename(id, name))
+  for _, edit guest in @absent {
+    if guest.id == id { guest.name = name }
+  }
+}
 
 pub fn retell(id: Int, message: Message) {
   round_id = @round.id
@@ -109,31 +143,42 @@ pub action remove_guest(id: Int) {
   position = @party.position_of(id) else return
   leaver = copy @party.guests[position]
   ids = @party.guests.map(it => Place.taken(it.id))
-  if @places.filter(it => ids.has(it)) != ids { @places = ids }
+  if places_in(round_id).filter(it => ids.has(it)) != ids { @places[round_id] = ids }
   @departures += 1
   (departure, kept) = (@departures, Place.kept(@departures))
   @absent[departure] = leaver
-  change_place(:taken(id), kept)
+  change_place(round_id, :taken(id), kept)
   @saved.change(game => game.evening.remove(round_id, id))
-  is_undone = await toasts.show_with_button("{leaver.title()} left the table.", "Undo")
+  is_undone = await race(
+    () => toasts.show_with_button("{leaver.title()} left the table.", "Undo"),
+    () => {
+      await until @evening.position_of(round_id) is none
+      false
+    },
+  )
+
+  // This ends the Undo if another tab has made a change that this one hasn't heard of.
+  @saved.read_again()
   guest = @absent.swap_remove(departure) else return
   if not is_undone { return }
-
-  seat = seat_of(kept) else position
+  seat = seat_of(round_id, kept) else position
   if @saved.change(game => game.evening.put_back(round_id, guest, seat)) {
-    if @party.guests.get(seat) is some(back) { change_place(kept, :taken(back.id)) }
+    change_place(round_id, kept, :taken(id))
   } else {
     toasts.show("There's no seat left for {guest.title()}.", kind: :warning)
   }
 }
 
-// It's none if the table has been rearranged, and `places` has begun again without that place.
-fn seat_of(place: Place) -> Size? {
-  @places[..try @places.find(place)].count(other => other is :taken(_))
+fn places_in(round_id: Int) -> List<Place> { @places.get(round_id) else [] }
+
+// It's none if the table has been rearranged, and its places have begun again without that one.
+fn seat_of(round_id: Int, place: Place) -> Size? {
+  order = places_in(round_id)
+  order[..try order.find(place)].count(other => other is :taken(_))
 }
 
-fn change_place(from: Place, to: Place) {
-  @places = @places.map(place => if place == from { to } else { place })
+fn change_place(round_id: Int, from: Place, to: Place) {
+  @places[round_id] = places_in(round_id).map(place => if place == from { to } else { place })
 }
 
 fn end_undos() {

@@ -80,6 +80,37 @@ test "a link whose game breaks a limit changes nothing" {
   expect seated(tab)[0] == "Ada"
 }
 
+// Each round is given as its id and its guests.
+fn link_with_rounds(rounds: [(Int, Text)]) -> Text {
+  parts = rounds.map(((id, guests)) => "\{\"id\":{id},\"party\":\{\"guests\":[{guests}]}}")
+  text = `{"stet_version":2,"evening":{"rounds":[` + parts.join(",") + `]}}`
+  "/#{codec.base64_url(text)}"
+}
+
+test "a link whose evening breaks a limit changes nothing" {
+  al = guest_with(1)
+  tab = open_tab(
+    each(
+      link_with_rounds([]),
+      link_with_rounds(List.filled_by(13, id => (id, al))),
+      link_with_rounds([(1, al), (1, al)]),
+      link_with_rounds([(1, al), (2, guest_with(1, name: "Bo"))]),
+      link_with_rounds([(1, List.filled_by(13, id => guest_with(id)).join(",")), (2, al)]),
+      link_with_rounds([(1, guest_with(1, message: "m".repeat(141))), (2, al)]),
+    )
+  )
+  expect tab.is_visible("That link is damaged, so its game couldn't be opened.")
+  expect seated(tab)[0] == "Ada"
+}
+
+test "a link with 12 rounds opens, and the evening is full until one is deleted" {
+  tab = open_tab(link_with_rounds(List.filled_by(12, id => (id, guest_with(1)))))
+  wait(100ms)
+  expect tab.is_visible("The evening is full, at 12 rounds. Delete one to play another.")
+  for button in ["Delete round 12", "Delete"] { tab.click(button) }
+  expect tab.is_visible("Round 11") and not tab.screen().contains("full")
+}
+
 test "a link whose game is at every limit opens" {
   guests = List.filled_by(12, id => guest_with(id, name: "n".repeat(16), message: "é".repeat(140)))
   tab = open_tab(link_with(guests, scoring: `{"letter":1,"stray":9}`))

@@ -1,5 +1,5 @@
 import test_tabs { BrowserTab, css, open_tab }
-import /site/src/helpers { beads_at, open_guests, saved_party, seated }
+import /site/src/helpers { beads_at, open_guests, saved_party, seated, undo }
 
 with test_tabs
 
@@ -28,12 +28,6 @@ test "removing a guest joins their neighbors, and Undo gives them their seat bac
     and tab.attribute(css(".threads .thread"), "data-fate") == "kept"
   tab.click("Undo")
   expect seated(tab) == ["Ann", "Bo", "Cy"] and beads_at(tab, 1) == ["bat"]
-}
-
-fn undo(tab: BrowserTab, name: Str) {
-  toasts = tab.texts(css("[data-kind]"))
-  at = toasts.find_where(toast => toast.starts_with(name)) else panic("they have no toast")
-  tab.click(css("[data-kind]:nth-child({at + 1}) button", text: "Undo"))
 }
 
 test "two guests who are put back in the order that they left don't swap seats" {

@@ -1,5 +1,6 @@
 // The tabs beside the table.
 import widgets/tabs
+import /site/src/state/game
 import /site/src/state/playback
 import ./guests { Guests }
 import ./prices { Prices }
@@ -36,7 +37,7 @@ pub view Panels() {
     <tabs.Panel id="panels">
       match @open {
         :story => <Story/>
-        :guests => <Guests/>
+        :guests => <Guests key={game.round.id}/>
         :standings => <Scoreboard/>
         :scoring => <Prices/>
       }
