@@ -32,6 +32,17 @@ pub fn seal() {
   @draft.set(Draft {})
 }
 
+// The words go, since whoever presses this may not be the one who typed them.
+pub fn take_back() {
+  reopened = @entered.change(party => {
+    last = copy try party.guests.last()
+    party.remove(last.id)
+    some(last.name)
+  })
+
+  if reopened is some(name) { @draft.set(Draft { name }) }
+}
+
 pub fn start_over() {
   @entered.set(Party())
   @draft.set(Draft {})

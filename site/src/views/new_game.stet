@@ -44,6 +44,11 @@ view Turn(on.finish, on.close) {
     Window.focus("turn-name")
   }
 
+  fn take_back() {
+    round.take_back()
+    Window.focus("turn-name")
+  }
+
   fn start_over() {
     if not await dialog.confirm(
       "Discard what everyone has typed?",
@@ -101,6 +106,7 @@ view Turn(on.finish, on.close) {
     <footer>
       if not @is_first {
         <button type="button" class="ghost" on.click={await start_over()}>"Start over"</button>
+        <button type="button" class="ghost" on.click={take_back()}>"Take back"</button>
       }
       // Enter presses the primary button, so that can't be the reveal until they've typed.
       if round.is_last_seat and @has_typed {

@@ -171,3 +171,17 @@ test "the reveal has the turns that were taken in another tab, even if this one 
   tab.click("Reveal the threads")
   expect seated(tab) == ["Zed", "Xi", "Yan"]
 }
+
+test "Take back reopens each turn, last first, with its name and without its words" {
+  tab = open_tab("/")
+  begin(tab)
+  take_turn(tab, "Yan", "purple elegant")
+  tab.click("Pass it on")
+  take_turn(tab, "Xi", "half a th")
+  tab.click("Take back")
+  expect tab.value("Your name") == "Yan" and tab.value("What did you hear?") == ""
+  expect tab.is_visible("Sealed so far: Zed") and tab.is_disabled("Reveal the threads")
+  tab.click("Take back")
+  expect tab.value("Your name") == "Zed" and tab.value("What did you whisper?") == ""
+  expect not tab.is_visible("Take back")
+}
