@@ -7,7 +7,7 @@ import widgets/toasts
 import ./rules/samples { Sample }
 import ./state/sharing
 import ./state/tracing
-import ./views/new_game { NewGame }
+import ./views/new_game { NewGame, NextRound }
 import ./views/panels { Panels }
 import ./views/rounds { Rounds }
 import ./views/stage { Stage }
@@ -32,6 +32,7 @@ view Page() {
 view Toolbar() {
   <div class="row">
     <NewGame/>
+    <NextRound/>
     <menus.Menu class="ghost">
       view label() { <Icon name={icons.book_open}/>"Examples" }
       for sample in Sample.all {

@@ -56,6 +56,19 @@ pub fn Party.named_as_in(self, others: [Guest]) -> Party {
   Party { guests: @guests.map(guest => guest.named_as_in(others)) }
 }
 
+// The same guests in the same order round the table, with nothing typed. They start just after the
+// given seat, if there is one.
+pub fn Party.starting_after(self, seat: Size?) -> Party {
+  proved require (seat else -1) < @guests.size
+  claim result.guests.size == @guests.size
+  claim every at, guest in result.guests {
+    guest == Guest { ..@guests[(at + (seat else -1) + 1) % @guests.size], message: "" }
+  }
+
+  first = (seat else -1) + 1
+  Party { guests: (@guests[first..] + @guests[..first]).map(it => Guest { ..it, message: "" }) }
+}
+
 pub fn Party.is_full(self) -> Bool { @guests.size == most_guests }
 
 pub fn Party.ids(self) -> List<Int> { @guests.map(guest => guest.id) }

@@ -9,6 +9,7 @@ import /site/src/rules/party { Guest, Message, Name, Party }
 import /site/src/rules/samples { Sample }
 import /site/src/rules/scoring { Item, Price, Scoring }
 import /site/src/rules/weave { crowned, weave }
+import ./round as unfinished
 
 pub data Game { evening: Evening, scoring: Scoring = Scoring {} }
 
@@ -56,8 +57,11 @@ pub live winners = crowned(@seats)
 // and returns false if they decline.
 pub fn offer(next: Game) -> Bool {
   @saved.read_again()
-  if would_erase_work(@saved.value, next) {
-    detail = "{@round_count.with_noun("round", "rounds")} would go. This can't be undone. "
+  unfinished.read_again()
+  loses_turns = unfinished.is_next_round and unfinished.is_begun
+  if loses_turns or would_erase_work(@saved.value, next) {
+    also = if loses_turns { ", and so would the unfinished one" } else { "" }
+    detail = "{@round_count.with_noun("round", "rounds")} would go{also}. This can't be undone. "
       + "To keep it as it is, cancel and copy its link first."
     if not await dialog.confirm("Replace the game on the table?", detail, accept: "Replace") {
       return false
@@ -66,6 +70,7 @@ pub fn offer(next: Game) -> Bool {
 
   // A guest who left the old game mustn't be put back into this one.
   end_undos()
+  unfinished.discard_next_round()
   @saved.set(next)
   @chosen = none
   true
@@ -77,6 +82,24 @@ fn would_erase_work(current: Game, next: Game) -> Bool {
     and Sample.all.all(sample => parties != [sample.party()])
   (is_typed and next.evening.parties() != parties)
     or (current.scoring != Scoring {} and next.scoring != current.scoring)
+}
+
+// Puts it on show. Returns false if the evening is full.
+pub fn add_round(party: Party) -> Bool {
+  if not @saved.change(game => game.evening.add_round(party)) {
+    toasts.show("The evening is full. Delete a round to make room for this one.", kind: :warning)
+    return false
+  }
+
+  @chosen = none
+  true
+}
+
+// The ids that a newcomer mustn't be given.
+pub fn ids_in_use() -> List<Int> {
+  @saved.read_again()
+  unfinished.read_again()
+  @evening.guest_ids() + @absent.values().map(guest => guest.id) + unfinished.ids
 }
 
 pub fn choose_round(id: Int) { @chosen = id }
@@ -113,7 +136,7 @@ pub fn set_price(item: Item, price: Price) {
 pub fn reset_prices() { @saved.change(game => game.scoring = Scoring {}) }
 
 pub fn add_guest() -> Int? {
-  (round_id, away) = (@round.id, @absent.values().map(guest => guest.id))
+  (round_id, away) = (@round.id, ids_in_use())
   id = try @saved.change(game => game.evening.add_guest(round_id, away))
   @places.get_or_insert(round_id, []).push(:taken(id))
   id
@@ -121,6 +144,7 @@ pub fn add_guest() -> Int? {
 
 pub fn rename(id: Int, name: Name) {
   @saved.change(game => game.evening.rename(id, name))
+  unfinished.rename(id, name)
   for _, edit guest in @absent {
     if guest.id == id { guest.name = name }
   }
@@ -179,6 +203,11 @@ fn seat_of(round_id: Int, place: Place) -> Size? {
 
 fn change_place(round_id: Int, from: Place, to: Place) {
   @places[round_id] = places_in(round_id).map(place => if place == from { to } else { place })
+}
+
+// Ends the Undos if any of their guests has one of these ids.
+pub fn end_undos_of(ids: [Int]) {
+  if @absent.any((_, guest) => ids.has(guest.id)) { end_undos() }
 }
 
 fn end_undos() {

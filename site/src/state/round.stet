@@ -1,9 +1,10 @@
-// A game that's still being typed in, as the device goes from guest to guest. It's saved apart from
-// the one on the table, so that a reload or a closed dialog neither loses it nor gives it away.
+// A round that's still being typed in, as the device goes from guest to guest. It's saved apart
+// from the evening, so that a reload or a closed dialog neither loses it nor gives it away.
 import json { Json }
 import storage
-import /site/src/rules/party { Message, Name, Party, most_guests }
-import /site/src/rules/words { has_words }
+import widgets/dialog
+import /site/src/rules/party { Message, Name, most_guests }
+import /site/src/rules/turns { Turns }
 import ./game { Game }
 import ./playback
 
@@ -11,51 +12,112 @@ import ./playback
 data Draft { name: Name = "", message: Message = "" }
 Draft is Json
 
-live entered = storage.slot("round", Party())
+live entered = storage.slot("round", Turns(), on.outside_change: end_clashing_undos())
 live draft = storage.slot("draft", Draft {})
 
 pub live name = @draft.value.name
 pub live message = @draft.value.message
-pub live names = @entered.value.guests.map(guest => guest.title())
-pub live is_last_seat = @names.size >= most_guests - 1
+pub live is_next_round = @entered.value.is_next_round()
+pub live is_begun = @entered.value.taken > 0 or @draft.value != Draft {}
+
+pub live players = @entered.value.players()
+pub live played = @players[..@entered.value.taken].list()
+
+// Whose turn it is. It's none for a newcomer, as everyone is in a new game.
+pub live called = @players.get(@played.size)
+pub live is_last_seat = @played.size >= most_guests - 1
+
+// A new game has ids of its own, which have nothing to do with the evening's.
+pub live ids = if @is_next_round { @players.map(player => player.id) } else { [] }
+
+// Gets ready for a next round or a new game, unless that's already unfinished. It asks before it
+// discards one of the other kind, and returns false if they decline.
+pub fn begin(is_next_round: Bool) -> Bool {
+  read_again()
+  if @is_begun {
+    if is_next_round == @is_next_round { return true }
+    question = "Discard the unfinished {if @is_next_round { "round" } else { "game" }}?"
+    detail = "Only one round can be unfinished at a time."
+    if not await dialog.confirm(question, detail, accept: "Discard", is_destructive: true) {
+      return false
+    }
+  }
+
+  reset(is_next_round)
+  true
+}
+
+pub fn read_again() {
+  @entered.read_again()
+  @draft.read_again()
+}
 
 pub fn set_name(typed: Name) { @draft.change(it => it.name = typed) }
 
 pub fn set_message(typed: Message) { @draft.change(it => it.message = typed) }
 
-pub fn seal() {
-  turn = copy @draft.value
-  if has_words(turn.message) {
-    _ = @entered.change(party => party.add(turn.name, turn.message))
-  }
+pub fn rename(id: Int, name: Name) {
+  if @ids.has(id) { @entered.change(turns => turns.rename(id, name)) }
+}
 
+pub fn seal() {
+  if not is_still_their_turn() { return }
+  (turn, elsewhere) = (copy @draft.value, ids_elsewhere())
+  @entered.change(turns => turns.seal(turn.name, turn.message, elsewhere))
+  @draft.set(Draft {})
+}
+
+pub fn sit_out() {
+  if not is_still_their_turn() { return }
+  @entered.change(turns => turns.sit_out())
   @draft.set(Draft {})
 }
 
 // The words go, since whoever presses this may not be the one who typed them.
 pub fn take_back() {
-  reopened = @entered.change(party => {
-    last = copy try party.guests.last()
-    party.remove(last.id)
-    some(last.name)
-  })
-
-  if reopened is some(name) { @draft.set(Draft { name }) }
+  if @entered.change(turns => turns.take_back()) is some(name) { @draft.set(Draft { name }) }
 }
 
-pub fn start_over() {
-  @entered.set(Party())
+pub fn start_over() { reset(@is_next_round) }
+
+pub fn discard_next_round() {
+  if @is_next_round { reset(false) }
+}
+
+// The last guest needn't pass the device on before the reveal. If the round isn't revealed, as when
+// they keep the game on the table, this returns false and leaves it as it was.
+pub fn unveil() -> Bool {
+  if not is_still_their_turn() { return false }
+  var turns = copy @entered.value
+  turns.seal(@name, @message, ids_elsewhere())
+  party = turns.unveil() else return false
+  is_on_the_table = if @is_next_round {
+    game.add_round(party)
+  } else {
+    await game.offer(Game(party, scoring: game.scoring))
+  }
+
+  if not is_on_the_table { return false }
+  reset(false)
+  playback.play_from_start()
+  true
+}
+
+fn reset(is_next_round: Bool) {
+  @entered.set(if is_next_round { Turns.after(game.evening.latest().party) } else { Turns() })
   @draft.set(Draft {})
 }
 
-// The last guest needn't pass the device on before the reveal. If they keep the game on the table,
-// this returns false and leaves the round as it was.
-pub fn unveil() -> Bool {
+// If another tab has moved on, what was typed here mustn't go under the next guest's name.
+fn is_still_their_turn() -> Bool {
+  before = (@is_next_round, @called?.id)
   @entered.read_again()
-  var party = copy @entered.value
-  if has_words(@message) { _ = party.add(@name, @message) }
-  if not await game.offer(Game(party, scoring: game.scoring)) { return false }
-  start_over()
-  playback.play_from_start()
-  true
+  before == (@is_next_round, @called?.id)
+}
+
+// Another tab can't know who has left this one's table, and may have given a newcomer their id.
+fn end_clashing_undos() { game.end_undos_of(@ids) }
+
+fn ids_elsewhere() -> List<Int> {
+  if @is_next_round { game.ids_in_use() } else { [] }
 }

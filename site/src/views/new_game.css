@@ -3,4 +3,5 @@ h2 { margin: 0; font: 1.7rem/1.15 var(--font-heading); color: var(--paper); over
 p { margin: 0; }
 input { font: 1.1rem var(--font-heading); }
 footer { justify-content: end; }
-footer .ghost { margin-inline-end: auto; }
+.other-ways { --gap: 0; flex: 1 0 100%; }
+.other-ways:empty { display: none; }

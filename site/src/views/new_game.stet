@@ -1,20 +1,42 @@
-// The dialog that's passed from hand to hand, so that each guest types without seeing the others'
-// words.
+// The dialog that's passed from hand to hand, in a new game or a next round, so that each guest
+// types without seeing the others' words.
 import icons { Icon }
 import widgets/dialog
-import /site/src/rules/party { Message, Name, longest_message, longest_name }
+import /site/src/rules/party { Message, Name, longest_message, longest_name, most_guests }
+import /site/src/rules/turns { Player }
 import /site/src/rules/words { has_words }
+import /site/src/state/game
 import /site/src/state/playback
 import /site/src/state/round
 import ./guests { LimitNotice }
 
 pub view NewGame() {
+  live is_unfinished = not round.is_next_round and not round.played.is_empty()
+
+  <Opener is_next_round={false}>
+    <Icon name={icons.ear}/>
+    if @is_unfinished { "Finish your game" } else { "New game" }
+  </Opener>
+}
+
+pub view NextRound() {
+  live is_unfinished = round.is_next_round and round.is_begun
+
+  <Opener is_next_round={true} is_disabled={game.evening.is_full() and not @is_unfinished}>
+    <Icon name={icons.rotate_cw}/>
+    if @is_unfinished { "Finish round {game.round_count + 1}" } else { "Next round" }
+  </Opener>
+}
+
+view Opener(is_next_round: Bool, is_disabled: Bool = false, children: view()) {
   var is_open = false
 
   // A show that ran on behind the dialog would rush the start of the next one.
-  fn open() {
+  action open() {
+    skip if running
+
     playback.visit(playback.seat)
-    @is_open = true
+    @is_open = await round.begin(is_next_round)
   }
 
   action unveil() {
@@ -23,10 +45,14 @@ pub view NewGame() {
     if await round.unveil() { @is_open = false }
   }
 
-  <button on.click={open()}>
-    <Icon name={icons.ear}/>
-    if round.names.is_empty() { "New game" } else { "Finish your game" }
-  </button>
+  // A link or another tab may put an end to this kind of round.
+  task close_when_it_has_gone {
+    run while @is_open and round.is_next_round != is_next_round
+
+    @is_open = false
+  }
+
+  <button disabled={is_disabled} on.click={open()}>children()</button>
   if @is_open {
     <dialog.Dialog aria-label="Take your turn" on.close={@is_open = false}>
       <Turn on.finish={unveil()} on.close={@is_open = false}/>
@@ -35,18 +61,35 @@ pub view NewGame() {
 }
 
 view Turn(on.finish, on.close) {
-  live is_first = round.names.is_empty()
+  live speakers = round.played.filter(player => player.has_typed)
   live has_typed = has_words(round.message)
-  live versions = round.names.size + (if @has_typed { 1 } else { 0 })
+  live can_reveal = @speakers.size + (if @has_typed { 1 } else { 0 }) >= 2
 
-  fn pass_on() {
+  // The last guest of a full table has sat out, so there's nobody to pass it to.
+  live is_over = round.played.size == most_guests
+
+  fn focus_the_turn() {
+    if @is_over {
+      Window.focus(if @can_reveal { "last-reveal" } else { "take-back" })
+    } else {
+      Window.focus(if round.called is none { "turn-name" } else { "turn-words" })
+    }
+  }
+
+  fn submit() {
+    if round.is_last_seat and @can_reveal { return on.finish() }
     round.seal()
-    Window.focus("turn-name")
+    focus_the_turn()
+  }
+
+  fn sit_out() {
+    round.sit_out()
+    focus_the_turn()
   }
 
   fn take_back() {
     round.take_back()
-    Window.focus("turn-name")
+    focus_the_turn()
   }
 
   fn start_over() {
@@ -59,14 +102,20 @@ view Turn(on.finish, on.close) {
     }
 
     round.start_over()
-    Window.focus("turn-name")
+    focus_the_turn()
   }
 
-  <form on.submit={if round.is_last_seat { on.finish() } else { pass_on() }}>
+  <form on.submit={submit()}>
     <header>
       <h2>
-        if round.names.last() is some(previous) {
-          "Who heard it from {previous}?"
+        if round.called is some(guest) {
+          "Your turn, {guest.title}"
+        } else if @is_over {
+          "Everyone has had their turn"
+        } else if round.is_next_round {
+          "Is anyone else joining in?"
+        } else if @speakers.last() is some(previous) {
+          "Who heard it from {previous.title}?"
         } else {
           "Who began the whisper?"
         }
@@ -76,12 +125,46 @@ view Turn(on.finish, on.close) {
       </button>
     </header>
     <p class="muted">
-      if @is_first {
-        "Whisper a sentence from ear to ear round the room. Then pass this device along the same way, and each type your version in secret. The reveal replaces the game on the table."
+      if not round.played.is_empty() {
+        "Sealed so far: {in_order(round.played, marks_absence: true)}"
+      } else if round.called is not none {
+        "Whisper a new sentence from ear to ear, and then pass this device along the same way: {in_order(round.players)}"
       } else {
-        "Sealed so far: {round.names.join(" → ")}"
+        "Whisper a sentence from ear to ear round the room. Then pass this device along the same way, and each type your version in secret."
+        if not round.is_next_round { " The reveal replaces the game on the table." }
       }
     </p>
+    if not @is_over {
+      // Each turn has fields of its own, so that the browser's Undo can't bring back sealed words.
+      <Fields key={round.played.size} is_first={@speakers.is_empty()}/>
+    } else if not @can_reveal {
+      <p class="warning">"A reveal needs two versions."</p>
+    }
+    <footer>
+      <div class="row other-ways">
+        if not round.played.is_empty() {
+          <button type="button" class="ghost small" on.click={await start_over()}>"Start over"</button>
+          <button id="take-back" type="button" class="ghost small" on.click={take_back()}>"Take back"</button>
+        }
+        if round.called is not none {
+          <button type="button" class="small end" on.click={sit_out()}>"Sit this one out"</button>
+        }
+      </div>
+      // Enter presses the primary button, so that can't be the reveal until they've typed.
+      if @is_over or (round.is_last_seat and @has_typed) {
+        <button id="last-reveal" class="primary" disabled={not @can_reveal}>"Reveal the threads"</button>
+      } else {
+        <button type="button" disabled={not @can_reveal} on.click={on.finish()}>
+          "Reveal the threads"
+        </button>
+        <button class="primary" disabled={not @has_typed}>"Pass it on"</button>
+      }
+    </footer>
+  </form>
+}
+
+view Fields(is_first: Bool) {
+  if round.called is none {
     <label>
       "Your name"
       <input
@@ -93,30 +176,23 @@ view Turn(on.finish, on.close) {
         on.input={round.set_name(Name.of(value) else return)}
       />
     </label>
-    <label>
-      if @is_first { "What did you whisper?" } else { "What did you hear?" }
-      <input
-        autocomplete="off"
-        maxlength={longest_message}
-        value={Text(round.message)}
-        on.input={round.set_message(Message.of(value) else return)}
-      />
-    </label>
-    <LimitNotice message={round.message}/>
-    <footer>
-      if not @is_first {
-        <button type="button" class="ghost" on.click={await start_over()}>"Start over"</button>
-        <button type="button" class="ghost" on.click={take_back()}>"Take back"</button>
-      }
-      // Enter presses the primary button, so that can't be the reveal until they've typed.
-      if round.is_last_seat and @has_typed {
-        <button class="primary">"Reveal the threads"</button>
-      } else {
-        <button type="button" disabled={@versions < 2} on.click={on.finish()}>
-          "Reveal the threads"
-        </button>
-        <button class="primary" disabled={not @has_typed}>"Pass it on"</button>
-      }
-    </footer>
-  </form>
+  }
+  <label>
+    if is_first { "What did you whisper?" } else { "What did you hear?" }
+    <input
+      id="turn-words"
+      autofocus={round.called is not none}
+      autocomplete="off"
+      maxlength={longest_message}
+      value={Text(round.message)}
+      on.input={round.set_message(Message.of(value) else return)}
+    />
+  </label>
+  <LimitNotice message={round.message}/>
+}
+
+fn in_order(players: [Player], marks_absence: Bool = false) -> Text {
+  players
+    .map(it => if marks_absence and not it.has_typed { "{it.title} (sat out)" } else { it.title })
+    .join(" → ")
 }

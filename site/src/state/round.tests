@@ -1,0 +1,254 @@
+import codec
+import json
+import test_tabs { BrowserTab, css, open_tab, wait }
+import /site/src/helpers {
+  evening_of, open_evening, open_game, press, saved_game, saved_rounds, seated, three_rounds,
+}
+
+with test_tabs
+
+fn heading(tab: BrowserTab) -> Text { tab.texts(css("dialog h2")).join("") }
+
+fn say(tab: BrowserTab, name: Str, words: Str) {
+  expect heading(tab) == "Your turn, {name}" and not tab.is_visible("Your name")
+  expect tab.is_focused(css("#turn-words")) and tab.value(css("#turn-words")) == ""
+  tab.type(css("#turn-words"), words)
+  tab.press("enter")
+}
+
+fn join_in(tab: BrowserTab, name: Str, words: Str) {
+  expect tab.is_focused("Your name") and not tab.is_visible("Sit this one out")
+  tab.type("Your name", name)
+  tab.type(css("#turn-words"), words)
+  tab.press("enter")
+}
+
+// Who is called, in order, if they all sit out.
+fn roll_call(tab: BrowserTab) -> Text {
+  var order = List<Text>()
+  while heading(tab).strip_prefix("Your turn, ") is some(name) {
+    order.push(name)
+    tab.click("Sit this one out")
+  }
+
+  order.join(" ")
+}
+
+test "a next round calls each guest by name, and its reveal plays it without a question" {
+  tab = open_evening(three_rounds[..1])
+  tab.click("Next round")
+  say(tab, "Bo", "the cat went home")
+  say(tab, "Cy", "the dog went home")
+  say(tab, "Di", "the dog want home")
+
+  // The last guest counts once, whether or not they pass it on.
+  tab.type("What did you hear?", "dog want home")
+  if each(true, false) { tab.click("Pass it on") }
+  tab.click("Reveal the threads")
+  expect saved_rounds(tab) == three_rounds[..2] and tab.count(css("dialog")) == 0
+  expect tab.is_visible("Pause") and tab.texts(css(".story .name")) == ["Bo", "Cy", "Di", "Ann"]
+}
+
+test "if the first guest sits out, the next one whispers, and newcomers come last" {
+  tab = open_evening(three_rounds[..2])
+  press(tab, "Round 1, Next round, Sit this one out")
+  expect tab.is_visible("What did you whisper?") and tab.is_visible("Sealed so far: Cy (sat out)")
+  say(tab, "Di", "buy milk and jam")
+  expect tab.is_visible("What did you hear?") and tab.is_disabled("Reveal the threads")
+  say(tab, "Ann", "buy silk and jam")
+  say(tab, "Bo", "buy silk and ham")
+  join_in(tab, "Ed", "buy silk and ham")
+  tab.click("Reveal the threads")
+  expect saved_game(tab).evening == evening_of(three_rounds)
+  expect seated(tab) == ["Di", "Ann", "Bo", "Ed"]
+  tab.click("Next round")
+  expect roll_call(tab) == "Ann Bo Ed Cy Di"
+}
+
+test "the order starts just after whoever really began, or at the top if nobody did" {
+  (latest, order) = each(
+    ("Ann: a / Bo: b / Cy:", "Bo Cy Ann"),
+    ("Ann: / Bo: / Cy: c", "Ann Bo Cy"),
+    ("Bo: / Ann: / Cy:", "Bo Ann Cy"),
+    ("Ann: a", "Ann"),
+  )
+  tab = open_evening([latest])
+  tab.click("Next round")
+  expect roll_call(tab) == order
+}
+
+test "an early reveal sits out everyone who hasn't been called" {
+  tab = open_evening(three_rounds)
+  tab.click("Next round")
+  say(tab, "Ann", "cat")
+  tab.type("What did you hear?", "half a th")
+  tab.click("Sit this one out")
+  say(tab, "Ed", "bat")
+  tab.click("Reveal the threads")
+  expect saved_rounds(tab)[3] == "Ann: cat / Bo: / Ed: bat / Cy: / Di:"
+}
+
+test "a full table takes no newcomer, and needs two versions however its last guest ends" {
+  tab = open_game(List.filled(12, Message("cat")))
+  tab.click("Next round")
+  for _ in 0..11 { tab.click("Sit this one out") }
+  tab.type("What did you whisper?", "alone")
+  tab.press("enter")
+  expect heading(tab) == "Your turn, Ann" and tab.is_disabled("Reveal the threads")
+  tab.click("Sit this one out")
+  expect tab.is_visible("A reveal needs two versions.") and tab.is_disabled("Reveal the threads")
+  for _ in 0..3 { tab.click("Take back") }
+  say(tab, "Kit", "cat")
+  say(tab, "Lu", "bat")
+  tab.click("Sit this one out")
+  expect tab.count(css("dialog input")) == 0 and tab.is_focused("Reveal the threads")
+  tab.click("Reveal the threads")
+  expect seated(tab) == ["Kit", "Lu"] and saved_game(tab).evening.guest_ids().size == 24
+}
+
+test "an unfinished round outlasts a reload, and none of its words is shown or put in a link" {
+  tab = open_evening(three_rounds)
+  tab.click("Next round")
+  say(tab, "Ann", "purple elephant")
+  tab.reload()
+  for panel in ["Story", "Guests", "Standings"] {
+    tab.click(panel)
+    expect not tab.screen().contains("elephant")
+  }
+
+  tab.click("Copy link")
+  fragment = tab.copied()?.cut('#').1 else panic("nothing was copied")
+  expect not (codec.from_base64(fragment) else panic("not a link")).contains("elephant")
+  friend = open_tab("/#{fragment}", browser: "friend")
+  wait(100ms)
+  expect saved_rounds(friend) == three_rounds and friend.is_visible("Next round")
+
+  tab.click("Finish round 4")
+  expect heading(tab) == "Your turn, Bo" and not tab.screen().contains("elephant")
+  tab.click("Take back")
+  expect heading(tab) == "Your turn, Ann" and tab.value("What did you whisper?") == ""
+}
+
+test "Take back reopens a newcomer's turn with their name, and one that was sat out" {
+  tab = open_evening(["Ann: cat"])
+  press(tab, "Next round, Sit this one out")
+  join_in(tab, "Zed", "purple")
+  tab.click("Take back")
+  expect tab.value("Your name") == "Zed" and tab.value("What did you whisper?") == ""
+  tab.click("Take back")
+  say(tab, "Ann", "dog")
+  expect tab.value("Your name") == ""
+}
+
+test "Start over discards the round, and calls its first guest again" {
+  tab = open_evening(three_rounds)
+  tab.click("Next round")
+  say(tab, "Ann", "cat")
+  press(tab, "Start over, Discard")
+  expect heading(tab) == "Your turn, Ann"
+  tab.click("Close")
+  expect tab.is_visible("Next round") and saved_rounds(tab) == three_rounds
+}
+
+test "starting one kind of round asks before it discards the other, even half a turn" {
+  (first, second) = each(("New game", "Next round"), ("Next round", "New game"))
+  tab = open_evening(three_rounds)
+  press(tab, "{second}, Close, {first}")
+  tab.type("What did you whisper?", "purple")
+  press(tab, "Close, {second}, Cancel")
+  tab.click(if first == "New game" { first } else { "Finish round 4" })
+  expect tab.value("What did you whisper?") == "purple"
+  press(tab, "Close, {second}, Discard")
+  expect tab.value("What did you whisper?") == ""
+}
+
+test "a round that's only been looked at calls the guests as they are when it's begun" {
+  tab = open_evening(three_rounds)
+  press(tab, "Next round, Close, Guests, Remove Bo, Next round")
+  expect roll_call(tab) == "Ann Ed Cy Di"
+}
+
+test "once it's begun, only a new name reaches it, and nobody takes a called guest's id" {
+  tab = open_evening(["Ann: cat / Bo: bat / Cy: hat"])
+  tab.click("Next round")
+  say(tab, "Bo", "dog")
+  press(tab, "Close, Guests")
+  tab.type("Name of guest 3", "Cyrus")
+  tab.click("Remove Cyrus")
+  wait(20s)
+  tab.click("Add a guest")
+  tab.click("Finish round 2")
+  say(tab, "Cyrus", "fog")
+  tab.click("Sit this one out")
+  join_in(tab, "Bo", "log")
+  press(tab, "Close, Add a guest, Finish round 2, Reveal the threads")
+  expect saved_rounds(tab)[1] == "Bo: dog / Cyrus: fog / Ann: / Bo: log"
+  expect saved_game(tab).evening.guest_ids() == [1, 2, 4, 6, 2, 3, 1, 5]
+}
+
+test "a newcomer isn't taken for someone in an earlier round, or for someone who may be put back" {
+  tab = open_evening(["Ann: a / Bo: b / Cy: c", "Ann: a"])
+  press(tab, "Guests, Round 1, Remove Cy, Next round")
+  say(tab, "Ann", "cat")
+  join_in(tab, "Cy", "bat")
+  press(tab, "Reveal the threads, Undo")
+  expect saved_game(tab).evening.guest_ids() == [1, 2, 3, 1, 1, 4]
+}
+
+test "nor is a newcomer in another tab" {
+  tab = open_evening(["Ann: a / Bo: b"])
+  press(tab, "Guests, Remove Bo")
+  other = open_tab("/")
+  press(other, "Next round, Sit this one out")
+  expect tab.is_visible("Undo")
+  join_in(other, "Zed", "cat")
+  expect not tab.is_visible("Undo")
+}
+
+test "an example asks before it discards a next round, even on another example" {
+  tab = open_tab("/")
+  tab.click("Next round")
+  say(tab, "Ben", "cat")
+  press(tab, "Close, Examples, The shopping list")
+  expect tab.has_text(css("dialog"), "1 round would go, and so would the unfinished one.")
+  press(tab, "Cancel, Finish round 2")
+  expect heading(tab) == "Your turn, Cleo"
+  press(tab, "Close, Examples, The shopping list, Replace, Next round")
+  expect heading(tab) == "Your turn, Omar"
+}
+
+test "an example leaves an unfinished new game alone" {
+  tab = open_tab("/")
+  tab.click("New game")
+  join_in(tab, "Zed", "cat")
+  press(tab, "Close, Examples, The shopping list, Finish your game")
+  expect tab.is_visible("Sealed so far: Zed")
+}
+
+test "two tabs take turns in one round, and it's added once" {
+  first = open_evening(["Ann: a / Bo: b"])
+  second = open_tab("/")
+  for tab in [first, second] { tab.click("Next round") }
+  say(first, "Bo", "cat")
+  second.type("What did you hear?", "bat")
+  second.click("Reveal the threads")
+  expect first.count(css("dialog")) == 0 and saved_rounds(first)[1..] == ["Bo: cat / Ann: bat"]
+}
+
+test "words aren't sealed under the next guest's name, if another tab has taken the turn" {
+  tab = open_evening(["Ann: a / Bo: b"])
+  tab.click("Next round")
+  tab.type("What did you whisper?", "cat")
+  var elsewhere = Turns.after(saved_game(tab).evening.latest().party)
+  elsewhere.sit_out()
+  tab.store(:local, "round", json.encode(elsewhere), is_heard: false)
+  tab.click(each("Pass it on", "Sit this one out"))
+  expect tab.is_visible("Sealed so far: Bo (sat out)")
+}
+
+test "there's no next round while the evening is full" {
+  tab = open_evening(List.filled(12, "Ann: a / Bo: b"))
+  expect tab.is_disabled("Next round")
+  press(tab, "Delete round 12, Delete")
+  expect tab.is_enabled("Next round")
+}
