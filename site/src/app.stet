@@ -5,9 +5,10 @@ import widgets/dialog
 import widgets/menus
 import widgets/toasts
 import ./rules/samples { Sample }
+import ./state/game
 import ./state/sharing
 import ./state/tracing
-import ./views/new_game { NewGame, NextRound }
+import ./views/new_game { NewGame }
 import ./views/panels { Panels }
 import ./views/rounds { Rounds }
 import ./views/stage { Stage }
@@ -16,7 +17,7 @@ view Page() {
   <main class="dark" on.keydown.escape={tracing.release()}>
     <header>
       <h1>"Threads of a " <em>"Whisper"</em></h1>
-      <p>
+      <p class.wide-only={game.round_count > 1}>
         "One sentence went round the table. Press Play to watch it unravel, or point at a word to follow its thread."
       </p>
       <Toolbar/>
@@ -32,7 +33,6 @@ view Page() {
 view Toolbar() {
   <div class="row">
     <NewGame/>
-    <NextRound/>
     <menus.Menu class="ghost">
       view label() { <Icon name={icons.book_open}/>"Examples" }
       for sample in Sample.all {

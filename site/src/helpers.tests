@@ -63,8 +63,11 @@ pub fn saved_rounds(tab: BrowserTab) -> List<Text> {
   })
 }
 
+// Clicks each in turn, or chooses it if it's a round, as in "Round 2, Guests".
 pub fn press(tab: BrowserTab, buttons: Str) {
-  for button in buttons.split_text(", ") { tab.click(button) }
+  for button in buttons.split_text(", ") {
+    if button.starts_with("Round ") { tab.type("Round on show", button) } else { tab.click(button) }
+  }
 }
 
 // Presses Undo on one guest's toast.

@@ -143,9 +143,10 @@ test "Take back reopens a newcomer's turn with their name, and one that was sat 
 test "Start over discards the round, and calls its first guest again" {
   tab = open_evening(three_rounds)
   tab.click("Next round")
-  say(tab, "Ann", "cat")
+  tab.type("What did you whisper?", "cat")
+  if each(true, false) { tab.click("Pass it on") }
   press(tab, "Start over, Discard")
-  expect heading(tab) == "Your turn, Ann"
+  expect heading(tab) == "Your turn, Ann" and tab.is_focused("What did you whisper?")
   tab.click("Close")
   expect tab.is_visible("Next round") and saved_rounds(tab) == three_rounds
 }
@@ -248,7 +249,7 @@ test "words aren't sealed under the next guest's name, if another tab has taken 
 
 test "there's no next round while the evening is full" {
   tab = open_evening(List.filled(12, "Ann: a / Bo: b"))
-  expect tab.is_disabled("Next round")
+  expect tab.is_disabled("The evening is full") and not tab.is_visible("Next round")
   press(tab, "Delete round 12, Delete")
   expect tab.is_enabled("Next round")
 }

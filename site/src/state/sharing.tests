@@ -106,9 +106,9 @@ test "a link whose evening breaks a limit changes nothing" {
 test "a link with 12 rounds opens, and the evening is full until one is deleted" {
   tab = open_tab(link_with_rounds(List.filled_by(12, id => (id, guest_with(1)))))
   wait(100ms)
-  expect tab.is_visible("The evening is full, at 12 rounds. Delete one to play another.")
+  expect tab.is_visible("The evening is full")
   for button in ["Delete round 12", "Delete"] { tab.click(button) }
-  expect tab.is_visible("Round 11") and not tab.screen().contains("full")
+  expect tab.value("Round on show") == "11" and not tab.screen().contains("full")
 }
 
 test "a link whose game is at every limit opens" {

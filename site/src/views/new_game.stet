@@ -24,7 +24,13 @@ pub view NextRound() {
 
   <Opener is_next_round={true} is_disabled={game.evening.is_full() and not @is_unfinished}>
     <Icon name={icons.rotate_cw}/>
-    if @is_unfinished { "Finish round {game.round_count + 1}" } else { "Next round" }
+    if game.evening.is_full() {
+      "The evening is full"
+    } else if @is_unfinished {
+      "Finish round {game.round_count + 1}"
+    } else {
+      "Next round"
+    }
   </Opener>
 }
 
@@ -142,8 +148,10 @@ view Turn(on.finish, on.close) {
     }
     <footer>
       <div class="row other-ways">
-        if not round.played.is_empty() {
+        if not round.played.is_empty() or (round.is_next_round and round.is_begun) {
           <button type="button" class="ghost small" on.click={await start_over()}>"Start over"</button>
+        }
+        if not round.played.is_empty() {
           <button id="take-back" type="button" class="ghost small" on.click={take_back()}>"Take back"</button>
         }
         if round.called is not none {

@@ -1,12 +1,12 @@
-// Chooses which of the evening's rounds is on show, and deletes it.
+// Starts the evening's next round, chooses the one that's on show, and deletes it.
 import icons { Icon }
-import /site/src/rules/evening { most_rounds }
 import /site/src/state/game
 import /site/src/state/playback
+import ./new_game { NextRound }
 
 pub view Rounds() {
-  fn choose(id: Int) {
-    game.choose_round(id)
+  fn choose(number: Int) {
+    game.choose_round(game.evening.rounds[number - 1].id)
     playback.visit(0)
   }
 
@@ -14,34 +14,22 @@ pub view Rounds() {
     if await game.delete_round() { playback.visit(0) }
   }
 
-  if game.round_count > 1 {
-    <div class="rounds">
-      <span class="muted" aria-hidden="true">"Round"</span>
-      <div class="segmented" role="group" aria-label="Rounds">
-        for at, round in game.evening.rounds {
-          <button
-            class="small number"
-            aria-label="Round {at + 1}"
-            aria-pressed={game.round_number == at + 1}
-            on.click={choose(round.id)}
-          >
-            {at + 1}
-          </button>
+  <div class="rounds row">
+    <NextRound/>
+    if game.round_count > 1 {
+      <select aria-label="Round on show" value={game.round_number} on.change={choose(value)}>
+        for number in 1..=game.round_count {
+          <option value={number}>"Round {number}"</option>
         }
-      </div>
+      </select>
       <button
-        class="ghost icon small"
+        class="ghost icon"
         aria-label="Delete round {game.round_number}"
         title="Delete round {game.round_number}"
         on.click={await delete()}
       >
         <Icon name={icons.trash_2}/>
       </button>
-    </div>
-    if game.evening.is_full() {
-      <small class="muted" role="status">
-        "The evening is full, at {most_rounds} rounds. Delete one to play another."
-      </small>
     }
-  }
+  </div>
 }

@@ -8,31 +8,31 @@ import /site/src/state/game { Game }
 
 with test_tabs
 
-fn round_on_show(tab: BrowserTab) -> List<Text> { tab.texts(css(".rounds [aria-pressed=true]")) }
+fn round_on_show(tab: BrowserTab) -> Text { tab.value("Round on show") }
 
 test "an evening opens at its latest round, and every panel follows the one that's chosen" {
   tab = open_evening(three_rounds)
-  expect round_on_show(tab) == ["3"] and seated(tab) == ["Di", "Ann", "Bo", "Ed"]
-  tab.click("Round 2")
-  expect round_on_show(tab) == ["2"] and beads_at(tab, 3) == ["dog", "want", "home"]
+  expect round_on_show(tab) == "3" and seated(tab) == ["Di", "Ann", "Bo", "Ed"]
+  press(tab, "Round 2")
+  expect round_on_show(tab) == "2" and beads_at(tab, 3) == ["dog", "want", "home"]
   expect tab.texts(css(".story .name")) == ["Bo", "Cy", "Di", "Ann"]
   tab.click("Guests")
   expect tab.value("What Bo whispered") == "the cat went home"
-  tab.click("Round 1")
+  press(tab, "Round 1")
   expect tab.value("What Bo heard") == "my brother likes cream"
   tab.click("Standings")
   expect tab.texts(css(".crowned")) == ["Bo"]
   tab.reload()
-  expect round_on_show(tab) == ["3"]
+  expect round_on_show(tab) == "3"
 }
 
 test "an evening of one round has none to choose or delete" {
-  expect open_game(["cat", "bat"]).count(css(".rounds")) == 0
+  expect open_game(["cat", "bat"]).count(css(".rounds select, [aria-label^=Delete]")) == 0
 }
 
 test "choosing a round ends the show" {
   tab = open_evening(three_rounds)
-  press(tab, each("Play, Round 1", "Play, Pause, Round 3"))
+  press(tab, each("Play, Round 1", "Play, Pause, Round 2"))
   expect tab.is_visible("Play") and not tab.screen().contains("· · ·")
 }
 
@@ -50,7 +50,7 @@ test "Undo returns each guest to their seat in the round that they left, whichev
   tab = open_evening(three_rounds)
   press(tab, "Guests, Remove Di, Round 1, Remove Bo, Remove Cy, Round 3, Remove Ann, Round 2")
   for name in each(["Di", "Bo", "Cy", "Ann"], ["Ann", "Cy", "Bo", "Di"]) { undo(tab, name) }
-  expect saved_game(tab).evening == evening_of(three_rounds) and round_on_show(tab) == ["2"]
+  expect saved_game(tab).evening == evening_of(three_rounds) and round_on_show(tab) == "2"
 }
 
 test "a guest who has left every round comes back as one person, under their newest name" {
@@ -66,11 +66,12 @@ test "a guest who has left every round comes back as one person, under their new
 test "a round is deleted after a question, and the others stay as they were" {
   tab = open_evening(three_rounds)
   press(tab, "Round 2, Delete round 2, Cancel")
-  expect saved_rounds(tab) == three_rounds and round_on_show(tab) == ["2"]
+  expect saved_rounds(tab) == three_rounds and round_on_show(tab) == "2"
   press(tab, "Delete round 2, Delete")
-  expect saved_rounds(tab) == [three_rounds[0], three_rounds[2]] and round_on_show(tab) == ["2"]
+  expect saved_rounds(tab) == [three_rounds[0], three_rounds[2]] and round_on_show(tab) == "2"
   press(tab, "Delete round 2, Delete")
-  expect saved_rounds(tab) == [three_rounds[0]] and tab.count(css(".rounds")) == 0
+  expect saved_rounds(tab) == [three_rounds[0]]
+    and tab.count(css(".rounds select, [aria-label^=Delete]")) == 0
 }
 
 test "deleting a round ends its own Undos, and no others" {
@@ -105,10 +106,10 @@ test "a link holds every round, and opens at the latest" {
   tab = open_evening(three_rounds)
   press(tab, "Round 1, Copy link")
   friend = open_evening(["Ann: a", "Ann: b"])
-  friend.click("Round 1")
+  press(friend, "Round 1")
   friend.visit("/#{tab.copied()?.cut('#').1 else panic("nothing was copied")}")
   friend.click("Replace")
-  expect saved_rounds(friend) == three_rounds and round_on_show(friend) == ["3"]
+  expect saved_rounds(friend) == three_rounds and round_on_show(friend) == "3"
 }
 
 test "an example says how many rounds would go, even if the one on show is nobody's work" {
