@@ -54,7 +54,9 @@ pub const three_rounds: List<Text> = [
   "Cy: / Di: buy milk and jam / Ann: buy silk and jam / Bo: buy silk and ham / Ed: buy silk and ham",
 ]
 
-pub fn open_evening(rounds: [Text]) -> BrowserTab { open_saved(Game { evening: evening_of(rounds) }) }
+pub fn open_evening(rounds: [Text]) -> BrowserTab {
+  open_saved(Game { evening: evening_of(rounds) })
+}
 
 // The saved rounds, written as `evening_of` takes them.
 pub fn saved_rounds(tab: BrowserTab) -> List<Text> {
@@ -94,4 +96,30 @@ pub fn seated(tab: BrowserTab) -> List<Text> { tab.texts(css(".place-card text")
 // The words on the threads at one seat.
 pub fn beads_at(tab: BrowserTab, seat: Int) -> List<Text> {
   tab.texts(css("[data-seat='{seat}'] .bead text"))
+}
+
+// 12 rounds of 12 guests with the longest names, each of whom has 140 characters. If `is_level`,
+// every listener makes the same slip, so all share each crown and the lead.
+pub fn largest_evening(is_level: Bool) -> Evening {
+  var parties = List<Party>()
+  for round in 0..12 {
+    var party = Party()
+    for seat in 0..12 {
+      guest = (round + seat) % 12
+      words = if is_level {
+        "{"a b ".repeat(34)}{if seat % 2 == 0 { "milk" } else { "silk" }}"
+      } else {
+        List.filled_by(70, at => "{Char('a' + u8((at * (seat + 1) + round) % 26))} ").join("")
+      }
+
+      name = Name(names[guest].pad_end(16, fill: 'w'))
+      expect party.put_back(Guest { id: guest + 1, name, message: Message(words) }, seat)
+    }
+
+    parties.push(party)
+  }
+
+  var evening = Evening(parties[0])
+  for party in parties[1..] { expect evening.add_round(party) }
+  evening
 }

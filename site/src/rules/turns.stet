@@ -100,7 +100,8 @@ pub fn Turns.rename(edit self, id: Int, name: Name) { @party.rename(id, name) }
 
 // It's none until there are two versions.
 pub fn Turns.unveil(self) -> Party? {
-  claim result == if @party.guests.count(it => has_words(it.message)) >= 2 { some(@party) } else { none }
+  claim result
+    == if @party.guests.count(it => has_words(it.message)) >= 2 { some(@party) } else { none }
 
   if @party.guests.count(has_typed) >= 2 { @party } else { none }
 }

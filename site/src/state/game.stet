@@ -45,7 +45,10 @@ var chosen: Int? = none
 
 pub live evening = @saved.value.evening
 pub live round_count = @evening.rounds.size
-pub live round_number = (@evening.rounds.find_where(it => it.id == @chosen) else @round_count - 1) + 1
+
+pub live round_number =
+  (@evening.rounds.find_where(it => it.id == @chosen) else @round_count - 1) + 1
+
 pub live round = @evening.rounds[@round_number - 1]
 pub live party = @round.party
 pub live scoring = @saved.value.scoring

@@ -149,10 +149,14 @@ view Turn(on.finish, on.close) {
     <footer>
       <div class="row other-ways">
         if not round.played.is_empty() or (round.is_next_round and round.is_begun) {
-          <button type="button" class="ghost small" on.click={await start_over()}>"Start over"</button>
+          <button type="button" class="ghost small" on.click={await start_over()}>
+            "Start over"
+          </button>
         }
         if not round.played.is_empty() {
-          <button id="take-back" type="button" class="ghost small" on.click={take_back()}>"Take back"</button>
+          <button id="take-back" type="button" class="ghost small" on.click={take_back()}>
+            "Take back"
+          </button>
         }
         if round.called is not none {
           <button type="button" class="small end" on.click={sit_out()}>"Sit this one out"</button>
@@ -160,7 +164,9 @@ view Turn(on.finish, on.close) {
       </div>
       // Enter presses the primary button, so that can't be the reveal until they've typed.
       if @is_over or (round.is_last_seat and @has_typed) {
-        <button id="last-reveal" class="primary" disabled={not @can_reveal}>"Reveal the threads"</button>
+        <button id="last-reveal" class="primary" disabled={not @can_reveal}>
+          "Reveal the threads"
+        </button>
       } else {
         <button type="button" disabled={not @can_reveal} on.click={on.finish()}>
           "Reveal the threads"

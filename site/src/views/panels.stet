@@ -2,6 +2,7 @@
 import widgets/tabs
 import /site/src/state/game
 import /site/src/state/playback
+import ./evening { Evening }
 import ./guests { Guests }
 import ./prices { Prices }
 import ./scoreboard { Scoreboard }
@@ -11,11 +12,13 @@ table Panel | label: Str {
   story     | "Story"
   guests    | "Guests"
   standings | "Standings"
+  evening   | "Evening"
   scoring   | "Scoring"
 }
 
 pub view Panels() {
   var open = Panel.story
+  live offered = Panel.all.filter(panel => panel != :evening or game.round_count > 1)
 
   // The story keeps pace with the show, where the other panels would give its ending away.
   task follow_the_show {
@@ -24,11 +27,17 @@ pub view Panels() {
     @open = :story
   }
 
+  task leave_a_panel_that_has_gone {
+    run while not @offered.has(@open)
+
+    @open = :story
+  }
+
   <div class="panels stack">
     <tabs.Tabs
       id="panels"
       aria-label="About this whisper"
-      items={Panel.all}
+      items={@offered}
       selected={@open}
       on.select={@open = value}
     >
@@ -39,6 +48,7 @@ pub view Panels() {
         :story => <Story/>
         :guests => <Guests key={game.round.id}/>
         :standings => <Scoreboard/>
+        :evening => <Evening/>
         :scoring => <Prices/>
       }
     </tabs.Panel>
