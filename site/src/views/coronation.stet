@@ -1,6 +1,8 @@
 // The end of the show.
 import /site/src/rules/changes { Change, blame, is_new }
+import /site/src/rules/party { most_guests }
 import /site/src/rules/words { phrase, without_punctuation }
+import /site/src/state/figures
 import /site/src/state/game
 
 pub view Coronation() {
@@ -20,10 +22,34 @@ pub view Coronation() {
       <p class="title">"A perfect whisper"</p>
       <p>"Every word survived, so nobody is crowned."</p>
     } else {
-      <p class="title">"No crown tonight"</p>
+      <p class="title">"No crown {if game.round_count > 1 { "this round" } else { "tonight" }}"</p>
       <p>"Words went missing, but nobody invented any."</p>
     }
+    if game.round_count > 1 and game.round_number == game.round_count {
+      <Lead crowned_letters={@names.char_count()}/>
+    }
   </div>
+}
+
+// The dish has room for about this many letters of the crown's names and the lead together.
+const letters_in_the_dish = 64
+
+view Lead(crowned_letters: Int) {
+  live sentence = lead_of(figures.leading.map(leader => leader.name))
+
+  <p class="lead" class.crowded={crowned_letters + @sentence.char_count() > letters_in_the_dish}>
+    {@sentence}
+  </p>
+}
+
+// More than a tableful can only be level if the guests changed between rounds.
+fn lead_of(names: [Text]) -> Text {
+  match names {
+    [] => "Nobody leads the evening"
+    [name] => "{name} leads the evening"
+    _ if names.size <= most_guests => "{names.join(" & ")} share the lead"
+    else => "{names[..most_guests].join(" & ")} & {names.size - most_guests} more share the lead"
+  }
 }
 
 fn boldest_deed(changes: [Change]) -> Text {

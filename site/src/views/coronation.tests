@@ -1,0 +1,92 @@
+import test_tabs { BrowserTab, css, wait }
+import /site/src/helpers { largest_evening, open_evening, open_saved, press, three_rounds }
+import /site/src/state/game { Game }
+
+with test_tabs
+
+fn finale(tab: BrowserTab) -> Text {
+  tab.set_reduced_motion(true)
+  tab.click("Play")
+  wait(3m)
+  tab.texts(css(".coronation p")).join(": ")
+}
+
+test "the latest round's finale names the leader beneath the crown" {
+  (rounds, said) = each(
+    (three_rounds[..2].list(), "Cy: most inventive listener: cat → dog: Cy leads the evening"),
+    (three_rounds, "Ann & Bo: share the crown for invention: Bo leads the evening"),
+    (
+      ["Ann: milk / Bo: silk", "Bo: jam / Ann: ham"],
+      "Ann: most inventive listener: jam → ham: Ann & Bo share the lead",
+    ),
+    (
+      ["Ann: milk / Bo: silk", "Bo: red jam / Ann: jam"],
+      "No crown this round: Words went missing, but nobody invented any.: Bo leads the evening",
+    ),
+    (
+      ["Ann: milk / Bo: milk", "Bo: jam / Ann: jam"],
+      "A perfect whisper: Every word survived, so nobody is crowned.: Nobody leads the evening",
+    ),
+  )
+  expect finale(open_evening(rounds)) == said
+}
+
+test "an earlier round's finale has only its own crown" {
+  tab = open_evening(three_rounds)
+  press(tab, "Round 1")
+  expect finale(tab) == "Bo: most inventive listener: mother → brother"
+}
+
+test "nothing names the leader before the finale, even if the reveal is made from the Evening tab" {
+  tab = open_evening(["Ann: milk / Bo: silk", "Bo: jam / Ann: jam"])
+  tab.set_reduced_motion(true)
+  press(tab, "Evening, Next round")
+  tab.type("What did you whisper?", "cat")
+  tab.click("Pass it on")
+  tab.type("What did you hear?", "big dog")
+  tab.click("Reveal the threads")
+  for _ in 0..3 {
+    expect tab.count(css(".leader, .lead")) == 0
+    tab.click("Evening")
+    expect tab.count(css(".leader, .lead")) == 0
+    wait(1s)
+  }
+
+  wait(5s)
+  expect tab.texts(css(".lead")) == ["Bo leads the evening"] and tab.count(css(".leader")) == 1
+}
+
+test "more than a tableful of leaders are counted" {
+  expect lead_of(List.filled(14, Text("A"))) == "{"A & ".repeat(12)}2 more share the lead"
+}
+
+test "the finale has room for the crown and the leader, however many share them" {
+  set_time_limit(240s)
+  tab = if each(true, false) {
+    open_saved(Game { evening: largest_evening(true) })
+  } else {
+    open_evening(three_rounds[..2])
+  }
+
+  tab.set_frame_rate(1)
+  expect finale(tab).contains("lead")
+  for layout in ["Table", "Unrolled"] {
+    for width in [390, 1280] {
+      tab.resize(width, 800)
+      tab.click(layout)
+      plate = tab.bounding_box(css(".plate"))
+      var bottom = plate.y
+      for part in tab.bounding_boxes(css(".coronation p, .controls")) {
+        expect part.y >= bottom - 1.0 and part.x >= plate.x and part.width <= plate.width
+        bottom = part.y + part.height
+      }
+
+      expect bottom <= plate.y + plate.height + 1.0
+
+      // Once the page is at its top again, the lead is on the screen.
+      lead = tab.bounding_box(css(".lead"))
+      top = if width == 390 { tab.bounding_box(css("main")).y } else { 0.0 }
+      if layout == "Table" { expect lead.y + lead.height - top <= 800.0 }
+    }
+  }
+}
