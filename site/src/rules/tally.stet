@@ -1,8 +1,9 @@
 // Adds up the standings of an evening's rounds, and finds who leads.
 import fields
-import ./party { Guest }
+import ./party { Guest, Party }
+import ./scoring { Scoring }
 import ./standings { standings }
-import ./weave { Seat, crowned }
+import ./weave { Seat, crowned, weave }
 
 // One row of one round's standings.
 pub data Score { id: Int, is_crowned: Bool, blame: Int, invention: Int }
@@ -10,7 +11,25 @@ pub data Score { id: Int, is_crowned: Bool, blame: Int, invention: Int }
 pub data Total { id: Int, name: Text, rounds: Int, crowns: Int, blame: Int, invention: Int }
 pub Total is fields.Fields
 
-pub fn scores_in(seats: [Seat]) -> List<Score> {
+// A round's scores, along with all that they depend on, so that they can be used again. That leaves
+// out the names, or typing one would weave every round afresh.
+pub type Sheet { guests: List<Guest>, scoring: Scoring, pub readonly scores: List<Score> }
+  claim @scores == scores_for(@guests, @scoring)
+
+// It weaves the round, unless one of the `known` sheets will do.
+pub fn sheet_for(party: Party, scoring: Scoring, known: [Sheet]) -> Sheet {
+  claim result.scores == scores_for(party.guests.map(it => Guest { ..it, name: "" }), scoring)
+
+  guests = party.guests.map(it => Guest { ..it, name: "" })
+  known.first_where(sheet => sheet.guests == guests and sheet.scoring == scoring)
+    else Sheet { guests, scoring, scores: scores_for(guests, scoring) }
+}
+
+fn scores_for(guests: [Guest], scoring: Scoring) -> List<Score> {
+  scores_in(weave(guests, scoring))
+}
+
+fn scores_in(seats: [Seat]) -> List<Score> {
   claim if standings(seats) returns rows and crowned(seats) returns winners {
     result.size == rows.size and every at, score in result {
       score.id == seats[at + 1].guest.id

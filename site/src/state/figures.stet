@@ -1,15 +1,14 @@
-// The evening's figures. Weaving every round is slow, so it's only done while they're on screen.
-import /site/src/rules/party { Guest }
-import /site/src/rules/tally { leaders, scores_in, tally }
-import /site/src/rules/weave { weave }
+// The evening's figures. Weaving every round is slow, so it's only done while they're on screen, and
+// only for the rounds that have changed since they last were.
+import /site/src/rules/tally { Sheet, leaders, sheet_for, tally }
 import ./game
 
-// The names are left out, so that typing one doesn't weave every round again.
-live versions =
-  game.evening.rounds.map(round => round.party.guests.map(guest => Guest { ..guest, name: "" }))
+var known = List<Sheet>()
 
-// For each round, in order.
-pub live scores = @versions.map(guests => scores_in(weave(guests, game.scoring)))
-
-pub live totals = tally(game.evening.guests(), @scores.flat_map(round => round))
+// One for each round, in order.
+pub live sheets = game.evening.rounds.map(round => sheet_for(round.party, game.scoring, @known))
+pub live totals = tally(game.evening.guests(), @sheets.flat_map(sheet => sheet.scores))
 pub live leading = leaders(@totals)
+
+// It's the views that call this, since a task here would weave the rounds at every keystroke.
+pub fn remember() { @known = @sheets }

@@ -37,6 +37,12 @@ const letters_in_the_dish = 64
 view Lead(crowned_letters: Int) {
   live sentence = lead_of(figures.leading.map(leader => leader.name))
 
+  task save_weaving_again {
+    restart on figures.sheets
+
+    figures.remember()
+  }
+
   <p class="lead" class.crowded={crowned_letters + @sentence.char_count() > letters_in_the_dish}>
     {@sentence}
   </p>

@@ -20,7 +20,7 @@ pub view Evening() {
       <Tally/>
       <ol class="recaps">
         for at, round in game.evening.rounds {
-          <Recap number={at + 1} round={round} scores={figures.scores[at]}/>
+          <Recap number={at + 1} round={round} scores={figures.sheets[at].scores}/>
         }
       </ol>
     </div>
@@ -45,6 +45,12 @@ view Tally() {
     query: @query,
     on.query: @query = value,
   )
+
+  task save_weaving_again {
+    restart on figures.sheets
+
+    figures.remember()
+  }
 
   <data_table.Table
     table={@table}
