@@ -26,6 +26,12 @@ test "an evening opens at its latest round, and every panel follows the one that
   expect round_on_show(tab) == "3"
 }
 
+test "whoever began after another sat out is said to have whispered" {
+  tab = open_evening(three_rounds)
+  tab.click("Guests")
+  expect tab.value("What Di whispered") == "buy milk and jam" and tab.is_visible("What Ann heard")
+}
+
 test "an evening of one round has none to choose or delete" {
   expect open_game(["cat", "bat"]).count(css(".rounds select, [aria-label^=Delete]")) == 0
 }
