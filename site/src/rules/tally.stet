@@ -61,6 +61,8 @@ pub fn tally(guests: [Guest], scores: [Score]) -> List<Total> {
 
   var totals = List<Total>()
   for guest in guests {
+    invariant every total in totals { adds_up(total, scores) }
+
     if totals.all(total => total.id != guest.id) { totals.push(total_of(guest, scores)) }
   }
 
@@ -80,6 +82,8 @@ spec fn is_ahead(one: Total, other: Total) -> Bool {
 }
 
 fn total_of(guest: Guest, scores: [Score]) -> Total {
+  claim result.id == guest.id and result.name == guest.title() and adds_up(result, scores)
+
   own = scores.filter(score => score.id == guest.id)
   Total {
     id: guest.id,

@@ -1,5 +1,5 @@
 // A round that's still being typed in. Its words are private, and only `unveil` gives them out.
-must not panic
+must only panic explicitly
 
 import json { Json }
 import ./party { Guest, Message, Name, Party, most_guests }
@@ -96,7 +96,13 @@ pub fn Turns.take_back(edit self) -> Name? {
   last.name
 }
 
-pub fn Turns.rename(edit self, id: Int, name: Name) { @party.rename(id, name) }
+pub fn Turns.rename(edit self, id: Int, name: Name) {
+  claim @taken == old @taken and @called == old @called
+  claim @party.guests
+    == (old @party.guests).map(it => if it.id == id { Guest { ..it, name } } else { it })
+
+  @party.rename(id, name)
+}
 
 // It's none until there are two versions.
 pub fn Turns.unveil(self) -> Party? {

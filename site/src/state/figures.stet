@@ -1,5 +1,5 @@
-// The evening's figures. Weaving every round is slow, so it's only done while they're on screen, and
-// only for the rounds that have changed since they last were.
+// The evening's figures. Weaving every round is slow, so it's only done while they're on screen,
+// and only for the rounds that have changed since they last were.
 import /site/src/rules/tally { Sheet, leaders, sheet_for, tally }
 import ./game
 
