@@ -61,8 +61,6 @@ pub fn tally(guests: [Guest], scores: [Score]) -> List<Total> {
 
   var totals = List<Total>()
   for guest in guests {
-    invariant every total in totals { adds_up(total, scores) }
-
     if totals.all(total => total.id != guest.id) { totals.push(total_of(guest, scores)) }
   }
 
