@@ -123,6 +123,8 @@ pub fn delete_round() -> Bool {
     return false
   }
 
+  // A later round may be given the same id.
+  _ = @places.swap_remove(doomed.id)
   @chosen = none
   true
 }

@@ -253,3 +253,12 @@ test "there's no next round while the evening is full" {
   press(tab, "Delete round 12, Delete")
   expect tab.is_enabled("Next round")
 }
+
+test "a round that's played after one is deleted doesn't inherit its places for Undo" {
+  tab = open_evening(["Cy: a / Bo: b", "Ann: a / Bo: b / Cy: c"])
+  press(tab, "Guests, Remove Bo, Undo, Delete round 2, Delete, Next round")
+  say(tab, "Bo", "cat")
+  say(tab, "Cy", "bat")
+  press(tab, "Reveal the threads, Guests, Remove Bo, Undo")
+  expect saved_rounds(tab)[1] == "Bo: cat / Cy: bat"
+}
