@@ -1,4 +1,5 @@
 import test_tabs { css, open_tab }
+import ./helpers { open_evening, three_rounds }
 
 with test_tabs
 
@@ -17,5 +18,13 @@ test "clicking and typing at random breaks nothing" {
   tab = open_tab("/")
   tab.set_frame_rate(4)
   tab.click(each("Play", "Guests", "Scoring", "New game", "Unrolled"))
+  tab.run_random_steps(60)
+}
+
+test "nor does it in an evening of several rounds" {
+  set_time_limit(120s)
+  tab = open_evening(three_rounds)
+  tab.set_frame_rate(4)
+  tab.click(each("Next round", "Evening", "Guests"))
   tab.run_random_steps(60)
 }

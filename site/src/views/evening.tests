@@ -1,6 +1,7 @@
 import test_tabs { BrowserTab, css, open_tab, wait }
 import /site/src/helpers {
-  largest_evening, saved_game, open_evening, open_saved, press, saved_rounds, seated, three_rounds,
+  evening_of, largest_evening, open_game, saved_game, open_evening, open_saved, press, saved_rounds,
+  seated, three_rounds,
 }
 import /site/src/rules/evening as rounds
 import /site/src/rules/party { Party }
@@ -27,6 +28,29 @@ test "with crowns level, the leader is the more inventive" {
   expect tally_on(tab) == "Cy* 2/1/18/18, Bo 1/1/10/10, Di 2/0/3/3, Ann 1/0/9/0"
   expect tab.screen()
     .contains("The leader has the most crowns, and among those the most invention.")
+}
+
+test "an evening that's played from New game onward is added up" {
+  set_time_limit(120s)
+  tab = open_game(["", ""])
+  tab.set_reduced_motion(true)
+  tab.click("New game")
+  for (name, words) in evening_of(three_rounds[..1]).latest().party.lines() {
+    tab.type("Your name", name)
+    tab.type(css("#turn-words"), words)
+    tab.click("Pass it on")
+  }
+
+  press(tab, "Reveal the threads, Replace, Next round")
+  for words in ["the cat went home", "the dog went home", "the dog want home", "dog want home"] {
+    tab.type(css("#turn-words"), words)
+    tab.click("Pass it on")
+  }
+
+  tab.click("Reveal the threads")
+  wait(20s)
+  expect tab.texts(css(".coronation :is(.title, .lead)")) == ["Cy", "Cy leads the evening"]
+  expect tally_on(tab) == "Cy* 2/1/18/18, Bo 1/1/10/10, Di 2/0/3/3, Ann 1/0/9/0"
 }
 
 test "a shared crown is a whole one, and beginning or sitting out isn't listening" {
