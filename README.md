@@ -16,7 +16,7 @@ It's written in Stet, whose pages are experimental, and it has only been tried i
     stet test           # runs the tests
     stet prove          # proves the claims
 
-In site/src, rules/ aligns the versions, drawing/ works out shapes and colors, state/ holds what changes, and views/ shows it.
+In site/src, rules/ aligns the versions and adds up the evening, drawing/ works out shapes and colors, state/ holds what changes, and views/ shows it.
 
 ## The rules
 
@@ -32,15 +32,20 @@ Each is proved for every game and every set of prices. Under it is where its pro
    - Leaving capitals, invisible characters and surrounding punctuation out of a spelling is only tested. So is the rule that a hyphen in place of the space between two words of letters never changes anyone's blame or invention.
 4. **The crown goes to everyone who has the highest invention, if that's above zero.** The crown never goes to the first whisperer, to someone who typed the same as their neighbor, or to someone who only left words out. The standings have those same figures.
    - That every other listener has some invention is only tested, as are the deed that the finale names, and the count of words that made it all the way round.
-5. **Adding, correcting, moving, removing or putting back a guest does just that,** and leaves the others as they were. A guest is refused only when all 12 seats are taken, and no two share an id.
-   - Which seat Undo chooses is only tested.
+5. **Adding, correcting, moving, removing or putting back a guest does just that,** and leaves the other guests and rounds as they were. So does adding or deleting a round. A guest is refused only when all 12 seats are taken or their round has gone, and no two in a round share an id. An evening has 1 to 12 rounds, everyone has the same name in all of them, and a guest who is added has an id that's in none.
+   - Which round an edit is sent to, and which seat Undo chooses, are only tested. So is keeping a newcomer apart from a guest who is waiting for Undo, or who is only in an unfinished round.
    - A link or a saved game is checked against those limits, and those on lengths and prices, whenever it's read.
 6. **No place card is wider than its layout has room for.**
    - That this room keeps every card whole and clear of the others is only tested, for each number of guests in both layouts. So is that all of a name is on its card, in smaller letters if need be. The width of a name in plain English letters is guessed, and the browser measures any other.
+7. **The tally has one row for each guest, with exactly the sums of their scores.** A round's scores are its standings and its crowns, and those that are kept from earlier are never out of date. The rows are in order of crowns and then invention. The leaders are just those who have a crown and nobody ahead of them.
+   - The scores are worked out with the names left out. That this changes none of them, and that the tally is given every round, are only tested, against one that's kept on paper through random edits.
+8. **A next round calls the latest round's guests in their order, starting just after the first who typed anything.** A turn's words go to the guest who was called, or else to a newcomer. Take back clears the last turn alone, anyone who hasn't been called has nothing typed, and a reveal needs two versions.
+   - That no sealed word is shown, counted or put in a link before the reveal is only tested. The words are private to rules/turns.stet, and are saved apart from the evening.
+   - That a newcomer to a next round has nobody else's id is only tested.
 
-No edit to the guests can panic, whatever ids a link gave them. Weaving, crowning and the standings are proved to end, with no overflow or bad index. Weaving has one check left that's made on every call: that no spelling is empty, and that a message has at most a million words, and a word a million letters or sounds. A test tries that on every Unicode character.
+No edit to the guests or the rounds can panic, whatever ids a link gave them. Weaving, crowning and the standings are proved to end, with no overflow or bad index. Weaving has one check left that's made on every call: that no spelling is empty, and that a message has at most a million words, and a word a million letters or sounds. A test tries that on every Unicode character.
 
-That the rest of the page never panics is only tested, so the claims about the threads and the Story's sums are about calls that return. No claim says what a view shows. That's only tested, as are the morph, tracing, the controls, the show's zoom, saving, links and most of the colors.
+That the rest of the page never panics is only tested, so the claims about the threads, the tally and the Story's sums are about calls that return. No claim says what a view shows. That's only tested, as are the morph, tracing, the controls, the show's zoom, saving, links and most of the colors.
 
 ## Choices and limits
 
@@ -51,9 +56,13 @@ That the rest of the page never panics is only tested, so the claims about the t
 - Guests are told apart by a number, and never by name. A new name holds in every round, including one that's unfinished. Any other edit is to one round alone.
 - A next round's guests and their order are settled once its first turn is typed or sat out. Later edits to the evening don't change who is called.
 - There's one unfinished round at a time, so starting one of the other kind asks before it discards the first. An example or a link discards an unfinished next round, and leaves an unfinished new game.
-- The Evening tab keeps its tally hidden while a show is playing or paused.
+- If nobody typed in the latest round, the next one starts with its first guest.
+- The Evening tab keeps its tally hidden while a show is playing or paused. Guests who are level are listed in the order that they first appear.
+- The finale names up to 12 leaders, and counts any more. In an evening of several rounds, a phone leaves out the introduction to make room for it.
+- Typing a correction weaves only its own round. The tally weaves them all when it's first shown, and after a change of price. In the largest evening, that took 1.5 to 3.5 seconds when it was timed by hand.
 - Rounds are numbered by their order, so deleting one renumbers those after it. The latest is then on show.
-- A guest who is removed can be put back for ten seconds, or until their round is deleted, the evening is replaced or another tab changes it. If the others have changed seats meanwhile, the guest gets the same seat number, and may have new neighbors.
+- A guest who is removed can be put back for ten seconds, or until their round is deleted, the evening is replaced or another tab changes it. Until then, no newcomer is given their number. If the others have changed seats meanwhile, the guest gets the same seat number, and may have new neighbors.
+- Links and saves from before there were evenings still open. A version of the page from before then can't read today's.
 - A browser that's killed may lose its latest saves.
 - A show decides whether to zoom as it starts. Once someone has set the zoom, even back to the whole table, no show changes it. That lasts until a reload, or a change of layout between shows. Dragging the table doesn't count as setting it.
 - Sounds are guessed from English spelling, with no dictionary. Other scripts are compared by their letters, and a sentence with no spaces or punctuation is one word.
