@@ -52,7 +52,7 @@ That the rest of the page never panics is only tested, so the claims about the t
 - **Blame** is the cost of a listener's alignment. **Invention** is that without the words they simply lost, so nobody is crowned for forgetting. A join that leaves just one of its own words counts as a loss, and a listener who only left words out has no invention, however their threads run.
 - Otherwise invention goes by the threads, so that it adds up from the Story. A loss that's cheapest to show as a mishearing then counts.
 - A tie between alignments is always settled the same way, even where that decides the invention.
-- A guest who has typed nothing that can be seen is skipped, and the next is compared with the last who did.
+- A guest who has typed nothing that can be seen is skipped, and the next is compared with the last who did. In any round, the Guests tab says "whispered" of the first who typed anything, and of the empty seats before them, since typing there would begin the round.
 - Guests are told apart by a number, and never by name. A new name holds in every round, including one that's unfinished. Any other edit is to one round alone.
 - A next round's guests and their order are settled once its first turn is typed or sat out. Later edits to the evening don't change who is called.
 - There's one unfinished round at a time, so starting one of the other kind asks before it discards the first. An example or a link discards an unfinished next round, and leaves an unfinished new game.
@@ -71,6 +71,9 @@ That the rest of the page never panics is only tested, so the claims about the t
 - Punctuation is whatever Unicode calls so, except a number's minus sign and point, and marks that are read aloud, such as % and &. A mark that stands alone, as in "quoi ?", goes with the word before it, or else with the first. So "5 - 3" is the same as "5 3". A message of nothing but marks is one word.
 - Punctuation inside a word parts it, as if a space followed the marks, though no space is shown. The marks stay on the bead before them, and are free. One apostrophe ("we're"), one full stop ("U.S.A.") or one mark between two digits ("7:30") stays inside its word. The rule is a guess, and has its limit: "e-mail" heard as "email" is a join. No word is parted just before a combining character, so the keycap *️⃣ stays whole.
 - A number that's parted from a word keeps its sign and point, so "3,-5" is "3," and "-5". A dash straight after the word or its full stop is no sign, as in "COVID-19" or "9 a.m.-5".
+- A whole number from 0 to 99 in figures counts as its English name, with "zero" for 0, and an "&" that's a word by itself counts as "and". Going from one form to the other is no change, and any real change is charged by the name's letters and sounds. Saved evenings and old links are scored this way too.
+- Such a number is a word of one of the digits 0 to 9, or of two that don't begin with 0, whatever punctuation is around it. Anything else is read as it's typed: "100", "07", "-5", "3.5", "7:30", "$5", "5%", "3rd", "R&D", and the digits of other scripts. The "19" of "COVID-19" is a word, and so is "nineteen".
+- "21" is two words, as "twenty-one" and "twenty one" are, so it has two threads and counts twice in the standings. It's shown as it was typed, on one bead. Heard as "22" it costs what "one" heard as "two" does, and heard as "20" it has only lost a word.
 
 ## Stet's parts
 
