@@ -35,12 +35,8 @@ pub view Guests() {
 }
 
 view GuestRow(guest: Guest) {
-  // In an evening, those in the first seats may have sat out.
-  live beginner = if game.round_count > 1 {
-    game.party.guests.find_where(has_typed) else 0
-  } else {
-    0
-  }
+  // Those in the first seats may have typed nothing.
+  live beginner = game.party.guests.find_where(has_typed) else 0
 
   live verb = if game.party.position_of(guest.id) is some(at) and at <= @beginner {
     "whispered"

@@ -21,6 +21,13 @@ test "a new guest gets a seat once they have typed" {
   expect seated(tab) == ["Ann", "Guest 2"]
 }
 
+test "in an evening of one round, whoever really began it is said to have whispered" {
+  tab = open_guests(["", "milk", "silk"])
+  expect tab.value("What Bo whispered") == "milk" and tab.value("What Cy heard") == "silk"
+  tab.type("What Ann whispered", "mild")
+  expect tab.value("What Bo heard") == "milk"
+}
+
 test "removing a guest joins their neighbors, and Undo gives them their seat back" {
   tab = open_guests(["cat", "bat", "cat"])
   tab.click("Remove Bo")
