@@ -51,3 +51,28 @@ test "a mark between two words earns no blame, with or without spaces" {
   )
   expect blame(changes_between(one, other)) == 0 and blame(changes_between(other, one)) == 0
 }
+
+fn told(said: Str, heard: Str) -> Text {
+  changes = changes_between(said, heard)
+  slips = changes.filter(it => it.fate != :kept).map(it => "{it.fate.name} {it.cost}")
+  "{slips.join(", ")}; invention {invention(changes)}"
+}
+
+test "a number that's misheard, lost or added is charged by its name" {
+  expect told("2 cats", "too cats") == "changed 1; invention 1"
+  expect told("15 cats", "50 cats") == "changed 7; invention 7"
+  expect told("40 cups", "four tea cups") == "split 7; invention 7"
+  expect told("buy 12 eggs", "buy eggs") == "vanished 18; invention 0"
+  expect told("buy eggs", "buy 12 eggs") == "appeared 18; invention 18"
+}
+
+test "any other figure is charged as it was typed" {
+  (said, heard, cost) = each(
+    ("100 cats", "200 cats", 11),
+    ("7:30", "7:40", 11),
+    ("3rd", "third", 9),
+    ("07", "seven", 21),
+    ("-5", "five", 4),
+  )
+  expect blame(changes_between(said, heard)) == cost
+}

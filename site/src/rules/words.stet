@@ -1,10 +1,11 @@
 // Turns what a guest typed into words that can be compared.
 import unicode
+import ./numbers { said_aloud }
 import ./sounds { Sound, sounds_of }
 
 // `text` is exactly what was typed. `letters` leaves out capitals, invisible characters and the
-// punctuation around the word, since nobody can whisper those. A word `runs_on` if the next was
-// typed with no space between them, as "ice-" does in "ice-cream".
+// punctuation around the word, since nobody can whisper those, and it spells out a small number. A
+// word `runs_on` if the next was typed with no space between them, as "ice-" does in "ice-cream".
 pub data Word { text: Text, runs_on: Bool, letters: Letters, sounds: Sounds }
 
 pub fn Word.in_sentence(self) -> Text {
@@ -151,7 +152,7 @@ fn last_of(take text: Str) -> Char? { text.next_back() }
 fn word_from(text: Str, runs_on: Bool) -> Word {
   claim result.text == text and result.runs_on == runs_on
 
-  spelling = spelling_of(text)
+  spelling = said_aloud(spelling_of(text))
   Word {
     text,
     runs_on,

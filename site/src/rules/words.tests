@@ -96,7 +96,8 @@ test "every character of Unicode makes a word of a few letters and sounds" {
   plane = each(0..=16)
   for code in plane * 0x10000..(plane + 1) * 0x10000 {
     for word in words_of("{Char.of(code) else continue}") {
-      expect 1 <= word.letters.size <= 3 and word.sounds.size <= 5
+      most_letters = if code is 0x30..=0x39 { "seven".size } else { 3 }
+      expect 1 <= word.letters.size <= most_letters and word.sounds.size <= 5
     }
   }
 }
@@ -121,7 +122,9 @@ test "every mark of Unicode parts a word and is free, but for the three exceptio
         if is_alone and (is_in_number or mark is '\'' | '’' | '‘' | '.') {
           expect texts_of(typed) == [typed]
         } else {
-          expect texts_of(typed) == ["{left}{run}", right] and spellings_of(typed) == [left, right]
+          expect texts_of(typed) == ["{left}{run}", right]
+          expect spellings_of(typed)
+            == [left, right].map(it => it.replace("1", "one").replace("2", "two"))
         }
       }
     }
@@ -143,6 +146,32 @@ test texts_of {
   "a.m.-5"             => ["a.m.-", "5"]
   "4...5--6"           => ["4...", "5--", "6"]
 }
+
+test "a small number or a lone & is spelled and sounded as its name, whatever is around it" {
+  (figure, name) =
+    each(("0", "zero"), ("7", "seven"), ("12", "twelve"), ("40", "forty"), ("&", "and"))
+  for (before, after) in [
+    ("", ""),
+    ("(", ")"),
+    ("« ", " »"),
+    ("...", "."),
+    ("- ", "-"),
+    ("\u{200e}", "!"),
+  ] {
+    typed = "{before}{figure}{after}"
+    expect texts_of(typed) == [typed] and spellings_of(typed) == [name]
+    expect words_of(typed)[0].sounds == words_of(name)[0].sounds
+  }
+}
+
+test "any other figure is spelled as it was typed" {
+  for typed in "100 07 00 -5 -20 .5 3.5 7:30 1-2 $5 5% #1 3rd 5's R&D && &c ٥ ２ ² 1\u{20e3}".words() {
+    expect spellings_of(typed) == [typed.lower_ascii()]
+  }
+}
+
+expect spellings_of("COVID-19 rock-&-roll 3,-5")
+  == ["covid", "nineteen", "rock", "and", "roll", "three", "-5"]
 
 expect words_of("we're in the U.S.A. at 7:30 with 1,000 cats").size == 9
 

@@ -1,3 +1,4 @@
+import codec
 import test_tabs { BrowserTab, css, open_tab, wait }
 import /site/src/helpers {
   evening_of, largest_evening, open_game, saved_game, open_evening, open_saved, press, saved_rounds,
@@ -79,6 +80,26 @@ test "the tally follows a price, a correction, a new name and a deleted round" {
   expect seated(tab) == ["Bo", "Cyrus", "Di", "Ann"]
   press(tab, "Round 1, Delete round 1, Delete")
   expect tally_on(tab).starts_with("Cyrus* 1/1/13/13, ")
+}
+
+test "an evening that was saved or linked before numbers had names opens with the new figures" {
+  before = `{"stet_version":2,"evening":{"rounds":[{"id":1,"party":{"guests":[`
+    + `{"id":1,"name":"Ann","message":"I have 20 cats"},`
+    + `{"id":2,"name":"Bo","message":"I have twenty cats"},`
+    + `{"id":3,"name":"Cy","message":"I have plenty bats"}]}},{"id":2,"party":{"guests":[`
+    + `{"id":2,"name":"Bo","message":"milk"},{"id":3,"name":"Cy","message":"milk"},`
+    + `{"id":1,"name":"Ann","message":"silk"}]}}]},`
+    + `"scoring":{"letter":1,"sound":2,"gap":4,"stray":3}}`
+  tab = open_tab("/")
+  if each(true, false) {
+    tab.store(:local, "game", before)
+    tab.reload()
+  } else {
+    tab.visit("/#{codec.base64_url(before)}")
+    wait(100ms)
+  }
+
+  expect tally_on(tab) == "Cy* 2/1/13/13, Ann 1/1/5/5, Bo 1/0/0/0"
 }
 
 test "two guests of one name have a row each" {

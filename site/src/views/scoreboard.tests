@@ -1,4 +1,5 @@
-import test_tabs { BrowserTab, css }
+import test_tabs { BrowserTab, css, wait }
+import /site/src/drawing/dye { gold }
 import /site/src/helpers { beads_at, open_game }
 
 with test_tabs
@@ -48,4 +49,25 @@ test "a listener who leaves out the spaces after commas isn't blamed or crowned"
 test "losing part of a hyphenated word is no invention" {
   tab = open_game(["a merry-go-round", "a merry round"])
   expect open_standings(tab) == ["Bo, 3 of 4, 6, 0"] and tab.count(css(".crowned")) == 0
+}
+
+test "a listener who spells out a number isn't blamed or crowned" {
+  tab = open_game(["I have 20 cats", "I have twenty cats", "I have plenty bats"])
+  tab.click("Turn to Bo")
+  expect tab.texts(css(".changes li")) == ["Passed on word for word."]
+  expect tab.count(css("[data-into='1'] [data-fate=kept]")) == 4
+  expect tab.count(css("[data-seat='1'] .bead[style*='{gold}']")) == 4
+  expect beads_at(tab, 0) == ["I", "have", "20", "cats"]
+  expect open_standings(tab) == ["Cy, 2 of 4, 13, 13", "Bo, 4 of 4, 0, 0"]
+  expect tab.texts(css(".crowned")) == ["Cy"]
+}
+
+test "figures and names can take turns in a perfect whisper" {
+  tab = open_game(["Zero, two and twelve!", "0 2 & 12", "zero (2) AND Twelve"])
+  expect open_standings(tab) == ["Bo, 4 of 4, 0, 0", "Cy, 4 of 4, 0, 0"]
+  expect tab.is_visible("4 of 4 words made it all the way round.")
+  tab.set_reduced_motion(true)
+  tab.click("Play")
+  wait(20s)
+  expect tab.is_visible("A perfect whisper")
 }
