@@ -2,7 +2,7 @@ import /site/src/rules/helpers { Line, message_of, seats_for }
 import /site/src/rules/party { Party }
 import /site/src/rules/scoring { Scoring }
 import /site/src/rules/weave { Seat, weave }
-import ./beads { Bead }
+import ./beads { beads_for }
 import ./dye { dye, gold, green }
 import ./loom { Layout }
 
@@ -42,8 +42,8 @@ test "a kept word is smooth, and a lost one frays before the next seat" {
 fn beads_touched(points: [Point], loom: Loom, seats: [Seat], at: Int) -> List<Int> {
   var touched = List<Int>()
   for point in points {
-    for index, word in seats[at].words {
-      bead = loom.point(F64(at), Bead(loom, word.text, index, seats[at].words.size).across)
+    for index, placed in beads_for(loom, seats[at].words) {
+      bead = loom.point(F64(at), placed.across)
       is_touched = bead.x.is_near(point.x, 0.01) and bead.y.is_near(point.y, 0.01)
       if is_touched and touched.last() != index { touched.push(index) }
     }

@@ -66,6 +66,16 @@ test "a number that's misheard, lost or added is charged by its name" {
   expect told("buy eggs", "buy 12 eggs") == "appeared 18; invention 18"
 }
 
+test "a number with a name of two words is charged word by word" {
+  expect told("21 cats", "twenty-one cats") == "; invention 0"
+  expect told("twenty one cats", "21 cats") == "; invention 0"
+  expect told("21 cats", "20 1 cats") == "; invention 0"
+  expect told("21 cats", "22 cats") == told("one cats", "two cats")
+  expect told("21 cats", "20 cats") == "vanished 9; invention 0"
+  expect told("21 cats", "twentyone cats").starts_with("joined ")
+  expect told("cats", "21 cats") == "appeared 18, appeared 9; invention 27"
+}
+
 test "any other figure is charged as it was typed" {
   (said, heard, cost) = each(
     ("100 cats", "200 cats", 11),

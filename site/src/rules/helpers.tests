@@ -13,3 +13,17 @@ pub type Syllable = a | an | ice | nice | mice | fine | vine | to | do | get | h
 pub type Line = List<Syllable> where 1 <= it.size <= 4
 
 pub fn message_of(line: Line) -> Message { line.map(it => it.name).join(" ") }
+
+// The names of 0 to 99 in order, written apart from those in numbers.stet.
+pub fn number_names() -> List<Text> {
+  small = """
+    zero one two three four five six seven eight nine ten eleven twelve thirteen fourteen fifteen
+    sixteen seventeen eighteen nineteen
+    """
+  var names = small.words().list().map(name => Text(name))
+  for ten in "twenty thirty forty fifty sixty seventy eighty ninety".words() {
+    names.append([Text(ten)] + names[1..10].map(unit => "{ten}-{unit}"))
+  }
+
+  names
+}

@@ -8,6 +8,12 @@ pub data Spot { seat: Int, word: Int }
 // The spot, its ancestors and its descendants. Words that only split off an ancestor are left out.
 pub fn lineage(seats: [Seat], spot: Spot) -> Set<Spot> {
   var found = Set.of([spot])
+
+  // A figure such as "21" has one bead, so both of its words are followed.
+  if seats.get(spot.seat)?.words.get(spot.word)?.part is some(:tens(_)) {
+    found.add(Spot { ..spot, word: spot.word + 1 })
+  }
+
   for at in reverse 1..min(spot.seat + 1, seats.size) {
     for change in seats[at].changes {
       spread(edit found, heard_spots(change, at), said_spots(change, at))

@@ -14,13 +14,15 @@ const tens: List<Text> = [
   "twenty", "thirty", "forty", "fifty", "sixty", "seventy", "eighty", "ninety",
 ]
 
-// `spelling` is one word, without its capitals or the punctuation around it.
-pub fn said_aloud(spelling: Str) -> Text {
+// The one or two words that are said for `spelling`, which is a word without its capitals or the
+// punctuation around it.
+pub fn said_aloud(spelling: Str) -> List<Text> {
   match spelling.bytes {
-    ['&'] => "and"
-    [last] if last.is_digit() => ones[last - '0']
-    ['1', last] if last.is_digit() => teens[last - '0']
-    [first, '0'] if first is '2'..='9' => tens[first - '2']
-    else => spelling
+    ['&'] => ["and"]
+    [last] if last.is_digit() => [ones[last - '0']]
+    ['1', last] if last.is_digit() => [teens[last - '0']]
+    [first, '0'] if first is '2'..='9' => [tens[first - '2']]
+    [first, last] if first is '2'..='9' and last.is_digit() => [tens[first - '2'], ones[last - '0']]
+    else => [spelling]
   }
 }

@@ -1,6 +1,6 @@
 import unicode
 import ./changes { blame }
-import ./helpers { Syllable, seats_for }
+import ./helpers { Syllable, number_names, seats_for }
 import ./party { Message }
 
 test "each version is aligned with the one before, and not with the first" {
@@ -76,6 +76,46 @@ test "hyphens in place of spaces change nobody's blame or invention" (
   })
 
   expect figures.all(it => it == figures[0])
+}
+
+test "every number from 0 to 99 goes to its name and back with no change" {
+  number = each(0..100)
+  name = number_names()[number]
+  forms = ["{number}", name, "({number})", name.replace("-", " ").upper_ascii(), "{number}!"]
+  seats = seats_for(forms.map(form => Message("buy {form} eggs")))
+  expect seats.all(seat => seat.changes.all(change => change.fate == :kept))
+}
+
+type Small = Int where 0 <= it <= 99
+type Saying = word(Syllable) | number(Small, in_figures: Bool) | conjunction(is_sign: Bool)
+type Retelling = List<Saying> where 1 <= it.size <= 5
+type Retellings = List<Retelling> where 2 <= it.size <= 4
+
+fn written(retelling: Retelling, is_spelled_out: Bool) -> Message {
+  words = retelling.map(saying => match saying {
+    :word(syllable) => Text(syllable.name)
+    :number(n, in_figures) => if in_figures and not is_spelled_out {
+      "{n}"
+    } else {
+      number_names()[n]
+    }
+    :conjunction(is_sign) => if is_sign and not is_spelled_out { "&" } else { "and" }
+  })
+
+  Message(words.join(" "))
+}
+
+test "how numbers are written changes no thread, cost or crown" (
+  retellings: Retellings,
+  scoring: Scoring,
+) {
+  [mixed, spelled] = [false, true].map(is_spelled_out => {
+    seats = seats_for(retellings.map(it => written(it, is_spelled_out)), scoring: scoring)
+    threads = seats.map(seat => seat.changes.map(it => (it.link, it.fate, it.cost)))
+    (threads, seats.map(seat => invention(seat.changes)), crowned(seats))
+  }) else panic("there are two ways")
+
+  expect mixed == spelled
 }
 
 test "a full table of the longest messages is woven" {

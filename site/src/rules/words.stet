@@ -6,7 +6,18 @@ import ./sounds { Sound, sounds_of }
 // `text` is exactly what was typed. `letters` leaves out capitals, invisible characters and the
 // punctuation around the word, since nobody can whisper those, and it spells out a small number. A
 // word `runs_on` if the next was typed with no space between them, as "ice-" does in "ice-cream".
-pub data Word { text: Text, runs_on: Bool, letters: Letters, sounds: Sounds }
+pub data Word { text: Text, runs_on: Bool, letters: Letters, sounds: Sounds, part: Part }
+
+// "21" is two words, as "twenty-one" is. Each has one of the digits as its text, and knows the
+// whole figure, since that's what a bead shows.
+pub type Part = whole | tens(figure: Text) | units(figure: Text)
+
+pub fn Word.as_typed(self) -> Text {
+  match @part {
+    :whole => @text
+    :tens(figure) | :units(figure) => figure
+  }
+}
 
 pub fn Word.in_sentence(self) -> Text {
   claim result.bytes == written_out([self])
@@ -32,7 +43,7 @@ pub fn words_of(typed: Str) -> Words {
   var words = List<Word>()
   for at, group in groups {
     invariant written_out(words) == spaced_out(groups[..at].flat_map(it => it))
-    invariant words.map(word => word.text) == groups[..at].flat_map(it => parted(it))
+    invariant on_beads(words) == groups[..at].flat_map(it => parted(it))
 
     words.append(words_in(group))
   }
@@ -44,7 +55,11 @@ pub fn words_of(typed: Str) -> Words {
 pub spec fn are_words_of(words: [Word], typed: Str) -> Bool {
   pieces = unicode.words(typed)
   written_out(words) == spaced_out(pieces)
-    and words.map(word => word.text) == grouped(pieces).flat_map(group => parted(group))
+    and on_beads(words) == grouped(pieces).flat_map(group => parted(group))
+}
+
+spec fn on_beads(words: [Word]) -> [Text] {
+  words.flat_map(word => if word.part is :units(_) { [] } else { [word.as_typed()] })
 }
 
 spec fn written_out(words: [Word]) -> [u8] {
@@ -85,7 +100,7 @@ fn is_silent(letter: Char) -> Bool {
 
 fn words_in(group: [Str]) -> List<Word> {
   proved require group.size > 0
-  claim result.map(word => word.text) == parted(group)
+  claim on_beads(result) == parted(group)
   claim written_out(result) == spaced_out(group)
 
   parts = parted(group)
@@ -95,7 +110,7 @@ fn words_in(group: [Str]) -> List<Word> {
     invariant written_out(words)
       == parts[..at].flat_map(it => it.bytes) + (if at < parts.size { "" } else { " " }).bytes
 
-    words.push(word_from(part, runs_on: at < parts.size - 1))
+    words.append(words_from(part, runs_on: at < parts.size - 1))
   }
 
   proof join_spaces_out(group)
@@ -149,15 +164,28 @@ fn first_of(take text: Str) -> Char? { text.next_char() }
 
 fn last_of(take text: Str) -> Char? { text.next_back() }
 
-fn word_from(text: Str, runs_on: Bool) -> Word {
-  claim result.text == text and result.runs_on == runs_on
+fn words_from(text: Str, runs_on: Bool) -> List<Word> {
+  claim on_beads(result) == [Text(text)]
+  claim written_out(result) == text.bytes + (if runs_on { "" } else { " " }).bytes
 
-  spelling = said_aloud(spelling_of(text))
+  names = said_aloud(spelling_of(text))
+  [tens, units] = names else return [word_from(text, runs_on, names[0], :whole)]
+  first_digit = text.first_bytes(unicode.split_prefix_where(text, is_silent).0.size + 1)
+  [
+    word_from(first_digit, true, tens, :tens(text)),
+    word_from(text[first_digit.size..], runs_on, units, :units(text)),
+  ]
+}
+
+fn word_from(text: Str, runs_on: Bool, spelling: Str, part: Part) -> Word {
+  claim result.text == text and result.runs_on == runs_on and result.part == part
+
   Word {
     text,
     runs_on,
     letters: Letters.of(spelling.char_list()) else impossible_size(),
     sounds: Sounds.of(sounds_of(spelling)) else impossible_size(),
+    part,
   }
 }
 

@@ -106,7 +106,9 @@ fn characters_where(is_wanted: fn(Char) -> Bool) -> List<Char> {
   List.filled_by(0x110000, code => code).filter_map(code => Char.of(code)).filter(is_wanted)
 }
 
-fn texts_of(typed: Str) -> List<Text> { words_of(typed).map(word => word.text) }
+fn texts_of(typed: Str) -> List<Text> {
+  words_of(typed).filter(word => word.part is not :units(_)).map(word => word.as_typed())
+}
 
 fn spellings_of(typed: Str) -> List<Text> {
   words_of(typed).map(word => Text.from_chars(word.letters))
@@ -163,6 +165,17 @@ test "a small number or a lone & is spelled and sounded as its name, whatever is
     expect words_of(typed)[0].sounds == words_of(name)[0].sounds
   }
 }
+
+test "a number with a name of two words has a digit in each" {
+  (typed, texts) =
+    each(("21", "2|1"), ("« 21 »", "« 2|1 »"), ("\u{200e}2\u{200b}1!", "\u{200e}2|\u{200b}1!"))
+  expect words_of(typed).map(word => word.text).join("|") == texts
+    and phrase(words_of(typed)) == typed
+  expect spellings_of(typed) == ["twenty", "one"] and texts_of(typed) == [typed]
+}
+
+expect spellings_of("99-year-old") == ["ninety", "nine", "year", "old"]
+expect phrase(words_of("a 99-year-old")) == "a 99-year-old"
 
 test "any other figure is spelled as it was typed" {
   for typed in "100 07 00 -5 -20 .5 3.5 7:30 1-2 $5 5% #1 3rd 5's R&D && &c ٥ ２ ² 1\u{20e3}".words() {

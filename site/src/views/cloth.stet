@@ -1,6 +1,6 @@
 // The threads and the words on them, in either layout.
 import browser
-import /site/src/drawing/beads { Bead, can_guess_width, width_in_ems }
+import /site/src/drawing/beads { Bead, beads_for, can_guess_width, line_height, width_in_ems }
 import /site/src/drawing/cards { Card }
 import /site/src/drawing/loom { Layout, Loom }
 import /site/src/drawing/threads { Thread, threads_into }
@@ -49,6 +49,7 @@ fn is_dimmed(thread: Thread, at: Int) -> Bool {
 
 // A guest's place card, and their words in a line from it.
 view Place(loom: Loom, at: Int, seat: Seat, cards_at: F64) {
+  live beads = beads_for(loom, seat.words)
   live middle = loom.point(F64(at), 0.0)
   live degrees = loom.degrees(F64(at))
   live tilt = loom.degrees(F64(at) - playback.position).floor_mod(360.0)
@@ -65,24 +66,25 @@ view Place(loom: Loom, at: Int, seat: Seat, cards_at: F64) {
     <g transform="translate(0 {cards_at}) rotate({@flip})">
       <PlaceCard key={seat.guest.title()} layout={loom.layout} at={at} name={seat.guest.title()}/>
     </g>
-    for index, word in seat.words key index {
-      bead = Bead(loom, word.text, index, seat.words.size)
+    for bead in @beads key bead.first {
       <g transform="translate(0 {bead.across}) rotate({@flip})">
-        <WordBead bead={bead} spot={Spot { seat: at, word: index }} word={word.text}/>
+        <WordBead bead={bead} spot={Spot { seat: at, word: bead.first }}/>
       </g>
     }
   </g>
 }
 
-view WordBead(bead: Bead, spot: Spot, word: Str) {
-  (width, height) = (bead.width, bead.height)
+view WordBead(bead: Bead, spot: Spot) {
+  (width, height, line) = (bead.width, bead.height, bead.font_size * line_height)
 
   <g
     class="bead"
     role="button"
     tabindex={if spot.seat == playback.seat { 0 } else { -1 }}
-    class.dimmed={tracing.is_dimmed(spot.seat, spot.word)}
-    style.--hue={game.hues[spot.seat][spot.word]}
+    class.dimmed={
+      tracing.is_dimmed(spot.seat, bead.first) and tracing.is_dimmed(spot.seat, bead.last)
+    }
+    style.--hue={bead.hue(game.hues[spot.seat])}
     on.pointerenter={tracing.point_at(spot)}
     on.pointerleave={tracing.point_at(none)}
     on.keydown.enter={tracing.hold_or_release(spot)}
@@ -98,10 +100,10 @@ view WordBead(bead: Bead, spot: Spot, word: Str) {
       y={-height / 2.0}
       width={width}
       height={height}
-      rx={height / 2.0}
-      stroke-width={height / 22.0}
+      rx={line / 2.0}
+      stroke-width={line / 22.0}
     />
-    <text font-size={bead.font_size}>{word}</text>
+    <text font-size={bead.font_size}>{bead.text}</text>
   </g>
 }
 

@@ -1,5 +1,6 @@
 import test_tabs { BoundingBox, BrowserTab, css, wait }
 import unicode
+import /site/src/drawing/dye { gold }
 import /site/src/drawing/loom { Layout }
 import /site/src/helpers { beads_at, open_game, open_party, seated }
 import /site/src/rules/party { Message, Name, Party, longest_name, most_guests }
@@ -16,7 +17,8 @@ test "the words at every seat are those that were typed" (
   tab = open_game([first, second, third])
   versions = [first, second, third].filter(message => has_words(message))
   for at, version in versions {
-    expect beads_at(tab, at) == words_of(version).map(word => word.text)
+    expect beads_at(tab, at)
+      == words_of(version).filter(word => word.part is not :units(_)).map(word => word.as_typed())
     expect beads_at(tab, at).join("").replace(" ", "") == unicode.words(version).join("")
     expect tab.texts(css("#retelling-{at} .words")) == [unicode.words(version).join(" ")]
   }
@@ -34,6 +36,22 @@ test "pointing at a word lights up where it came from and what it became" {
   expect tab.texts(css(".story .dyed:not(.dimmed)")) == ["advance", "dance", "chance"]
   tab.hover(css("h1"))
   expect tab.count(css(".dimmed")) == 0
+}
+
+test "a figure of two words is on one bead, which follows both and is only gold if both are" {
+  tab = open_game(["twenty-one cats", "(21) cats", "22 cats", "twenty two cats", "20 cats"])
+  expect beads_at(tab, 1) == ["(21)", "cats"]
+    and tab.texts(css("#retelling-1 .words")) == ["(21) cats"]
+  expect tab.texts(css(".bead[style*='{gold}']")).filter(it => it != "cats")
+    == ["twenty-", "one", "(21)", "twenty", "20"]
+  tab.hover(css(".bead", text: "22"))
+  expect lit(tab) == "twenty- one (21) 22 twenty two 20"
+  tab.hover(css(".bead", text: "one"))
+  expect lit(tab) == "one (21) 22 two"
+}
+
+test "nor is a figure gold if only its tens were misheard" {
+  expect open_game(["21", "31"]).texts(css(".bead[style*='{gold}']")) == ["21"]
 }
 
 test "a click holds a word, until it's let go or the words change" {
@@ -75,6 +93,19 @@ test "in a real browser, the threads at later seats reach their words too" {
     expect thread.y.is_near(min(ys[at - 1], ys[at]), 3.0)
     expect (thread.x + thread.width).is_near(max(xs[at - 1], xs[at]), 3.0)
     expect (thread.y + thread.height).is_near(max(ys[at - 1], ys[at]), 3.0)
+  }
+}
+
+test "both threads of a figure end under its bead, which is clear of its neighbors" {
+  tab = open_game(["buy twenty one eggs", "buy 21 eggs"])
+  tab.click("Unrolled")
+  [buy, figure, eggs] = tab.bounding_boxes(css("[data-seat='1'] .bead")) else panic("three beads")
+  expect buy.y + buy.height < figure.y and figure.y + figure.height < eggs.y
+  threads = tab.bounding_boxes(css(".threads .under"))
+  expect threads.size == 4
+  for thread in threads[1..3] {
+    expect figure.y < thread.y and thread.y + thread.height < figure.y + figure.height
+    expect (thread.x + thread.width).is_near(figure.x + figure.width / 2.0, 3.0)
   }
 }
 

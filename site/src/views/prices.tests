@@ -22,7 +22,7 @@ test "the Scoring tab says what the claims take it to say, beside the right pric
     "Each version is lined up with the one before it in the way that costs least at these prices. Words stay in order, and one can split into two or three, or be joined from as many.",
     "A word that survives is free. So are capitals, and the punctuation around a word.",
     "Punctuation inside a word parts it as a space would, and is free too. But one apostrophe, one full stop, or one mark between two digits stays in its word, and counts as a letter.",
-    "A whole number from 0 to 99 in figures counts as its English name, and an “&” by itself counts as “and”.",
+    "A whole number from 0 to 99 in figures counts as its English name, and an “&” by itself counts as “and”. So “21” is the two words of “twenty-one”.",
   ]
 }
 

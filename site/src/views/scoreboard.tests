@@ -71,3 +71,9 @@ test "figures and names can take turns in a perfect whisper" {
   wait(20s)
   expect tab.is_visible("A perfect whisper")
 }
+
+test "a figure of two words counts as both in the standings" {
+  tab = open_game(["21 cats", "twenty-one cats", "20 cats"])
+  expect open_standings(tab) == ["Bo, 3 of 3, 0, 0", "Cy, 2 of 3, 9, 0"]
+  expect tab.is_visible("2 of 3 words made it all the way round.")
+}
