@@ -217,7 +217,7 @@ pub fn has_words(typed: Str) -> Bool {
 }
 
 // Trims both ends, unless that would leave nothing.
-pub fn without_punctuation(text: Str) -> Text {
+fn without_punctuation(text: Str) -> Text {
   bare = unicode.trim_where(text, is_silent)
   if bare.is_empty() { return text }
   if not is_number(bare) { return bare }
@@ -245,4 +245,13 @@ fn is_punctuation(mark: Char) -> Bool {
 
 pub fn phrase(words: [Word]) -> Text {
   words.map(word => word.in_sentence()).join("").trim_suffix(" ")
+}
+
+// One side of a change. If that has only half of a figure, it says which, as in "21 (one)".
+pub fn quoted(words: [Word]) -> Text {
+  last = words.last() else return ""
+  shown = words[..words.size - 1].filter(word => word.part is not :tens(_)) + [last]
+  typed = without_punctuation(phrase(shown.map(word => Word { ..word, text: word.as_typed() })))
+  if words[0].part is not :units(_) and last.part is not :tens(_) { return typed }
+  "{typed} ({words.map(word => Text.from_chars(word.letters)).join(" ")})"
 }

@@ -1,7 +1,7 @@
 // The end of the show.
 import /site/src/rules/changes { Change, blame, is_new }
 import /site/src/rules/party { most_guests }
-import /site/src/rules/words { phrase, without_punctuation }
+import /site/src/rules/words { quoted }
 import /site/src/state/figures
 import /site/src/state/game
 
@@ -61,8 +61,7 @@ fn lead_of(names: [Text]) -> Text {
 fn boldest_deed(changes: [Change]) -> Text {
   inventions = changes.filter(is_new)
   deed = inventions.max_by(change => change.cost) else panic("a winner has invented something")
-  said = without_punctuation(phrase(deed.said))
-  heard = without_punctuation(phrase(deed.heard))
+  (said, heard) = (quoted(deed.said), quoted(deed.heard))
   if deed.fate == :appeared { "“{heard}”, from nowhere" } else { "{said} → {heard}" }
 }
 

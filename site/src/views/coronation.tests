@@ -37,6 +37,11 @@ test "an earlier round's finale has only its own crown" {
   expect finale(tab) == "Bo: most inventive listener: mother → brother"
 }
 
+test "the finale names the half of a figure that was misheard" {
+  expect finale(open_evening(["Ann: 21 cats / Bo: 22 cats"]))
+    == "Bo: most inventive listener: 21 (one) → 22 (two)"
+}
+
 test "nothing names the leader before the finale, even if the reveal is made from the Evening tab" {
   tab = open_evening(["Ann: milk / Bo: silk", "Bo: jam / Ann: jam"])
   tab.set_reduced_motion(true)

@@ -23,7 +23,9 @@ pub view Prices() {
     <p>
       "Punctuation inside a word parts it as a space would, and is free too. But one apostrophe, one full stop, or one mark between two digits stays in its word, and counts as a letter."
     </p>
-    <p>"A whole number from 0 to 99 in figures counts as its English name, and an “&” by itself counts as “and”. So “21” is the two words of “twenty-one”."</p>
+    <p>
+      "A whole number from 0 to 99 in figures counts as its English name, and an “&” by itself counts as “and”. So “21” is the two words of “twenty-one”."
+    </p>
     <div>
       <button disabled={game.scoring == Scoring {}} on.click={game.reset_prices()}>
         "Reset the prices"

@@ -2,7 +2,7 @@
 // takes from the real code is the guess at how a word sounds.
 import test_tabs { BrowserTab, css }
 import /site/src/helpers { open_game }
-import /site/src/rules/helpers as games { Line, message_of }
+import /site/src/rules/helpers as games { Line, message_of, number_names }
 import /site/src/rules/party { Message }
 import /site/src/rules/sounds { sounds_of }
 
@@ -24,6 +24,16 @@ test "the Scoring tab says what the claims take it to say, beside the right pric
     "Punctuation inside a word parts it as a space would, and is free too. But one apostrophe, one full stop, or one mark between two digits stays in its word, and counts as a letter.",
     "A whole number from 0 to 99 in figures counts as its English name, and an “&” by itself counts as “and”. So “21” is the two words of “twenty-one”.",
   ]
+}
+
+// The words that are said for a message, or for one side of a change, such as "21 (one)".
+fn model_words(text: Str) -> List<Text> {
+  names = number_names()
+  (text.cut('(').1?.trim_suffix(")") else text).words().list().flat_map(word => {
+    number = List.filled_by(100, n => "{n}").find_where(it => it == word)
+    name = if number is some(n) { names[n] } else if word == "&" { Text("and") } else { Text(word) }
+    name.split('-').list().map(it => Text(it))
+  })
 }
 
 // The cheapest way from `a` to `b`, where a swap within one of `families` is one step.
@@ -49,7 +59,7 @@ fn model_steps(a: [Char], b: [Char], slip: Int, families: [Str]) -> Int {
 }
 
 // Each count that's charged for, with its noun and its price.
-fn model_sum(said: [Str], heard: [Str], prices: Scoring) -> List<(Int, Text, Int)> {
+fn model_sum(said: [Text], heard: [Text], prices: Scoring) -> List<(Int, Text, Int)> {
   (before, after) = (said.join("").char_list(), heard.join("").char_list())
   if heard.is_empty() { return [(before.size, "stray letter", prices.stray)] }
   if said.is_empty() { return [(after.size, "stray letter", prices.stray)] }
@@ -63,11 +73,11 @@ fn model_sum(said: [Str], heard: [Str], prices: Scoring) -> List<(Int, Text, Int
   ]
 }
 
-fn model_cost(said: [Str], heard: [Str], prices: Scoring) -> Int {
+fn model_cost(said: [Text], heard: [Text], prices: Scoring) -> Int {
   model_sum(said, heard, prices).sum(((count, _, price)) => count * price)
 }
 
-fn model_blame(said: [Str], heard: [Str], prices: Scoring) -> Int {
+fn model_blame(said: [Text], heard: [Text], prices: Scoring) -> Int {
   var costs = List<Int>()
   for taken in 0..=min(3, said.size) {
     for given in 0..=min(3, heard.size) {
@@ -81,7 +91,7 @@ fn model_blame(said: [Str], heard: [Str], prices: Scoring) -> Int {
 }
 
 // Whether striking out some of `said` can leave `heard`.
-fn model_is_loss(said: [Str], heard: [Str]) -> Bool {
+fn model_is_loss(said: [Text], heard: [Text]) -> Bool {
   if said.is_empty() or heard.is_empty() { return heard.is_empty() }
   model_is_loss(said[1..], if said[0] == heard[0] { heard[1..] } else { heard })
 }
@@ -94,7 +104,7 @@ fn checked_changes(tab: BrowserTab, prices: Scoring) -> List<(Bool, Int)> {
   for i, fate in tab.texts(css(".fate")) {
     (left, right) = sides[i].cut_text(" → ")
     (before, after) = if fate == "appeared" { ("", left) } else { (left, right else "") }
-    (said, heard) = (before.words().list(), after.words().list())
+    (said, heard) = (model_words(before), model_words(after))
     working = model_sum(said, heard, prices)
       .filter(((count, _, _)) => count > 0)
       .map(((count, noun, price)) => "{count} {noun}{if count > 1 { "s" } else { "" }} × {price}")
@@ -113,7 +123,7 @@ fn check_figures(messages: [Message], prices: Scoring) {
   for at in 1..messages.size {
     tab.click(css("#retelling-{at} button"))
     changes = checked_changes(tab, prices)
-    (said, heard) = (messages[at - 1].words().list(), messages[at].words().list())
+    (said, heard) = (model_words(messages[at - 1]), model_words(messages[at]))
     lowest = model_blame(said, heard, prices)
     expect changes.sum(((_, cost)) => cost) == lowest
     expect tab.texts(css(".open .blame"))
@@ -134,6 +144,14 @@ test "the figures for every kind of change are those that the Scoring tab descri
   messages: List<Message> = [
     "we get together", "we get to get her", "wet together", "old vet together", "old vet together",
     "thin together", "fin",
+  ]
+  check_figures(messages, each(Scoring {}, Scoring { letter: 2, sound: 3, gap: 5, stray: 7 }))
+}
+
+test "the figures for numbers are those that the Scoring tab describes" {
+  messages: List<Message> = [
+    "21 & 2", "twenty one and two", "31 an too", "30 & 12", "dirty 92", "19 2", "90", "100 07",
+    "99 7",
   ]
   check_figures(messages, each(Scoring {}, Scoring { letter: 2, sound: 3, gap: 5, stray: 7 }))
 }

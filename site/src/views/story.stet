@@ -2,7 +2,7 @@
 import /site/src/rules/changes { Change, blame }
 import /site/src/rules/scoring { Scoring }
 import /site/src/rules/weave { Seat }
-import /site/src/rules/words { Word, phrase, without_punctuation }
+import /site/src/rules/words { Word, quoted }
 import /site/src/state/game
 import /site/src/state/playback
 import ./plate { Sentence }
@@ -62,7 +62,7 @@ view ChangeRow(change: Change) {
 
   <li>
     <small class="fate">{change.fate.name}</small>
-    <span class="what">{sides.map(words => without_punctuation(phrase(words))).join(" → ")}</span>
+    <span class="what">{sides.map(words => quoted(words)).join(" → ")}</span>
     <span class="cost number">{change.cost}</span>
     <small class="working">
       if sides.size == 2 {

@@ -25,7 +25,21 @@ test "a mark that's left out of a word can still make a join or a split" {
   (said, heard, row) = each(
     (Message("e-mail me"), Message("email me"), "joined: e-mail → email: 4"),
     (Message("email me"), Message("e-mail me"), "split: email → e-mail: 4"),
-    (Message("3.5"), Message("3 5"), "split: 3.5 → 3 5: 9"),
+    (Message("3.5"), Message("3 5"), "split: 3.5 → 3 5: 17"),
+  )
+  tab = open_game([said, heard])
+  tab.click("Turn to Bo")
+  expect tab.texts(css(".fate, .what, .cost")).join(": ") == row
+}
+
+test "a change shows a figure as it was typed, and names the half that it's about" {
+  (said, heard, row) = each(
+    (Message("2 cats"), Message("too cats"), "changed: 2 → too: 1"),
+    (Message("15 cats"), Message("50 cats"), "changed: 15 → 50: 7"),
+    (Message("“21” cats"), Message("22, cats"), "changed: 21 (one) → 22 (two): 13"),
+    (Message("21 cats"), Message("one cats"), "vanished: 21 (twenty): 18"),
+    (Message("26!"), Message("twentysix"), "joined: 26 → twentysix: 6"),
+    (Message("26 teen"), Message("20 16"), "joined: 26 teen (six teen) → 16: 4"),
   )
   tab = open_game([said, heard])
   tab.click("Turn to Bo")
