@@ -5,8 +5,17 @@ import /site/src/rules/words { Word }
 import ./dye { gold }
 import ./loom { Loom }
 
-// It lies over the lanes of the words from `first` to `last`, which are two for a figure such as "21".
-pub data Bead { text: Text, first: Int, last: Int, across: F64, width: F64, height: F64, font_size: F64 }
+// It lies over the lanes of the words from `first` to `last`, which are two for a figure such as
+// "21".
+pub data Bead {
+  text: Text,
+  first: Int,
+  last: Int,
+  across: F64,
+  width: F64,
+  height: F64,
+  font_size: F64,
+}
 
 pub fn Bead.new(loom: Loom, text: Str, first: Int, last: Int, words: Int) -> Bead {
   across = loom.across(F64(first + last) / 2.0, words)

@@ -4,7 +4,7 @@ import ./changes { Changes, are_placed, changes_in, cost_of_all, cost_of_new, in
 import ./forgetting { is_remnant }
 import ./party { Guest }
 import ./scoring { Scoring, displayed_cost }
-import ./words { Words, are_words_of, has_words, impossible_size, words_of }
+import ./words { Words, aloud, are_said_as, are_words_of, has_words, impossible_size, words_of }
 
 // `changes` are the threads that arrive from the seat before, so the first seat has none.
 pub data Seat { guest: Guest, words: Words, changes: Changes }
@@ -15,10 +15,18 @@ pub fn has_typed(guest: Guest) -> Bool { has_words(guest.message) }
 pub fn weave(guests: [Guest], scoring: Scoring) -> List<Seat> {
   claim result.map(seat => seat.guest) == guests.filter(it => has_words(it.message))
   claim every seat in result { are_words_of(seat.words, seat.guest.message) }
+  claim every seat in result { are_said_as(seat.words, aloud(seat.guest.message)) }
   claim if result.size > 0 { result[0].changes.is_empty() }
   claim every at in 1..result.size { is_woven(result[at - 1].words, result[at], scoring) }
   claim every at in 1..result.size {
     if result[at].guest.message == result[at - 1].guest.message { is_blameless(result[at]) }
+  }
+
+  // Nor is anyone blamed whose version only differs on paper, as "20" does from "twenty".
+  claim every at in 1..result.size {
+    if aloud(result[at].guest.message) == aloud(result[at - 1].guest.message) {
+      is_blameless(result[at])
+    }
   }
 
   // The claims above are about calls that return, so this says that they do.
@@ -56,6 +64,7 @@ fn next_seat(speaker: Guest, listener: Guest, scoring: Scoring) -> Seat {
   claim result.guest == listener and result.words == words_of(listener.message)
   claim is_woven(words_of(speaker.message), result, scoring)
   claim if listener.message == speaker.message { is_blameless(result) }
+  claim if aloud(listener.message) == aloud(speaker.message) { is_blameless(result) }
 
   whisper = Whisper { said: words_of(speaker.message), heard: words_of(listener.message), scoring }
   Seat { guest: listener, words: whisper.heard, changes: changes_in(whisper) }

@@ -38,12 +38,14 @@ pub fn impossible_size() -> never { panic("no message has so many parts, or an e
 
 pub fn words_of(typed: Str) -> Words {
   claim are_words_of(result, typed)
+  claim are_said_as(result, aloud(typed))
 
   groups = grouped(unicode.words(typed))
   var words = List<Word>()
   for at, group in groups {
     invariant written_out(words) == spaced_out(groups[..at].flat_map(it => it))
     invariant on_beads(words) == groups[..at].flat_map(it => parted(it))
+    invariant are_said_as(words, groups[..at].flat_map(it => group_aloud(it)))
 
     words.append(words_in(group))
   }
@@ -58,8 +60,27 @@ pub spec fn are_words_of(words: [Word], typed: Str) -> Bool {
     and on_beads(words) == grouped(pieces).flat_map(group => parted(group))
 }
 
+// The spellings of what was typed, with each small number and lone "&" as it's said.
+pub spec fn aloud(typed: Str) -> [Text] {
+  grouped(unicode.words(typed)).flat_map(group => group_aloud(group))
+}
+
+spec fn group_aloud(group: [Str]) -> [Text] {
+  parted(group).flat_map(part => said_aloud(spelling_of(part)))
+}
+
+// The words have just the letters and sounds of these spellings.
+pub spec fn are_said_as(words: [Word], spellings: [Text]) -> Bool {
+  words.map(word => word.letters) == spellings.map(it => it.char_list())
+    and words.map(word => word.sounds) == spellings.map(it => sounds_of(it))
+}
+
 spec fn on_beads(words: [Word]) -> [Text] {
-  words.flat_map(word => if word.part is :units(_) { [] } else { [word.as_typed()] })
+  words.flat_map(word => match word.part {
+    :whole => [word.text]
+    :tens(figure) => [figure]
+    :units(_) => []
+  })
 }
 
 spec fn written_out(words: [Word]) -> [u8] {
@@ -102,10 +123,14 @@ fn words_in(group: [Str]) -> List<Word> {
   proved require group.size > 0
   claim on_beads(result) == parted(group)
   claim written_out(result) == spaced_out(group)
+  claim are_said_as(result, group_aloud(group))
 
   parts = parted(group)
   var words = List<Word>()
   for at, part in parts {
+    invariant on_beads(words) == parts[..at]
+    invariant are_said_as(words, parts[..at].flat_map(it => said_aloud(spelling_of(it))))
+
     // Only the last part has a space after it.
     invariant written_out(words)
       == parts[..at].flat_map(it => it.bytes) + (if at < parts.size { "" } else { " " }).bytes
@@ -166,6 +191,7 @@ fn last_of(take text: Str) -> Char? { text.next_back() }
 
 fn words_from(text: Str, runs_on: Bool) -> List<Word> {
   claim on_beads(result) == [Text(text)]
+  claim are_said_as(result, said_aloud(spelling_of(text)))
   claim written_out(result) == text.bytes + (if runs_on { "" } else { " " }).bytes
 
   names = said_aloud(spelling_of(text))
