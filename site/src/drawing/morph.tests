@@ -22,3 +22,11 @@ test "a morph begins as what was said, and ends as what was heard" (said: Messag
   expect spelled_without(pieces, :arrives) == "{phrase(first.words)} "
   expect spelled_without(pieces, :leaves) == "{phrase(second.words)} "
 }
+
+test "a figure of two words morphs whole, into its name or another figure and back" {
+  forms: List<Message> = ["(21) cats", "twenty-one cats", "22 cats", "20 cats", "cats"]
+  (said, heard) = (each(forms), each(forms))
+  pieces = pieces_between(said, heard)
+  expect spelled_without(pieces, :arrives) == "{said} "
+    and spelled_without(pieces, :leaves) == "{heard} "
+}

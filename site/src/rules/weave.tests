@@ -122,6 +122,7 @@ test "a full table of the longest messages is woven" {
   (said, heard, cost) = each(
     ("a ".repeat(70), "b ".repeat(70), 70 * 5),
     ("ab".repeat(70), "op".repeat(70), 140 * 3),
+    ("77 ".repeat(46) + "77", "78 ".repeat(46) + "78", 47 * (5 + 9 * 2)),
     ("🐙".repeat(140), "🦇".repeat(140), 140 + 4),
   )
   seats = seats_for(List.filled_by(12, at => Message(if at % 2 == 0 { said } else { heard })))
