@@ -24,11 +24,12 @@ Each is proved for every game and every set of prices. Under it is where its pro
 
 1. **A seat has exactly the words that its guest typed, in order.** Read one after another, they give all that was typed and nothing else, with one space wherever the guest left any. The threads that arrive there are tied to all of those words, in order, and so are those that leave.
    - Words are what Stet's `unicode.words` finds between spaces, each with any punctuation that stands alone beside it, and parted again by any punctuation inside it. Finding the spaces, choosing where a word is parted, telling which characters are punctuation or invisible, and telling who has typed nothing are only tested.
-   - That a thread is drawn to the very beads that it ties is only tested, at every seat and in both layouts.
+   - That a thread is drawn to the very beads that it ties is only tested, at every seat and in both layouts. So is that the two words of a figure such as "21" are drawn on one bead.
 2. **No alignment costs less than the one that's found, by the Scoring tab's rules.** An alignment keeps the words in order, and each word is kept, changed, lost, added, split into two or three, or joined from two or three. Each change has the right one of those names. Its letters and sounds are charged for the fewest steps that any edits could take, with the close sounds that are listed below. The sum for each change adds up to its cost, and the costs add up to the listener's blame.
    - The claims take the tab's rules from `displayed_cost` in rules/scoring.stet, which restates its sentences. A test fails if the tab's words change, and others hold the figures on the page to a separate model.
    - Guessing a word's sounds is only tested, with an example for each spelling rule.
-3. **Identical neighbors have no changes, and their listener has no blame.** Any listener whose words are spelled differently gets some.
+3. **Identical neighbors have no changes, and their listener has no blame.** Nor has a listener any blame or invention if the two versions are spelled the same once their small numbers and lone "&"s are said aloud. Any listener whose words are still spelled differently gets some.
+   - A word that's spelled as a number from 0 to 99 has just the letters and sounds of its name, "&" has those of "and", and every other word has its own. The names themselves are only tested, all 100 against a separate list. So is that writing them out changes no thread, cost or crown.
    - Leaving capitals, invisible characters and surrounding punctuation out of a spelling is only tested. So is the rule that a hyphen in place of the space between two words of letters never changes anyone's blame or invention.
 4. **The crown goes to everyone who has the highest invention, if that's above zero.** The crown never goes to the first whisperer, to someone who typed the same as their neighbor, or to someone who only left words out. The standings have those same figures.
    - That every other listener has some invention is only tested, as are the deed that the finale names, and the count of words that made it all the way round.
@@ -59,7 +60,7 @@ That the rest of the page never panics is only tested, so the claims about the t
 - If nobody typed in the latest round, the next one starts with its first guest.
 - The Evening tab keeps its tally hidden while a show is playing or paused. Guests who are level are listed in the order that they first appear.
 - The finale names up to 12 leaders, and counts any more. In an evening of several rounds, a phone leaves out the introduction to make room for it.
-- Typing a correction weaves only its own round. The tally weaves them all when it's first shown, and after a change of price. In the largest evening, that took 1.5 to 3.5 seconds when it was timed by hand.
+- Typing a correction weaves only its own round. The tally weaves them all when it's first shown, and after a change of price. In the largest evening, that took 2 to 4 seconds when it was timed by hand. Figures have long names, so with nothing but two-digit numbers in every message it took 19 seconds, and a keystroke took 2.
 - Rounds are numbered by their order, so deleting one renumbers those after it. The latest is then on show.
 - A guest who is removed can be put back for ten seconds, or until their round is deleted, the evening is replaced or another tab changes it. Until then, no newcomer is given their number. If the others have changed seats meanwhile, the guest gets the same seat number, and may have new neighbors.
 - Links and saves from before there were evenings still open. A version of the page from before then can't read today's.
@@ -72,8 +73,8 @@ That the rest of the page never panics is only tested, so the claims about the t
 - Punctuation inside a word parts it, as if a space followed the marks, though no space is shown. The marks stay on the bead before them, and are free. One apostrophe ("we're"), one full stop ("U.S.A.") or one mark between two digits ("7:30") stays inside its word. The rule is a guess, and has its limit: "e-mail" heard as "email" is a join. No word is parted just before a combining character, so the keycap *️⃣ stays whole.
 - A number that's parted from a word keeps its sign and point, so "3,-5" is "3," and "-5". A dash straight after the word or its full stop is no sign, as in "COVID-19" or "9 a.m.-5".
 - A whole number from 0 to 99 in figures counts as its English name, with "zero" for 0, and an "&" that's a word by itself counts as "and". Going from one form to the other is no change, and any real change is charged by the name's letters and sounds. Saved evenings and old links are scored this way too.
-- Such a number is a word of one of the digits 0 to 9, or of two that don't begin with 0, whatever punctuation is around it. Anything else is read as it's typed: "100", "07", "-5", "3.5", "7:30", "$5", "5%", "3rd", "R&D", and the digits of other scripts. The "19" of "COVID-19" is a word, and so is "nineteen".
-- "21" is two words, as "twenty-one" and "twenty one" are, so it has two threads and counts twice in the standings. It's shown as it was typed, on one bead. Heard as "22" it costs what "one" heard as "two" does, and heard as "20" it has only lost a word.
+- Such a number is a word of one of the digits 0 to 9, or of two that don't begin with 0, whatever punctuation is around it. Anything else is read as it's typed: "100", "07", "-5", "3.5", "7:30", "$5", "5%", "3rd", "R&D", and the digits of other scripts. The "19" of "COVID-19" is a word, so it counts as "nineteen".
+- "21" is two words, as "twenty-one" and "twenty one" are, so it has two threads and counts twice in the standings. It's shown as it was typed, on one bead, which is only gold if both threads are. A change to just one of them is listed as "21 (one)". Heard as "22" it costs what "one" heard as "two" does, and heard as "20" it has only lost a word.
 
 ## Stet's parts
 
