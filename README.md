@@ -20,33 +20,36 @@ In site/src, rules/ aligns the versions and adds up the evening, drawing/ works 
 
 ## The rules
 
-Each is proved for every game and every set of prices. Under it is where its proof stops.
+The numbered rules are proved, for every game and every set of prices. The notes under each say where its proof stops.
+
+The proofs cover what's worked out, and not the page around it. So it's only tested that each rule is given the right round, guest and prices, and that its answer is shown correctly. The same goes for the morph, tracing, the controls, the show's zoom, saving, links and most of the colors.
 
 1. **A seat has exactly the words that its guest typed, in order.** Read one after another, they give all that was typed and nothing else, with one space wherever the guest left any. The threads that arrive there are tied to all of those words, in order, and so are those that leave.
-   - Words are what Stet's `unicode.words` finds between spaces, each with any punctuation that stands alone beside it, and parted again by any punctuation inside it. Finding the spaces, choosing where a word is parted, telling which characters are punctuation or invisible, and telling who has typed nothing are only tested.
+   - Where one word ends and the next begins is only tested, by the rules under "Choices and limits". So is telling which characters are spaces, punctuation or invisible, and who has typed nothing.
    - That a thread is drawn to the very beads that it ties is only tested, at every seat and in both layouts. So is that the two words of a figure such as "21" are drawn on one bead.
-2. **No alignment costs less than the one that's found, by the Scoring tab's rules.** An alignment keeps the words in order, and each word is kept, changed, lost, added, split into two or three, or joined from two or three. Each change has the right one of those names. Its letters and sounds are charged for the fewest steps that any edits could take, with the close sounds that are listed below. The sum for each change adds up to its cost, and the costs add up to the listener's blame.
-   - The claims take the tab's rules from `displayed_cost` in rules/scoring.stet, which restates its sentences. A test fails if the tab's words change, and others hold the figures on the page to a separate model.
+2. **No alignment costs less than the one that's found, by the Scoring tab's rules.** An alignment keeps the words in order, and each word is kept, changed, lost, added, split into two or three, or joined from two or three. Each change has the right one of those names, and is charged for the fewest edits to its letters and sounds, with the close sounds that are listed below. The charges add up to the change's cost, and the costs add up to the listener's blame.
+   - The proof uses a copy of the tab's rules, `displayed_cost` in rules/scoring.stet. That the two agree is only tested.
    - Guessing a word's sounds is only tested, with an example for each spelling rule.
-3. **Identical neighbors have no changes, and their listener has no blame.** Nor has a listener any blame or invention if the two versions are spelled the same once their small numbers and lone "&"s are said aloud. Any listener whose words are still spelled differently gets some.
-   - A word that's spelled as a number from 0 to 99 has just the letters and sounds of its name, "&" has those of "and", and every other word has its own. The names themselves are only tested, all 100 against a separate list. So is that writing them out changes no thread, cost or crown.
-   - Leaving capitals, invisible characters and surrounding punctuation out of a spelling is only tested. So is the rule that a hyphen in place of the space between two words of letters never changes anyone's blame or invention.
-4. **The crown goes to everyone who has the highest invention, if that's above zero.** The crown never goes to the first whisperer, to someone who typed the same as their neighbor, or to someone who only left words out. The standings have those same figures.
-   - That every other listener has some invention is only tested, as are the deed that the finale names, and the count of words that made it all the way round.
-5. **Adding, correcting, moving, removing or putting back a guest does just that,** and leaves the other guests and rounds as they were. So does adding or deleting a round. A guest is refused only when all 12 seats are taken or their round has gone, and no two in a round share an id. An evening has 1 to 12 rounds, everyone has the same name in all of them, and a guest who is added has an id that's in none.
-   - Which round an edit is sent to, and which seat Undo chooses, are only tested. So is keeping a newcomer apart from a guest who is waiting for Undo, or who is only in an unfinished round.
+3. **Identical neighbors have no changes, and their listener has no blame.** Nor is there any blame or invention if the versions differ only as "20" does from "twenty", or "&" from "and". Any listener whose words are still spelled differently gets some blame. A number from 0 to 99 or a lone "&" has just the letters and sounds of its name, and every other word has its own.
+   - That the 100 names are right is only tested, against a separate list. So is that spelling numbers out changes no thread, cost or crown.
+   - That capitals, invisible characters and the punctuation around a word are free is only tested. So is that a hyphen between two words of letters scores as a space does.
+4. **The crown goes to everyone who has the highest invention, if that's above zero.** It never goes to the first whisperer, to someone who typed the same as their neighbor, or to someone who only left words out. The standings have those same figures.
+   - "Words" are those that the page finds. A sentence with no spaces or punctuation, as in Chinese, is one word, so leaving out part of it can win the crown.
+   - That every other listener has some invention is only tested, as are the change that the finale names, and the count of words that made it all the way round.
+5. **Adding, correcting, moving, removing or putting back a guest does just that,** and leaves the other guests and rounds as they were. So does adding or deleting a round. A guest is refused only when all 12 seats are taken or their round has gone. An evening has 1 to 12 rounds, and everyone has the same name in all of them. Each guest has a number that nobody else in their round has, and one who is added gets a number that's in no round.
+   - Which seat Undo chooses is only tested. So is that an added guest doesn't get the number of someone who is waiting for Undo, or who is only in an unfinished round.
    - A link or a saved game is checked against those limits, and those on lengths and prices, whenever it's read.
-6. **No place card is wider than its layout has room for.**
-   - That this room keeps every card whole and clear of the others is only tested, for each number of guests in both layouts. So is that all of a name is on its card, in smaller letters if need be. The width of a name in plain English letters is guessed, and the browser measures any other.
-7. **The tally has one row for each guest, with exactly the sums of their scores.** A round's scores are its standings and its crowns, and those that are kept from earlier are never out of date. The rows are in order of crowns and then invention. The leaders are just those who have a crown and nobody ahead of them.
-   - The scores are worked out with the names left out. That this changes none of them, and that the tally is given every round, are only tested, against one that's kept on paper through random edits.
-8. **A next round calls the latest round's guests in their order, starting just after the first who typed anything.** A turn's words go to the guest who was called, or else to a newcomer. Take back clears the last turn alone, anyone who hasn't been called has nothing typed, and a reveal needs two versions.
+6. **No place card is wider than a fixed limit for its layout.**
+   - That this limit keeps every card whole and clear of the others is only tested, for each number of guests in both layouts. So is that all of a name is on its card, in smaller letters if need be. The width of a name in plain English letters is guessed, and the browser measures any other.
+7. **The tally has one row for each guest, with exactly the sums of their scores.** The rows are in order of crowns and then invention. The leaders are just those who have a crown and nobody ahead of them. A round's scores are never reused once its words, its seats or the prices have changed.
+   - That the scores are those of each round's Standings tab, at the current prices and with no round left out, is only tested, against a separate tally through random edits.
+8. **A next round lines up the latest round's guests in their order, starting just after the first who typed anything.** A turn's words go to the next guest in line, or else to a newcomer. Take back clears the last turn alone, anyone whose turn hasn't come has nothing typed, and a reveal needs two versions.
+   - That the page calls that same guest by name is only tested. So is that a newcomer gets nobody else's number.
    - That no sealed word is shown, counted or put in a link before the reveal is only tested. The words are private to rules/turns.stet, and are saved apart from the evening.
-   - That a newcomer to a next round has nobody else's id is only tested.
 
-No edit to the guests or the rounds can panic, whatever ids a link gave them. Weaving, crowning and the standings are proved to end, with no overflow or bad index. Weaving has one check left that's made on every call: that no spelling is empty, and that a message has at most a million words, and a word a million letters or sounds. A test tries that on every Unicode character.
+It's also proved that the edits in rule 5 can't panic, whatever numbers a link gave the guests. Aligning the versions, crowning and the standings always end, with no overflow or bad index. Aligning could panic only at one check, which is made on every call: no word's spelling is empty, no message has over a million words, and no word has over a million letters or sounds. A test tries that on every Unicode character.
 
-That the rest of the page never panics is only tested, so the claims about the threads, the tally and the Story's sums are about calls that return. No claim says what a view shows. That's only tested, as are the morph, tracing, the controls, the show's zoom, saving, links and most of the colors.
+That the rest of the page never panics is only tested. That includes Undo's choice of seat, the drawing, the tally and the Story's sums, so what's proved of those holds whenever they give an answer.
 
 ## Choices and limits
 
