@@ -37,3 +37,44 @@ Each of these was seen, and none breaks README.md. Prices are the default ones.
 7. **A round that's just been revealed can be lost.** Killing the browser two seconds after the reveal lost the round and its turns. With storage full, the page warns that it couldn't save, but still clears the saved turns, so a reload loses the round.
 8. **A save that's cut short opens as the first example,** with no word that an evening couldn't be read.
 9. **The largest evening of nothing but two-digit numbers is slow.** Its first tally froze the page for 22 seconds, and a keystroke took 2, even in a name. With prose, those took 2 and 0.3.
+
+## 2027-01-08, at ec1b96f
+
+This looked where the review above didn't, and found two more bugs. The backward arrow above is still unfixed.
+
+### What was tried
+
+All of it was on the built page, in Chromium, with its real clock.
+
+- About 230 turns of the table back to the first seat, most of them at chosen times after the page loaded.
+- 3,000 random clicks and entries across two tabs. After each, the beads had the saved words of the round on show.
+- Undo behind an open dialog, eight Undos at once, and a guest who misses a round and comes back.
+- Emulated touch, reordering by finger and by keyboard, an input method at the length limits, and small and sideways screens.
+- Back, Forward and a reload at a link's question, storage that's turned off, and Copy link over plain HTTP.
+- Sorting the standings of a full table, the longest sentences in capitals, and about 20 more pairs by hand.
+
+### Bugs
+
+**1. A next round calls the wrong guests if they change while its dialog is open, before anyone has typed.**
+
+- **Input.** Ann has "a big cat", Bo "a pig bat" and Cy "a wig hat". Under Guests, remove Bo, and press Next round. Seeing that Bo is missing from the list, press Undo, which is still offered beside the dialog. Then take the turns.
+- **Right answer.** The page calls Bo, Cy and Ann. README.md says that it calls the latest round's guests, and that they're only "settled once its first turn is typed or sat out". It does call those three if the dialog is closed and opened again after the Undo.
+- **What it did.** Bo was back in round 1, but the page called Cy and Ann, and never Bo. He could only join as a newcomer, so the Evening tab had two rows named Bo, with his figures split between them.
+- **From another tab too.** With the dialog open and nothing typed, remove Bo in a second tab. The first tab still called him, and he was in the revealed round.
+
+**2. Turning back to the first seat sometimes panics.** It's rare, and nothing is lost.
+
+- **Input.** Open a round of 12 guests, with "cat sat", "cat mat", "cat hat" and so on. Choose the last guest in the Story, and let the table stop. Between 3.4 and 3.9 seconds after the page loaded, choose the first guest.
+- **Right answer.** The table turns to the first seat, with no error.
+- **What it did.** In 10 of 110 tries, the page showed "Something went wrong." and logged "index out of range". It then went on working.
+- **To repeat it.** It depends on the times of the animation's frames. It happened when the turn had frames at 3779.9 and 4679.9 ms, or at 3540.9 and 4440.9. It didn't happen in 120 tries from the last of the first example's eight guests.
+
+### For the owner to decide
+
+Each of these was seen. Prices are the default ones.
+
+1. **A guest who is removed from one round can't come back as themselves, and can lose the lead by it.** Bo wins round 1, isn't in round 2, which Cy wins, and joins round 3 by name and wins it. The tally has two Bos with a crown each, and Cy leads with one crown and more invention. Nothing warns of it, and the rows can't be merged.
+2. **Greek in capitals is blamed, though capitals are free.** Greek leaves its accents off capitals, so `καλημέρα φίλε` typed as `ΚΑΛΗΜΕΡΑ ΦΙΛΕ` keeps 0 of 2 words, has 2 invention, and is crowned.
+3. **The limits that README.md gives can crown a perfect listener.** "go home. now eat" typed as "go home.now eat" has 15 invention, and "I have 100 cats" as "I have one hundred cats" has 30. Each beat a real mishearing at 5. "we're" typed as "we´re" has 5.
+4. **Take back also erases what the current guest has typed,** with no question. So one press costs two guests their words.
+5. **The Standings tab shows who is crowned while the show is still at its first seat,** though the Evening tab waits for the ending.
