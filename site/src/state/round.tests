@@ -169,6 +169,39 @@ test "a round that's only been looked at calls the guests as they are when it's 
   expect roll_call(tab) == "Ann Ed Cy Di"
 }
 
+// Who the dialog says will be called, before the first turn.
+fn line_up(tab: BrowserTab) -> Text {
+  tab.texts(css("dialog p")).join("").cut_text("the same way: ").1 else ""
+}
+
+const big_cat = "Ann: a big cat / Bo: a pig bat / Cy: a wig hat"
+
+test "a guest who is put back while the dialog is open is called, and has one row in the tally" {
+  tab = open_evening([big_cat])
+  press(tab, "Guests, Remove Bo, Next round")
+  expect line_up(tab) == "Cy → Ann"
+  tab.click("Undo")
+  expect line_up(tab) == "Bo → Cy → Ann"
+  tab.focus(css("#turn-words"))
+  for (name, words) in [("Bo", "milk"), ("Cy", "milk"), ("Ann", "silk")] { say(tab, name, words) }
+  press(tab, "Reveal the threads, Evening, End the show")
+  expect tab.texts(css("tbody td")).chunks(5).map(cells => cells.join(" "))
+    == ["Cy 2 1 10 10", "Ann 1 1 5 5", "Bo 1 0 8 8"]
+}
+
+test "a guest who is removed in another tab isn't called, unless the round has begun" {
+  (tab, has_bo_typed) = (open_evening([big_cat]), each(false, true))
+  tab.click("Next round")
+  if has_bo_typed { say(tab, "Bo", "milk") }
+  press(open_tab("/"), "Guests, Remove Bo")
+  if not has_bo_typed { expect line_up(tab) == "Cy → Ann" }
+  say(tab, "Cy", "milk")
+  say(tab, "Ann", "silk")
+  tab.click("Reveal the threads")
+  expect saved_rounds(tab)[1]
+    == "{if has_bo_typed { "Bo: milk / " } else { "" }}Cy: milk / Ann: silk"
+}
+
 test "once it's begun, only a new name reaches it, and nobody takes a called guest's id" {
   tab = open_evening(["Ann: cat / Bo: bat / Cy: hat"])
   tab.click("Next round")
