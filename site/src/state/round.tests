@@ -2,7 +2,8 @@ import codec
 import json
 import test_tabs { BrowserTab, css, open_tab, wait }
 import /site/src/helpers {
-  evening_of, open_evening, open_game, press, saved_game, saved_rounds, seated, three_rounds,
+  evening_of, open_evening, open_game, press, saved_game, saved_party, saved_rounds, seated,
+  three_rounds,
 }
 
 with test_tabs
@@ -200,6 +201,92 @@ test "a guest who is removed in another tab isn't called, unless the round has b
   tab.click("Reveal the threads")
   expect saved_rounds(tab)[1]
     == "{if has_bo_typed { "Bo: milk / " } else { "" }}Cy: milk / Ann: silk"
+}
+
+type Few = Int where 0 <= it <= 3
+type Edit = undo | add | remove(Few) | move(Few, to: Few) | retell(Few, is_blank: Bool) | delete
+type Edits = List<Edit> where it.size <= 5
+
+// The Undo is this tab's own, and the rest are another's edits to the latest round.
+fn make_edit(tab: BrowserTab, step: Edit) {
+  var elsewhere = saved_game(tab)
+  (latest, seats) = (elsewhere.evening.latest().id, saved_party(tab).ids())
+  match step {
+    :undo => {
+      if tab.is_visible("Undo") { tab.click("Undo") }
+      return
+    }
+    :add => _ = elsewhere.evening.add_guest(latest, [])
+    :remove(seat) => elsewhere.evening.remove(latest, seats.get(seat) else return)
+    :move(seat, to) => elsewhere.evening.move(latest, seats.get(seat) else return, to)
+    :retell(seat, is_blank) => {
+      elsewhere.evening.retell(latest, seats.get(seat) else return, if is_blank { "" } else { "a" })
+    }
+    :delete => elsewhere.evening.delete_round(latest)
+  }
+
+  tab.store(:local, "game", json.encode(elsewhere))
+}
+
+// The latest round's guests, starting just after the first who typed anything.
+fn model_line_up(tab: BrowserTab) -> List<Text> {
+  guests = saved_party(tab).guests
+  first = (guests.find_where(it => it.message != "") else -1) + 1
+  (guests[first..] + guests[..first]).map(it => it.title())
+}
+
+test "an open dialog follows any edits until the first turn is typed or sat out, and none after" (
+  before: Edits,
+  is_typed: Bool,
+  after: Edits,
+) {
+  set_time_limit(120s)
+  tab = open_evening(three_rounds[1..])
+  press(tab, "Guests, Remove Di, Next round")
+  for step in before {
+    make_edit(tab, step)
+    expect line_up(tab) == model_line_up(tab).join(" → ")
+  }
+
+  settled = model_line_up(tab)
+  if settled.is_empty() { return }
+  if is_typed { tab.type(css("#turn-words"), "m") } else { tab.click("Sit this one out") }
+  for step in after { make_edit(tab, step) }
+  expect roll_call(tab) == settled[if is_typed { 0 } else { 1 }..].join(" ")
+}
+
+test "a first turn that's erased or taken back is still the same guest's, until it's opened afresh" {
+  tab = open_evening([big_cat])
+  tab.click("Next round")
+  tab.type(css("#turn-words"), "milk")
+  other = open_tab("/")
+  press(other, "Guests, Remove Bo")
+  if each(true, false) {
+    tab.type(css("#turn-words"), "")
+  } else {
+    press(tab, "Pass it on, Take back")
+  }
+
+  expect line_up(tab) == "Bo → Cy → Ann"
+  press(tab, "Close, Next round")
+  expect line_up(tab) == "Cy → Ann"
+  other.click("Remove Cy")
+  expect line_up(tab) == "Ann"
+}
+
+test "after Start over, the dialog follows the guests again" {
+  tab = open_evening([big_cat])
+  press(tab, "Guests, Remove Bo, Next round, Sit this one out, Start over, Discard, Undo")
+  expect line_up(tab) == "Bo → Cy → Ann"
+}
+
+test "the first turn settles on the guests as they are, even if this tab hasn't heard of an edit" {
+  tab = open_evening([big_cat])
+  tab.click("Next round")
+  elsewhere = Game { evening: evening_of(["Ann: a big cat / Bo: a pig bat"]) }
+  tab.store(:local, "game", json.encode(elsewhere), is_heard: false)
+  if each(true, false) { say(tab, "Bo", "milk") } else { tab.click("Sit this one out") }
+  expect roll_call(tab) == "Ann"
 }
 
 test "once it's begun, only a new name reaches it, and nobody takes a called guest's id" {
