@@ -44,7 +44,7 @@ The proofs cover what's worked out, and not the page around it. So it's only tes
 7. **The tally has one row for each guest, with exactly the sums of their scores.** The rows are in order of crowns and then invention. The leaders are just those who have a crown and nobody ahead of them. A round's scores are never reused once its words, its seats or the prices have changed.
    - That the scores are those of each round's Standings tab, at the current prices and with no round left out, is only tested, against a separate tally through random edits.
 8. **A next round lines up the latest round's guests in their order, starting just after the first who typed anything.** A turn's words go to the next guest in line, or else to a newcomer. Take back clears the last turn alone, anyone whose turn hasn't come has nothing typed, and a reveal needs two versions.
-   - That the page calls that same guest by name is only tested. So is that a newcomer gets nobody else's number.
+   - That the page calls that same guest by name is only tested. So is that an open dialog follows edits until the first turn, and that a newcomer gets nobody else's number.
    - That no sealed word is shown, counted or put in a link before the reveal is only tested. The words are private to rules/turns.stet, and are saved apart from the evening.
 
 It's also proved that the edits in rule 5 can't panic, whatever numbers a link gave the guests. Aligning the versions, crowning and the standings always end, with no overflow or bad index. Aligning could panic only at one check, which is made on every call: no word's spelling is empty, no message has over a million words, and no word has over a million letters or sounds. A test tries that on every Unicode character.
@@ -58,7 +58,7 @@ That the rest of the page never panics is only tested. That includes Undo's choi
 - A tie between alignments is always settled the same way, even where that decides the invention.
 - A guest who has typed nothing that can be seen is skipped, and the next is compared with the last who did. In any round, the Guests tab says "whispered" of the first who typed anything, and of the empty seats before them, since typing there would begin the round.
 - Guests are told apart by a number, and never by name. A new name holds in every round, including one that's unfinished. Any other edit is to one round alone.
-- A next round's guests and their order are settled once its first turn is typed or sat out. Later edits to the evening don't change who is called.
+- A next round's guests and their order follow every edit to the latest round, from any tab, until its first turn is typed or sat out. Then they're settled, and later edits don't change who is called. If that turn is erased or taken back, they stay settled until Next round is pressed again.
 - There's one unfinished round at a time, so starting one of the other kind asks before it discards the first. An example or a link discards an unfinished next round, and leaves an unfinished new game.
 - If nobody typed in the latest round, the next one starts with its first guest.
 - The Evening tab keeps its tally hidden while a show is playing or paused. Guests who are level are listed in the order that they first appear.

@@ -7,8 +7,14 @@ import ./weave { has_typed }
 import ./words { has_words }
 
 // The first `taken` guests have had their turn. In a next round, the first `called` are called by
-// name and any others are newcomers. In a new game, `called` is none.
-pub type Turns { party: Party, pub readonly taken: Size, called: Size? = none }
+// name and any others are newcomers. In a new game, `called` is none. A next round
+// `is_provisional` until its guests are settled.
+pub type Turns {
+  party: Party,
+  pub readonly taken: Size,
+  called: Size? = none,
+  pub readonly is_provisional: Bool = false,
+}
   claim @party.guests.size == max(@taken, @called else 0)
   // Those who haven't been called have nothing typed, so they sit out if the round ends here.
   claim every at in @taken..@party.guests.size { @party.guests[at].message == "" }
@@ -25,11 +31,15 @@ pub data Player { id: Int, title: Text, has_typed: Bool }
 pub fn Turns.new() -> Turns { Turns { party: Party(), taken: 0 } }
 
 pub fn Turns.after(latest: Party) -> Turns {
-  claim result.taken == 0 and result.called == latest.guests.size
+  claim result.taken == 0 and result.called == latest.guests.size and not result.is_provisional
   claim result.party == latest.starting_after(latest.guests.find_where(has_typed))
 
   party = latest.starting_after(latest.guests.find_where(has_typed))
   Turns { party, taken: 0, called: party.guests.size }
+}
+
+pub fn Turns.provisional(latest: Party) -> Turns {
+  Turns { ..Turns.after(latest), is_provisional: true }
 }
 
 pub fn Turns.is_next_round(self) -> Bool { @called is not none }

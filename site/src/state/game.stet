@@ -56,6 +56,8 @@ pub live seats = weave(@party.guests, @scoring)
 pub live hues = dye(@seats)
 pub live winners = crowned(@seats)
 
+pub fn read_again() { @saved.read_again() }
+
 // The one way to replace the game. It asks first if that would erase something that people made,
 // and returns false if they decline.
 pub fn offer(next: Game) -> Bool {

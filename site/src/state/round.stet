@@ -20,7 +20,12 @@ pub live message = @draft.value.message
 pub live is_next_round = @entered.value.is_next_round()
 pub live is_begun = @entered.value.taken > 0 or @draft.value != Draft {}
 
-pub live players = @entered.value.players()
+// Until a next round's first turn is typed or sat out, its guests come from the latest round
+// itself, since the saved copy of them may be out of date.
+live is_unsettled = @entered.value.is_provisional and not @is_begun
+live current = if @is_unsettled { Turns.after(game.evening.latest().party) } else { @entered.value }
+
+pub live players = @current.players()
 pub live played = @players[..@entered.value.taken].list()
 
 // Whose turn it is. It's none for a newcomer, as everyone is in a new game.
@@ -48,13 +53,20 @@ pub fn begin(is_next_round: Bool) -> Bool {
 }
 
 pub fn read_again() {
+  game.read_again()
   @entered.read_again()
   @draft.read_again()
 }
 
-pub fn set_name(typed: Name) { @draft.change(it => it.name = typed) }
+pub fn set_name(typed: Name) {
+  settle()
+  @draft.change(it => it.name = typed)
+}
 
-pub fn set_message(typed: Message) { @draft.change(it => it.message = typed) }
+pub fn set_message(typed: Message) {
+  settle()
+  @draft.change(it => it.message = typed)
+}
 
 pub fn rename(id: Int, name: Name) {
   if @ids.has(id) { @entered.change(turns => turns.rename(id, name)) }
@@ -69,6 +81,7 @@ pub fn seal() {
 
 pub fn sit_out() {
   if not is_still_their_turn() { return }
+  settle()
   @entered.change(turns => turns.sit_out())
   @draft.set(Draft {})
 }
@@ -104,13 +117,22 @@ pub fn unveil() -> Bool {
 }
 
 fn reset(is_next_round: Bool) {
-  @entered.set(if is_next_round { Turns.after(game.evening.latest().party) } else { Turns() })
+  @entered.set(if is_next_round { Turns.provisional(game.evening.latest().party) } else { Turns() })
   @draft.set(Draft {})
+}
+
+fn settle() {
+  if not @is_unsettled { return }
+
+  // Another tab may have changed the guests, or settled them itself.
+  read_again()
+  if @is_unsettled { @entered.set(@current) }
 }
 
 // If another tab has moved on, what was typed here mustn't go under the next guest's name.
 fn is_still_their_turn() -> Bool {
   before = (@is_next_round, @called?.id)
+  game.read_again()
   @entered.read_again()
   before == (@is_next_round, @called?.id)
 }

@@ -241,8 +241,8 @@ test "an open dialog follows any edits until the first turn is typed or sat out,
   after: Edits,
 ) {
   set_time_limit(120s)
-  tab = open_evening(three_rounds[1..])
-  press(tab, "Guests, Remove Di, Next round")
+  tab = open_evening(["Bo: a / Cy: a / Ann: a", "Cy: / Di: a / Ann: a / Bo: a"])
+  press(tab, "Guests, Remove Di, Story, Next round")
   for step in before {
     make_edit(tab, step)
     expect line_up(tab) == model_line_up(tab).join(" → ")
