@@ -82,6 +82,20 @@ test "the tally follows a price, a correction, a new name and a deleted round" {
   expect tally_on(tab).starts_with("Cyrus* 1/1/13/13, ")
 }
 
+// Opens what an earlier version of the page saved, or else put in a link.
+fn open_old(game: Str, is_saved: Bool) -> BrowserTab {
+  tab = open_tab("/")
+  if is_saved {
+    tab.store(:local, "game", game)
+    tab.reload()
+  } else {
+    tab.visit("/#{codec.base64_url(game)}")
+    wait(100ms)
+  }
+
+  tab
+}
+
 test "an evening that was saved or linked before numbers had names opens with the new figures" {
   before = `{"stet_version":2,"evening":{"rounds":[{"id":1,"party":{"guests":[`
     + `{"id":1,"name":"Ann","message":"I have 20 cats"},`
@@ -90,16 +104,19 @@ test "an evening that was saved or linked before numbers had names opens with th
     + `{"id":2,"name":"Bo","message":"milk"},{"id":3,"name":"Cy","message":"milk"},`
     + `{"id":1,"name":"Ann","message":"silk"}]}}]},`
     + `"scoring":{"letter":1,"sound":2,"gap":4,"stray":3}}`
-  tab = open_tab("/")
-  if each(true, false) {
-    tab.store(:local, "game", before)
-    tab.reload()
-  } else {
-    tab.visit("/#{codec.base64_url(before)}")
-    wait(100ms)
-  }
-
+  tab = open_old(before, is_saved: each(true, false))
   expect tally_on(tab) == "Cy* 2/1/13/13, Ann 1/1/5/5, Bo 1/0/0/0"
+}
+
+test "an evening that was saved or linked when punctuation could win opens with the new figures" {
+  before = `{"stet_version":2,"evening":{"rounds":[{"id":1,"party":{"guests":[`
+    + `{"id":1,"name":"Ann","message":"the cat sat on the mat"},`
+    + `{"id":2,"name":"Bo","message":"the bat sat on the hat"},`
+    + `{"id":3,"name":"Cy","message":"???"}]}},{"id":2,"party":{"guests":[`
+    + `{"id":2,"name":"Bo","message":"milk"},{"id":3,"name":"Cy","message":"???"}]}}]},`
+    + `"scoring":{"letter":1,"sound":2,"gap":4,"stray":3}}`
+  expect tally_on(open_old(before, is_saved: each(true, false)))
+    == "Bo* 1/1/10/10, Ann 0/0/0/0, Cy 2/0/73/0"
 }
 
 test "two guests of one name have a row each" {

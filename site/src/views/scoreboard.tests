@@ -1,6 +1,7 @@
 import test_tabs { BrowserTab, css, wait }
 import /site/src/drawing/dye { gold }
 import /site/src/helpers { beads_at, open_game }
+import /site/src/rules/party { Message }
 
 with test_tabs
 
@@ -76,4 +77,29 @@ test "a figure of two words counts as both in the standings" {
   tab = open_game(["21 cats", "twenty-one cats", "20 cats"])
   expect open_standings(tab) == ["Bo, 3 of 3, 0, 0", "Cy, 2 of 3, 9, 0"]
   expect tab.is_visible("2 of 3 words made it all the way round.")
+}
+
+test "a listener who types only punctuation keeps their seat and blame, and isn't crowned" {
+  marks = Message(each("???", "?", "-"))
+  tab = open_game(["the cat sat on the mat", "the bat sat on the hat", marks])
+  expect open_standings(tab) == ["Bo, 4 of 6, 10, 10", "Cy, 0 of 6, 53, 0"]
+  expect tab.texts(css(".crowned")) == ["Bo"] and beads_at(tab, 2) == [Text(marks)]
+}
+
+test "after a message of punctuation, more of it wins nothing, and real words still do" {
+  (last, rows, title) = each(
+    (Message("..."), "Bo, 0 of 1, 20, 0; Cy, 0 of 1, 7, 0", "No crown tonight"),
+    (Message("silk"), "Cy, 0 of 1, 20, 20; Bo, 0 of 1, 20, 0", "Cy"),
+  )
+  tab = open_game(["milk", "???", last])
+  expect open_standings(tab).join("; ") == rows
+  tab.set_reduced_motion(true)
+  tab.click("Play")
+  wait(20s)
+  expect tab.texts(css(".coronation .title")) == [title]
+}
+
+test "a word among the marks, an emoji or a mark that's read aloud is still invention" {
+  (heard, figures) = each(("silk???", "5, 5"), ("🐙", "15, 3"), ("%", "15, 3"), ("&", "18, 18"))
+  expect open_standings(open_game(["milk", Message(heard)])) == ["Bo, 0 of 1, {figures}"]
 }
