@@ -118,3 +118,14 @@ pub proof fn the_forgetful_are_never_crowned(guests: [Guest], scoring: Scoring) 
     }
   }
 }
+
+// Nor is a message of nothing but punctuation worth a crown, or any invention toward the lead.
+pub proof fn punctuation_wins_nothing(guests: [Guest], scoring: Scoring) {
+  claim if weave(guests, scoring) returns seats and crowned(seats) returns winners {
+    every at, seat in seats {
+      if seat.words.all(word => word.is_only_punctuation()) {
+        cost_of_new(seat.changes) == 0 and not winners.has(at)
+      }
+    }
+  }
+}

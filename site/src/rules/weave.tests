@@ -1,6 +1,6 @@
 import unicode
 import ./changes { blame }
-import ./helpers { Syllable, number_names, seats_for }
+import ./helpers { Line, Syllable, message_of, number_names, seats_for }
 import ./party { Message }
 
 test "each version is aligned with the one before, and not with the first" {
@@ -116,6 +116,36 @@ test "how numbers are written changes no thread, cost or crown" (
   }) else panic("there are two ways")
 
   expect mixed == spelled
+}
+
+// The punctuation of several scripts, and what can't be seen between its marks.
+const marks = "?!.,-_*/'\"():…—¿«»‼？。、؟،־। \u{a0}\u{200b}\u{200f}".char_list()
+
+// None of these is punctuation.
+const others: List<Text> = [
+  "x", "7", "猫", "ש", "&", "%", "#", "@", "+", "$", "🐙", "❓", "⁉\u{fe0f}", "‼\u{fe0f}",
+  "〰\u{fe0f}", "〽\u{fe0f}", "*\u{fe0f}\u{20e3}",
+]
+
+type Picks = List<u8> where it.size <= 6
+
+fn marks_of(picks: Picks) -> Text {
+  Text.from_chars(picks.map(it => marks[Int(it) % marks.size]))
+}
+
+test "a message of any marks has no invention, and one with anything else among them has some" (
+  said: Line,
+  before: Picks,
+  after: Picks,
+  scoring: Scoring,
+) {
+  for middle in [Text("?")] + others {
+    heard = Message("{marks_of(before)}{middle}{marks_of(after)}")
+    seats = seats_for([message_of(said), heard], scoring: scoring)
+    expect blame(seats[1].changes) > 0
+    expect (invention(seats[1].changes) == 0) == (middle == "?")
+    expect crowned(seats).is_empty() == (middle == "?")
+  }
 }
 
 test "a full table of the longest messages is woven" {

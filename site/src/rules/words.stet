@@ -269,6 +269,14 @@ fn is_punctuation(mark: Char) -> Bool {
     and mark is not '#' | '%' | '&' | '@' | '§' | '‰' | '٪' | '％'
 }
 
+// Unicode calls these marks punctuation, but the selector after each makes it an emoji.
+const emoji_marks: List<Text> = ["‼\u{fe0f}", "⁉\u{fe0f}", "〰\u{fe0f}", "〽\u{fe0f}"]
+
+// Such as "???", which people type when they caught nothing.
+pub fn Word.is_only_punctuation(self) -> Bool {
+  not is_spoken(@text) and not emoji_marks.any(emoji => @text.contains(emoji))
+}
+
 pub fn phrase(words: [Word]) -> Text {
   words.map(word => word.in_sentence()).join("").trim_suffix(" ")
 }
