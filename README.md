@@ -33,8 +33,9 @@ The proofs cover what's worked out, and not the page around it. So it's only tes
 3. **Identical neighbors have no changes, and their listener has no blame.** Nor is there any blame or invention if the versions differ only as "20" does from "twenty", or "&" from "and". Any listener whose words are still spelled differently gets some blame. A number from 0 to 99 or a lone "&" has just the letters and sounds of its name, and every other word has its own.
    - That the 100 names are right is only tested, against a separate list. So is that spelling numbers out changes no thread, cost or crown.
    - That capitals, invisible characters and the punctuation around a word are free is only tested. So is that a hyphen between two words of letters scores as a space does.
-4. **The crown goes to everyone who has the highest invention, if that's above zero.** It never goes to the first whisperer, to someone who typed the same as their neighbor, or to someone who only left words out. The standings have those same figures.
+4. **The crown goes to everyone who has the highest invention, if that's above zero.** It never goes to the first whisperer, to someone who typed the same as their neighbor, or to someone who only left words out. A message of nothing but punctuation has no invention and no crown. The standings have those same figures.
    - "Words" are those that the page finds. A sentence with no spaces or punctuation, as in Chinese, is one word, so leaving out part of it can win the crown.
+   - Telling that a word is nothing but punctuation is only tested.
    - That every other listener has some invention is only tested, as are the change that the finale names, and the count of words that made it all the way round.
 5. **Adding, correcting, moving, removing or putting back a guest does just that,** and leaves the other guests and rounds as they were. So does adding or deleting a round. A guest is refused only when all 12 seats are taken or their round has gone. An evening has 1 to 12 rounds, and everyone has the same name in all of them. Each guest has a number that nobody else in their round has, and one who is added gets a number that's in no round.
    - Which seat Undo chooses is only tested. So is that an added guest doesn't get the number of someone who is waiting for Undo, or who is only in an unfinished round.
@@ -54,6 +55,7 @@ That the rest of the page never panics is only tested. That includes Undo's choi
 ## Choices and limits
 
 - **Blame** is the cost of a listener's alignment. **Invention** is that without the words they simply lost, so nobody is crowned for forgetting. A join that leaves just one of its own words counts as a loss, and a listener who only left words out has no invention, however their threads run.
+- Nor has a listener whose whole message is punctuation, such as "???". Their bead, threads and blame are those of any other word, and the next listener is compared with it. Emoji aren't punctuation here, and that includes ⁉️ and ‼️ in their emoji form. Saved evenings and old links are scored this way too.
 - Otherwise invention goes by the threads, so that it adds up from the Story. A loss that's cheapest to show as a mishearing then counts.
 - A tie between alignments is always settled the same way, even where that decides the invention.
 - A guest who has typed nothing that can be seen is skipped, and the next is compared with the last who did. In any round, the Guests tab says "whispered" of the first who typed anything, and of the empty seats before them, since typing there would begin the round.

@@ -94,14 +94,15 @@ pub fn blame(changes: [Change]) -> Int {
   changes.sum(change => change.cost)
 }
 
-// Forgetting a word earns blame, but it takes no imagination.
+// Forgetting a word earns blame, but it takes no imagination. Nor does "???" for all of them.
 pub fn invention(changes: [Change]) -> Int {
   require changes.size <= most_changes
   claim result == cost_of_new(changes) and 0 <= result <= cost_of_all(changes)
   claim if changes.all(change => change.fate == :kept) { result == 0 }
   claim (result > 0) == (not is_all_forgetting(changes) and changes.any(is_new))
 
-  if only_forgot(changes.flat_map(it => it.said), changes.flat_map(it => it.heard)) { return 0 }
+  (said, heard) = (changes.flat_map(it => it.said), changes.flat_map(it => it.heard))
+  if only_forgot(said, heard) or heard.all(word => word.is_only_punctuation()) { return 0 }
   changes.sum(change => if is_new(change) { change.cost } else { 0 })
 }
 
@@ -113,6 +114,7 @@ pub spec fn cost_of_new(changes: [Change]) -> Int {
 
 spec fn is_all_forgetting(changes: [Change]) -> Bool {
   is_remnant(changes.flat_map(change => change.said), changes.flat_map(change => change.heard))
+    or changes.flat_map(change => change.heard).all(word => word.is_only_punctuation())
 }
 
 // The listener typed something here, and it isn't just one of the words that were said here.

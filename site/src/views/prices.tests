@@ -32,7 +32,7 @@ fn model_words(text: Str) -> List<Text> {
   (text.cut('(').1?.trim_suffix(")") else text).words().list().flat_map(word => {
     number = List.filled_by(100, n => "{n}").find_where(it => it == word)
     name = if number is some(n) { names[n] } else if word == "&" { Text("and") } else { Text(word) }
-    name.split('-').list().map(it => Text(it))
+    if name == "-" { [name] } else { name.split('-').list().map(it => Text(it)) }
   })
 }
 
@@ -129,7 +129,9 @@ fn check_figures(messages: [Message], prices: Scoring) {
     expect tab.texts(css(".open .blame"))
       == [if lowest == 0 { "no blame" } else { "{lowest} blame" }]
     lost = changes.sum(((is_loss, cost)) => if is_loss { cost } else { 0 })
-    rows.push((names[at], lowest, if model_is_loss(said, heard) { 0 } else { lowest - lost }))
+    caught_nothing = messages[at].char_list().all(mark => "?!.-".contains("{mark}"))
+    is_forgetful = caught_nothing or model_is_loss(said, heard)
+    rows.push((names[at], lowest, if is_forgetful { 0 } else { lowest - lost }))
     expect model_is_loss(said, heard) or lost < lowest
   }
 
@@ -153,6 +155,11 @@ test "the figures for numbers are those that the Scoring tab describes" {
     "21 & 2", "twenty one and two", "31 an too", "30 & 12", "dirty 92", "19 2", "90", "100 07",
     "99 7",
   ]
+  check_figures(messages, each(Scoring {}, Scoring { letter: 2, sound: 3, gap: 5, stray: 7 }))
+}
+
+test "a message of punctuation is charged as one word, and is no invention" {
+  messages: List<Message> = ["old vet", "???", "...", "thin vet", "-", "%", "?!", "?!", "&"]
   check_figures(messages, each(Scoring {}, Scoring { letter: 2, sound: 3, gap: 5, stray: 7 }))
 }
 

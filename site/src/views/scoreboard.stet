@@ -36,7 +36,7 @@ pub view Scoreboard() {
       }
     </data_table.Table>
     <p class="muted">
-      "Blame is the cost of all that a listener changed. Invention leaves out the words that they simply lost, and it decides the crown."
+      "Blame is the cost of all that a listener changed. Invention leaves out the words that they simply lost, and it decides the crown. A message of nothing but punctuation has none."
     </p>
   </div>
 }
