@@ -4,6 +4,7 @@ import /site/src/rules/party { most_guests }
 import /site/src/rules/words { quoted }
 import /site/src/state/figures
 import /site/src/state/game
+import ./arrows { Arrows, Stop }
 
 pub view Coronation() {
   live names = game.winners.map(at => game.seats[at].guest.title()).join(" & ")
@@ -14,7 +15,7 @@ pub view Coronation() {
       <p class="title" style.--letters={@names.char_count()}>{@names}</p>
       if game.winners is [winner] {
         <p>"most inventive listener"</p>
-        <p class="deed">{boldest_deed(game.seats[winner].changes)}</p>
+        <BoldestDeed changes={game.seats[winner].changes}/>
       } else {
         <p>"share the crown for invention"</p>
       }
@@ -58,11 +59,18 @@ fn lead_of(names: [Text]) -> Text {
   }
 }
 
-fn boldest_deed(changes: [Change]) -> Text {
+view BoldestDeed(changes: [Change]) {
   inventions = changes.filter(is_new)
   deed = inventions.max_by(change => change.cost) else panic("a winner has invented something")
-  (said, heard) = (quoted(deed.said), quoted(deed.heard))
-  if deed.fate == :appeared { "“{heard}”, from nowhere" } else { "{said} → {heard}" }
+  (said, heard) = (Stop { text: quoted(deed.said) }, Stop { text: quoted(deed.heard) })
+
+  <p class="deed">
+    if deed.fate == :appeared {
+      "“" <Arrows stops={[heard]}/> "”, from nowhere"
+    } else {
+      <Arrows stops={[said, heard]}/>
+    }
+  </p>
 }
 
 // The crown drops in, in a burst of thread ends.

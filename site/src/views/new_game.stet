@@ -8,6 +8,7 @@ import /site/src/rules/words { has_words }
 import /site/src/state/game
 import /site/src/state/playback
 import /site/src/state/round
+import ./arrows { Arrows, Stop }
 import ./guests { LimitNotice }
 
 pub view NewGame() {
@@ -132,9 +133,11 @@ view Turn(on.finish, on.close) {
     </header>
     <p class="muted">
       if not round.played.is_empty() {
-        "Sealed so far: {in_order(round.played, marks_absence: true)}"
+        "Sealed so far: "
+        <Arrows stops={round.played.map(player => sealed_turn(player))}/>
       } else if round.called is not none {
-        "Whisper a new sentence from ear to ear, and then pass this device along the same way: {in_order(round.players)}"
+        "Whisper a new sentence from ear to ear, and then pass this device along the same way: "
+        <Arrows stops={round.players.map(player => Stop { text: player.title })}/>
       } else {
         "Whisper a sentence from ear to ear round the room. Then pass this device along the same way, and each type your version in secret."
         if not round.is_next_round { " The reveal replaces the game on the table." }
@@ -205,8 +208,6 @@ view Fields(is_first: Bool) {
   <LimitNotice message={round.message}/>
 }
 
-fn in_order(players: [Player], marks_absence: Bool = false) -> Text {
-  players
-    .map(it => if marks_absence and not it.has_typed { "{it.title} (sat out)" } else { it.title })
-    .join(" → ")
+fn sealed_turn(player: Player) -> Stop {
+  Stop { text: player.title, note: if player.has_typed { "" } else { " (sat out)" } }
 }

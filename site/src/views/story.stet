@@ -5,6 +5,7 @@ import /site/src/rules/weave { Seat }
 import /site/src/rules/words { Word, quoted }
 import /site/src/state/game
 import /site/src/state/playback
+import ./arrows { Arrows, Stop }
 import ./plate { Sentence }
 
 pub view Story() {
@@ -62,11 +63,13 @@ view ChangeRow(change: Change) {
 
   <li>
     <small class="fate">{change.fate.name}</small>
-    <span class="what">{sides.map(words => quoted(words)).join(" → ")}</span>
+    <span class="what"><Arrows stops={sides.map(words => Stop { text: quoted(words) })}/></span>
     <span class="cost number">{change.cost}</span>
     <small class="working">
       if sides.size == 2 {
-        <span class="sounds">{sides.map(words => sounded_out(words)).join(" → ")}</span>
+        <span class="sounds">
+          <Arrows stops={sides.map(words => Stop { text: sounded_out(words) })}/>
+        </span>
       }
       <span class="sum">{itemized(change, game.scoring)}</span>
     </small>
