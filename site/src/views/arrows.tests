@@ -1,5 +1,5 @@
 import test_tabs { BoundingBox, BrowserTab, css, wait }
-import /site/src/helpers { open_party, press }
+import /site/src/helpers { open_party }
 import /site/src/rules/party { Message, Name, Party }
 import /site/src/rules/scoring { Scoring }
 
@@ -48,4 +48,48 @@ test "a next round's arrows run the way that the whisper goes, between Hebrew na
   }
 
   check_arrows(tab, "dialog", ["יוסי", "רון"])
+}
+
+// Each kind of text that a browser orders in its own way, and whether it reads from the right. The
+// last two have the invisible controls that a paste can bring along, and leave unmatched.
+const scripts: List<(Text, Bool)> = [
+  ("milk", false), ("חלב", true), ("قلب", true), ("123", false), ("١٢٣", false), ("🐙", false),
+  ("חלב2go", true), ("goחלב", false), ("א\u{202e}ב", true), ("א\u{2069}ב", true),
+]
+
+test "every arrow runs forward between any two scripts, and each side keeps its own direction" {
+  set_time_limit(120s)
+
+  // One script takes turns with five others, so it comes both before and after each of them.
+  (one, others) = (each(scripts), each(scripts[..5].list(), scripts[5..].list()))
+  line = others.flat_map(other => [one, ("{other.0}{other.0}", other.1)]) + [one]
+  texts = line.map(it => it.0)
+  tab = open_lines(texts.map(it => (Name(it), Message(it))), scoring: Scoring { stray: 9 })
+  for at in 1..line.size {
+    tab.click(css("#retelling-{at} button"))
+    pair = line[at - 1..at + 1]
+    check_arrows(tab, ".what", pair.map(it => it.0))
+    check_arrows(tab, ".sounds", tab.texts(css(".sounds .stop")))
+    expect tab.texts(css(".what .stop:dir(rtl)")) == pair.filter(it => it.1).map(it => it.0)
+  }
+
+  tab.click("Next round")
+  check_arrows(tab, "dialog", texts[1..] + texts[..1])
+  for _ in 0..3 { tab.click("Sit this one out") }
+  check_arrows(tab, "dialog", texts[1..4])
+}
+
+test "no screen has an arrow that isn't one of those" {
+  tab = open_lines([("Ann", "old cat"), ("Bo", "old bat")])
+  tab.click("Play")
+  wait(10s)
+  var seen = 0
+  for button in ["Guests", "Standings", "Scoring", "Story", "Next round", "Sit this one out"] {
+    tab.click(button)
+    arrows = tab.screen().char_list().count(it => it is '\u{2190}'..='\u{21ff}')
+    expect arrows == tab.texts(css(".arrow")).size
+    seen += arrows
+  }
+
+  expect seen > 0
 }
