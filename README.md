@@ -22,7 +22,7 @@ In site/src, rules/ aligns the versions and adds up the evening, drawing/ works 
 
 The numbered rules are proved, for every game and every set of prices. The notes under each say where its proof stops.
 
-The proofs cover what's worked out, and not the page around it. So it's only tested that each rule is given the right round, guest and prices, and that its answer is shown correctly. The same goes for the morph, tracing, the controls, the show's zoom, saving, links and most of the colors.
+The proofs cover what's worked out, and not the page around it. So it's only tested that each rule is given the right round, guest and prices, and that its answer is shown correctly. The same goes for the morph, the arrows, tracing, the controls, the show's zoom, saving, links and most of the colors.
 
 1. **A seat has exactly the words that its guest typed, in order.** Read one after another, they give all that was typed and nothing else, with one space wherever the guest left any. The threads that arrive there are tied to all of those words, in order, and so are those that leave.
    - Where one word ends and the next begins is only tested, by the rules under "Choices and limits". So is telling which characters are spaces, punctuation or invisible, and who has typed nothing.
@@ -72,6 +72,7 @@ That the rest of the page never panics is only tested. That includes Undo's choi
 - A browser that's killed may lose its latest saves.
 - A show decides whether to zoom as it starts. Once someone has set the zoom, even back to the whole table, no show changes it. That lasts until a reload, or a change of layout between shows. Dragging the table doesn't count as setting it.
 - Sounds are guessed from English spelling, with no dictionary. Other scripts are compared by their letters, and a sentence with no spaces or punctuation is one word.
+- Arrows run from left to right in any script, from the earlier word or guest to the later. Each phrase or name between them reads in its own direction, which is that of its first letter.
 - Capitals are free, but "ß" isn't "ss", and "ı" isn't "i".
 - Close sounds are those of one family: the vowels; b p; d t; g k; f v th; s z sh ch j; m n ng; and l r w.
 - Punctuation is whatever Unicode calls so, except a number's minus sign and point, and marks that are read aloud, such as % and &. A mark that stands alone, as in "quoi ?", goes with the word before it, or else with the first. So "5 - 3" is the same as "5 3". A message of nothing but marks is one word.

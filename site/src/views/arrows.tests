@@ -12,6 +12,8 @@ fn open_lines(lines: [(Name, Message)], scoring: Scoring = Scoring {}) -> Browse
   tab
 }
 
+fn as_shown(text: Str) -> Text { text.replace("\u{2069}", "") }
+
 fn is_drawn_before(one: BoundingBox, other: BoundingBox) -> Bool {
   middle = one.y + one.height / 2.0
   middle < other.y or (middle < other.y + other.height and one.x + one.width <= other.x + 1.0)
@@ -20,7 +22,7 @@ fn is_drawn_before(one: BoundingBox, other: BoundingBox) -> Bool {
 // An arrow points to the right, so what it's from has to be drawn before it, and what it's to
 // after.
 fn check_arrows(tab: BrowserTab, within: Str, stops: List<Text>) {
-  expect tab.texts(css("{within} .stop")) == stops
+  expect tab.texts(css("{within} .stop")) == stops.map(it => as_shown(it))
   boxes = tab.bounding_boxes(css("{within} :is(.stop, .arrow)"))
   expect boxes.size == 2 * stops.size - 1
   for at in 1..boxes.size { expect is_drawn_before(boxes[at - 1], boxes[at]) }
@@ -64,13 +66,17 @@ test "every arrow runs forward between any two scripts, and each side keeps its 
   (one, others) = (each(scripts), each(scripts[..5].list(), scripts[5..].list()))
   line = others.flat_map(other => [one, ("{other.0}{other.0}", other.1)]) + [one]
   texts = line.map(it => it.0)
-  tab = open_lines(texts.map(it => (Name(it), Message(it))), scoring: Scoring { stray: 9 })
+
+  // At these prices each word is misheard as the next, and isn't lost.
+  prices = Scoring { sound: 1, stray: 9 }
+  tab = open_lines(texts.map(it => (Name(it), Message(it))), scoring: prices)
   for at in 1..line.size {
     tab.click(css("#retelling-{at} button"))
     pair = line[at - 1..at + 1]
     check_arrows(tab, ".what", pair.map(it => it.0))
     check_arrows(tab, ".sounds", tab.texts(css(".sounds .stop")))
-    expect tab.texts(css(".what .stop:dir(rtl)")) == pair.filter(it => it.1).map(it => it.0)
+    expect tab.texts(css(".what .stop:dir(rtl)"))
+      == pair.filter(it => it.1).map(it => as_shown(it.0))
   }
 
   tab.click("Next round")
