@@ -1,7 +1,6 @@
 // Which seat the table is turned to, and the show that takes it from the first to the last.
+import /site/src/drawing/turning { position_in_turn, turn_time }
 import ./game
-
-const turn_time = 900ms
 
 // While the show is playing or paused, the seats that it hasn't reached are veiled.
 pub type Phase = browsing | playing | paused | crowning
@@ -76,9 +75,8 @@ task turn {
   if from != to and not Window.matches_media("(prefers-reduced-motion: reduce)") {
     started = await Window.next_frame()
     loop {
-      part = (await Window.next_frame() - started) / F64(turn_time.ms())
-      if part >= 1.0 { break }
-      @turned_to = from + (to - from) * part * part * (3.0 - 2.0 * part)
+      elapsed = await Window.next_frame() - started
+      @turned_to = position_in_turn(from, to, elapsed) else break
     }
   }
 
