@@ -47,6 +47,8 @@ The proofs cover what's worked out, and not the page around it. So it's only tes
 8. **A next round lines up the latest round's guests in their order, starting just after the first who typed anything.** A turn's words go to the next guest in line, or else to a newcomer. Take back clears the last turn alone, anyone whose turn hasn't come has nothing typed, and a reveal needs two versions.
    - That the page calls that same guest by name is only tested. So is that an open dialog follows edits until the first turn, and that a newcomer gets nobody else's number.
    - That no sealed word is shown, counted or put in a link before the reveal is only tested. The words are private to rules/turns.stet, and are saved apart from the evening.
+9. **As the table turns, it's never beyond where it began or the seat that it's turning to,** whenever its frames come.
+   - That the plate has a sentence for every such position is only tested.
 
 It's also proved that the edits in rule 5 can't panic, whatever numbers a link gave the guests. Aligning the versions, crowning and the standings always end, with no overflow or bad index. Aligning could panic only at one check, which is made on every call: no word's spelling is empty, no message has over a million words, and no word has over a million letters or sounds. A test tries that on every Unicode character.
 

@@ -13,7 +13,9 @@ pub fn position_in_turn(from: F64, to: F64, elapsed: F64) -> F64? {
 
   part = elapsed / F64(turn_time.ms())
   if part >= 1.0 { return none }
-  from + (to - from) * part * part * (3.0 - 2.0 * part)
+
+  // Just before the end, rounding can carry it a hair too far.
+  (from + (to - from) * part * part * (3.0 - 2.0 * part)).clamp(min(from, to), max(from, to))
 }
 
 spec fn is_at_the_table(position: F64) -> Bool { 0.0 <= position <= F64(most_guests) }
