@@ -201,3 +201,36 @@ test "a name of 16 Ws is all on the plate, at each seat and in the finale" {
     check_plate(tab)
   }
 }
+
+// From narrow letters to the widest, and a name that breaks badly between lines.
+fn long_names() -> List<Name> {
+  "iwW@Ǆ猫🐙ش‱﷽".char_list().map(letter => Name("{letter}".repeat(longest_name)))
+    + [Name("W WWWWWWWWWWWW W")]
+}
+
+fn check_every_plate(tab: BrowserTab) {
+  for width in [1280, 390] {
+    tab.resize(width, 800)
+    for button in ["Unrolled", "Table", "Zoom in"] {
+      tab.click(button)
+      check_plate(tab)
+    }
+  }
+}
+
+test "the longest names of any script stay on the plate, above a long sentence" {
+  set_time_limit(120s)
+  ending = " and then it went home".repeat(5)
+  check_every_plate(open_namesakes(each(long_names()), 2, ending: ending))
+}
+
+test "they stay on it in the finale too, however many share the crown or the lead" {
+  set_time_limit(120s)
+  name = each(long_names())
+  (guests, rounds) = each((2, 1), (2, 2), (4, 1), (12, 1))
+  tab = open_namesakes(name, guests, rounds: rounds)
+  tab.click("Play")
+  wait(40s)
+  expect tab.texts(css(".coronation .title")) == [List.filled(guests - 1, Text(name)).join(" & ")]
+  check_every_plate(tab)
+}
