@@ -67,6 +67,7 @@ That the rest of the page never panics is only tested. That includes Undo's choi
 - If nobody typed in the latest round, the next one starts with its first guest.
 - The Evening tab keeps its tally hidden while a show is playing or paused. Guests who are level are listed in the order that they first appear.
 - The finale names up to 12 leaders, and counts any more. In an evening of several rounds, a phone leaves out the introduction to make room for it.
+- A wide name wraps on the plate, and is written smaller if need be. A finale that outgrows the dish gets a larger plate, which covers some of the threads. That names stay on the plate is only tested, in both layouts, on a laptop's screen and a phone's.
 - Typing a correction weaves only its own round. The tally weaves them all when it's first shown, and after a change of price. In the largest evening, that took 2 to 4 seconds when it was timed by hand. Figures have long names, so with nothing but two-digit numbers in every message it took 19 seconds, and a keystroke took 2.
 - Rounds are numbered by their order, so deleting one renumbers those after it. The latest is then on show.
 - A guest who is removed can be put back for ten seconds, or until their round is deleted, the evening is replaced or another tab changes it. Until then, no newcomer is given their number. If the others have changed seats meanwhile, the guest gets the same seat number, and may have new neighbors.

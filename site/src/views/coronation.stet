@@ -4,15 +4,21 @@ import /site/src/rules/party { most_guests }
 import /site/src/rules/words { quoted }
 import /site/src/state/figures
 import /site/src/state/game
+import /site/src/state/names { ems_of }
 import ./arrows { Arrows, Stop }
 
+// The dish has room for about this many ems of the crown's names, if there's no lead beneath them.
+const ems_in_the_dish = 80.0
+
 pub view Coronation() {
-  live names = game.winners.map(at => game.seats[at].guest.title()).join(" & ")
+  live winners = game.winners.map(at => game.seats[at].guest.title())
+  live names = @winners.join(" & ")
+  live ems = ems_together(@winners)
 
   <div class="coronation" role="status">
     if not game.winners.is_empty() {
       <Crown/>
-      <p class="title" style.--letters={@names.char_count()}>{@names}</p>
+      <p class="title" class.crowded={@ems > ems_in_the_dish} style.--ems={@ems}>{@names}</p>
       if game.winners is [winner] {
         <p>"most inventive listener"</p>
         <BoldestDeed changes={game.seats[winner].changes}/>
@@ -27,16 +33,26 @@ pub view Coronation() {
       <p>"Words went missing, but nobody invented any."</p>
     }
     if game.round_count > 1 and game.round_number == game.round_count {
-      <Lead crowned_letters={@names.char_count()}/>
+      <Lead crowned_letters={@names.char_count()} crowned_ems={@ems}/>
     }
   </div>
 }
 
-// The dish has room for about this many letters of the crown's names and the lead together.
-const letters_in_the_dish = 64
+// How wide the names are with " & " between them.
+fn ems_together(names: [Text]) -> F64 {
+  names.sum(name => ems_of(name)) + 1.3 * F64(max(names.size - 1, 0))
+}
 
-view Lead(crowned_letters: Int) {
-  live sentence = lead_of(figures.leading.map(leader => leader.name))
+// The dish has room for about this many letters of the crown's names and the lead together. Some
+// letters are far wider than others, so the names have a limit in ems too.
+const letters_with_a_lead = 64
+const ems_with_a_lead = 45.0
+
+view Lead(crowned_letters: Int, crowned_ems: F64) {
+  live leaders = figures.leading.map(leader => leader.name)
+  live sentence = lead_of(@leaders)
+  live is_crowded = crowned_letters + @sentence.char_count() > letters_with_a_lead
+    or crowned_ems + ems_together(@leaders) > ems_with_a_lead
 
   task save_weaving_again {
     restart on figures.sheets
@@ -44,9 +60,7 @@ view Lead(crowned_letters: Int) {
     figures.remember()
   }
 
-  <p class="lead" class.crowded={crowned_letters + @sentence.char_count() > letters_in_the_dish}>
-    {@sentence}
-  </p>
+  <p class="lead" class.crowded={@is_crowded}>{@sentence}</p>
 }
 
 // More than a tableful can only be level if the guests changed between rounds.

@@ -8,7 +8,13 @@
 }
 
 p { margin: 0; }
-.speaker { max-width: 9.5em; font: italic 0.72em var(--font-heading); color: #cdbba4; }
+
+.speaker {
+  max-width: calc(9.5em / var(--name-scale));
+  font: italic calc(0.72em * var(--name-scale)) var(--font-heading);
+  color: #cdbba4;
+  overflow-wrap: anywhere;
+}
 
 .sentence {
   grid-row: 2;

@@ -4,6 +4,7 @@ import unicode
 import /site/src/drawing/morph { morph }
 import /site/src/rules/words { phrase }
 import /site/src/state/game
+import /site/src/state/names { ems_of }
 import /site/src/state/playback
 import /site/src/state/tracing
 import ./coronation { Coronation }
@@ -23,13 +24,18 @@ pub view Plate() {
   </div>
 }
 
+// A name that's wider than this many ems is written smaller, to keep its lines from growing taller.
+const widest_speaker = 16.0
+
 view Retelling() {
   live nearest = playback.position.round().to_int_clamped()
   live ahead = playback.position.ceil().to_int_clamped()
   live part = playback.position - playback.position.floor()
+  live name = game.seats[@nearest].guest.title()
+  live name_scale = (widest_speaker / max(ems_of(@name), widest_speaker)).sqrt()
 
-  <p class="speaker">
-    "{game.seats[@nearest].guest.title()} {if @nearest == 0 { "whispered" } else { "heard" }}"
+  <p class="speaker" style.--name-scale={@name_scale}>
+    "{@name} {if @nearest == 0 { "whispered" } else { "heard" }}"
   </p>
   <p class="sentence" dir="auto" style.--part={@part.round_to(3)}>
     if @part == 0.0 { <Sentence at={@nearest}/> } else { <MorphInto at={@ahead}/> }

@@ -17,12 +17,12 @@ svg { display: block; user-select: none; }
 .round :global(.zoomable-frame) { background: none; border: none; }
 .round :global(.plate) { position: absolute; inset: 36% 34.5% 36.5%; font-size: 2.8cqw; }
 
-/* A finale that names the leader grows to fit, and is given a backing if it outgrows the dish. */
-.round:not(.zoomed) :global(.plate:has(.lead)) { inset-block: 50% auto; translate: 0 -50%; min-height: 27.5%; }
+/* A finale with a leader or many names grows to fit, and is given a backing if it outgrows the dish. */
+.round:not(.zoomed) :global(.plate:has(.lead, .crowded)) { inset-block: 50% auto; translate: 0 -50%; min-height: 27.5%; }
 .round:not(.zoomed) :global(.plate:has(.crowded)) { inset-inline: 24%; padding: 1em 0.6em 0.5em; border: 1px solid #8a6742; border-radius: 1rem; background: #221a2c; }
-.round :global(.plate:has(.lead)) { height: auto; row-gap: 0.2em; }
-.flat :global(.plate:has(.lead)) { height: auto; min-height: 11.5rem; row-gap: 0.4em; padding-top: 0.5em; }
-.zoomed :global(.plate:has(.lead)) { top: auto; }
+.round :global(.plate:has(.lead, .crowded)) { height: auto; row-gap: 0.2em; }
+.flat :global(.plate:has(.lead, .crowded)) { height: auto; min-height: 11.5rem; row-gap: 0.4em; padding-top: 0.5em; }
+.zoomed :global(.plate:has(.lead, .crowded)) { top: auto; }
 
 /* Zooming moves the middle of the table, so the plate floats at the bottom instead. */
 .zoomed :global(.plate) { inset: 76% 24% 1%; padding: 0.5rem; border: 1px solid #8a6742; border-radius: 1rem; background: #221a2c; }
@@ -46,7 +46,7 @@ svg { display: block; user-select: none; }
 @media (width < 36rem) {
   .round :global(.candle) { display: inline; }
   .round :global(.plate) { position: static; height: 10.5rem; margin-block: 0.75rem; font-size: 1.25rem; }
-  .round:not(.zoomed) :global(.plate:has(.lead)) { translate: none; min-height: 10.5rem; padding-top: 0.5em; }
+  .round:not(.zoomed) :global(.plate:has(.lead, .crowded)) { translate: none; min-height: 10.5rem; padding-top: 0.5em; }
   .round:not(.zoomed) :global(.plate:has(.crowded)) { padding: 0.5em 0 0; border: none; background: none; }
 
   /* The corners are too small for buttons, which would hide a place card, so those go above. */
