@@ -59,30 +59,34 @@ That the rest of the page never panics is only tested. That includes Undo's choi
 - **Blame** is the cost of a listener's alignment. **Invention** is that without the words they simply lost, so nobody is crowned for forgetting. A join that leaves just one of its own words counts as a loss, and a listener who only left words out has no invention, however their threads run.
 - Nor has a listener whose whole message is punctuation, such as "???". Their bead, threads and blame are those of any other word, and the next listener is compared with it. Emoji aren't punctuation here, and that includes ⁉️ and ‼️ in their emoji form. Saved evenings and old links are scored this way too.
 - Otherwise invention goes by the threads, so that it adds up from the Story. A loss that's cheapest to show as a mishearing then counts.
-- A tie between alignments is always settled the same way, even where that decides the invention.
+- A tie between alignments is always settled the same way, even where that decides the invention and the crown.
 - A guest who has typed nothing that can be seen is skipped, and the next is compared with the last who did. In any round, the Guests tab says "whispered" of the first who typed anything, and of the empty seats before them, since typing there would begin the round.
 - Guests are told apart by a number, and never by name. A new name holds in every round, including one that's unfinished. Any other edit is to one round alone.
+- So a guest who is removed from the latest round, and not put back, can only return as a newcomer. They then have two rows in the tally, which can't be merged and may cost them the lead. Sitting out keeps them one person.
 - A next round's guests and their order follow every edit to the latest round, from any tab, until its first turn is typed or sat out. Then they're settled, and later edits don't change who is called. If that turn is erased or taken back, they stay settled until Next round is pressed again.
+- Take back also erases what the current guest has typed, with no question and no Undo. A double click takes back two turns.
 - There's one unfinished round at a time, so starting one of the other kind asks before it discards the first. An example or a link discards an unfinished next round, and leaves an unfinished new game.
 - If nobody typed in the latest round, the next one starts with its first guest.
-- The Evening tab keeps its tally hidden while a show is playing or paused. Guests who are level are listed in the order that they first appear.
+- The Evening tab keeps its tally hidden while a show is playing or paused, but the Standings tab shows the crown from the start. Guests who are level are listed in the order that they first appear.
 - The finale names up to 12 leaders, and counts any more. In an evening of several rounds, a phone leaves out the introduction to make room for it.
 - A wide name wraps on the plate, and is written smaller if need be. A finale that outgrows the dish gets a larger plate, which covers some of the threads. That names stay on the plate is only tested, in both layouts, on a laptop's screen and a phone's.
 - Typing a correction weaves only its own round. The tally weaves them all when it's first shown, and after a change of price. In the largest evening, that took 2 to 4 seconds when it was timed by hand. Figures have long names, so with nothing but two-digit numbers in every message it took 19 seconds, and a keystroke took 2.
 - Rounds are numbered by their order, so deleting one renumbers those after it. The latest is then on show.
 - A guest who is removed can be put back for ten seconds, or until their round is deleted, the evening is replaced or another tab changes it. Until then, no newcomer is given their number. If the others have changed seats meanwhile, the guest gets the same seat number, and may have new neighbors.
 - Links and saves from before there were evenings still open. A version of the page from before then can't read today's.
-- A browser that's killed may lose its latest saves.
+- A browser that's killed may lose its latest saves, even a round that's just been revealed. If storage is full, the page warns that it couldn't save, and a reload then loses that round and its turns.
+- A save that can't be read opens as the first example, with no warning.
 - A show decides whether to zoom as it starts. Once someone has set the zoom, even back to the whole table, no show changes it. That lasts until a reload, or a change of layout between shows. Dragging the table doesn't count as setting it.
 - Sounds are guessed from English spelling, with no dictionary. Other scripts are compared by their letters, and a sentence with no spaces or punctuation is one word.
 - Arrows run from left to right in any script, from the earlier word or guest to the later. Each phrase or name between them reads in its own direction, which is that of its first letter.
-- Capitals are free, but "ß" isn't "ss", and "ı" isn't "i".
+- Capitals are free, but "ß" isn't "ss", and "ı" isn't "i". Accents count, so Greek in capitals, which leaves them off, is blamed.
 - Close sounds are those of one family: the vowels; b p; d t; g k; f v th; s z sh ch j; m n ng; and l r w.
 - Punctuation is whatever Unicode calls so, except a number's minus sign and point, and marks that are read aloud, such as % and &. A mark that stands alone, as in "quoi ?", goes with the word before it, or else with the first. So "5 - 3" is the same as "5 3". A message of nothing but marks is one word.
 - Punctuation inside a word parts it, as if a space followed the marks, though no space is shown. The marks stay on the bead before them, and are free. One apostrophe ("we're"), one full stop ("U.S.A.") or one mark between two digits ("7:30") stays inside its word. The rule is a guess, and has its limit: "e-mail" heard as "email" is a join. No word is parted just before a combining character, so the keycap *️⃣ stays whole.
 - A number that's parted from a word keeps its sign and point, so "3,-5" is "3," and "-5". A dash straight after the word or its full stop is no sign, as in "COVID-19" or "9 a.m.-5".
 - A whole number from 0 to 99 in figures counts as its English name, with "zero" for 0, and an "&" that's a word by itself counts as "and". Going from one form to the other is no change, and any real change is charged by the name's letters and sounds. Saved evenings and old links are scored this way too.
 - Such a number is a word of one of the digits 0 to 9, or of two that don't begin with 0, whatever punctuation is around it. Anything else is read as it's typed: "100", "07", "-5", "3.5", "7:30", "$5", "5%", "3rd", "R&D", and the digits of other scripts. The "19" of "COVID-19" is a word, so it counts as "nineteen".
+- These readings can blame and even crown a perfect listener: "fifty-fifty" for "50-50", "1, 2, 3" for "1,2,3", "one hundred" for "100", "home.now" for "home. now", or "we´re" for "we're".
 - "21" is two words, as "twenty-one" and "twenty one" are, so it has two threads and counts twice in the standings. It's shown as it was typed, on one bead, which is only gold if both threads are. A change to just one of them is listed as "21 (one)". Heard as "22" it costs what "one" heard as "two" does, and heard as "20" it has only lost a word.
 
 ## Stet's parts
