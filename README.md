@@ -81,7 +81,7 @@ That the rest of the page never panics is only tested. That includes Undo's choi
 - Arrows run from left to right in any script, from the earlier word or guest to the later. Each phrase or name between them reads in its own direction, which is that of its first letter.
 - Capitals are free, but "ß" isn't "ss", and "ı" isn't "i". Accents count, so Greek in capitals, which leaves them off, is blamed.
 - Close sounds are those of one family: the vowels; b p; d t; g k; f v th; s z sh ch j; m n ng; and l r w.
-- Punctuation is whatever Unicode calls so, except a number's minus sign and point, and marks that are read aloud, such as % and &. A mark that stands alone, as in "quoi ?", goes with the word before it, or else with the first. So "5 - 3" is the same as "5 3". A message of nothing but marks is one word.
+- Punctuation is whatever Unicode calls so, except a number's minus sign and point, and the eight marks that are read aloud: # % & @ § ‰ ٪ and the full-width ％. The full-width ＆, ＃ and ＠ aren't among them. A mark that stands alone, as in "quoi ?", goes with the word before it, or else with the first. So "5 - 3" is the same as "5 3". A message of nothing but marks is one word.
 - Punctuation inside a word parts it, as if a space followed the marks, though no space is shown. The marks stay on the bead before them, and are free. One apostrophe ("we're"), one full stop ("U.S.A.") or one mark between two digits ("7:30") stays inside its word. The rule is a guess, and has its limit: "e-mail" heard as "email" is a join. No word is parted just before a combining character, so the keycap *️⃣ stays whole.
 - A number that's parted from a word keeps its sign and point, so "3,-5" is "3," and "-5". A dash straight after the word or its full stop is no sign, as in "COVID-19" or "9 a.m.-5".
 - A whole number from 0 to 99 in figures counts as its English name, with "zero" for 0, and an "&" that's a word by itself counts as "and". Going from one form to the other is no change, and any real change is charged by the name's letters and sounds. Saved evenings and old links are scored this way too.
