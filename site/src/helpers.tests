@@ -1,5 +1,6 @@
+import codec
 import json
-import test_tabs { BrowserTab, css, open_blank_tab }
+import test_tabs { BrowserTab, css, open_blank_tab, open_tab, wait }
 import ./rules/evening { Evening }
 import ./rules/party { Guest, Message, Name, Party }
 import ./rules/scoring { Scoring }
@@ -47,7 +48,8 @@ fn party_of(round: Str) -> Party {
   party
 }
 
-// The evening at the end of the ticket's case 2.
+// Bo wins the first round and Cy the second. In the third, Cy sits out, Ed joins in, and Ann and Bo
+// share the crown.
 pub const three_rounds: List<Text> = [
   "Ann: my mother likes cream / Bo: my brother likes cream / Cy: my brother likes scream / Di: my brother likes scream",
   "Bo: the cat went home / Cy: the dog went home / Di: the dog want home / Ann: dog want home",
@@ -56,6 +58,27 @@ pub const three_rounds: List<Text> = [
 
 pub fn open_evening(rounds: [Text]) -> BrowserTab {
   open_saved(Game { evening: evening_of(rounds) })
+}
+
+// Opens what an earlier version of the page saved, or else put in a link.
+pub fn open_old(game: Str, is_saved: Bool) -> BrowserTab {
+  tab = open_tab("/")
+  if is_saved {
+    tab.store(:local, "game", game)
+    tab.reload()
+  } else {
+    tab.visit("/#{codec.base64_url(game)}")
+    wait(100ms)
+  }
+
+  tab
+}
+
+// Presses Copy link, and gives the address that opens that link in a test.
+pub fn copied_link(tab: BrowserTab) -> Text {
+  tab.click("Copy link")
+  link = tab.copied() else panic("nothing was copied")
+  "/#{link.cut('#').1 else panic("the link has no game")}"
 }
 
 // The saved rounds, written as `evening_of` takes them.
@@ -70,6 +93,12 @@ pub fn press(tab: BrowserTab, buttons: Str) {
   for button in buttons.split_text(", ") {
     if button.starts_with("Round ") { tab.type("Round on show", button) } else { tab.click(button) }
   }
+}
+
+// Moves a guest one seat down the Guests tab, by the keyboard.
+pub fn move_down(tab: BrowserTab, seat: Int) {
+  tab.focus(css(".guests li:nth-child({seat + 1}) .sortable-handle"))
+  for key in ["space", "down", "space"] { tab.press(key) }
 }
 
 // Presses Undo on one guest's toast.
@@ -92,6 +121,13 @@ pub fn saved_game(tab: BrowserTab) -> Game {
 pub fn saved_party(tab: BrowserTab) -> Party { saved_game(tab).evening.latest().party }
 
 pub fn seated(tab: BrowserTab) -> List<Text> { tab.texts(css(".place-card text")) }
+
+// Opens the Standings or the Evening tab, and gives the cells of each row of its table.
+pub fn rows_in(tab: BrowserTab, panel: Str) -> List<List<Text>> {
+  tab.click(panel)
+  columns = if panel == "Standings" { 4 } else { 5 }
+  tab.texts(css("tbody td")).chunks(columns).map(cells => cells.list())
+}
 
 // The words on the threads at one seat.
 pub fn beads_at(tab: BrowserTab, seat: Int) -> List<Text> {

@@ -2,8 +2,8 @@ import codec
 import json
 import test_tabs { BrowserTab, css, open_tab, wait }
 import /site/src/helpers {
-  evening_of, open_evening, open_game, press, saved_game, saved_party, saved_rounds, seated,
-  three_rounds,
+  copied_link, evening_of, open_evening, open_game, press, rows_in, saved_game, saved_party,
+  saved_rounds, seated, three_rounds,
 }
 
 with test_tabs
@@ -117,10 +117,11 @@ test "an unfinished round outlasts a reload, and none of its words is shown or p
     expect not tab.screen().contains("elephant")
   }
 
-  tab.click("Copy link")
-  fragment = tab.copied()?.cut('#').1 else panic("nothing was copied")
-  expect not (codec.from_base64(fragment) else panic("not a link")).contains("elephant")
-  friend = open_tab("/#{fragment}", browser: "friend")
+  link = copied_link(tab)
+  expect not (codec.from_base64(link.trim_prefix("/#")) else panic("not a link")).contains(
+    "elephant"
+  )
+  friend = open_tab(link, browser: "friend")
   wait(100ms)
   expect saved_rounds(friend) == three_rounds and friend.is_visible("Next round")
 
@@ -186,7 +187,7 @@ test "a guest who is put back while the dialog is open is called, and has one ro
   tab.focus(css("#turn-words"))
   for (name, words) in [("Bo", "milk"), ("Cy", "milk"), ("Ann", "silk")] { say(tab, name, words) }
   press(tab, "Reveal the threads, Evening, End the show")
-  expect tab.texts(css("tbody td")).chunks(5).map(cells => cells.join(" "))
+  expect rows_in(tab, "Evening").map(cells => cells.join(" "))
     == ["Cy 2 1 10 10", "Ann 1 1 5 5", "Bo 1 0 8 8"]
 }
 

@@ -1,5 +1,7 @@
 import test_tabs { css, open_tab, wait }
-import /site/src/helpers { beads_at, open_game, saved_game, seated }
+import /site/src/helpers {
+  beads_at, copied_link, open_game, open_old, press, rows_in, saved_game, seated,
+}
 import /site/src/rules/party { Party }
 import /site/src/rules/scoring { Scoring }
 
@@ -9,9 +11,7 @@ fn link_to_a_game() -> Text {
   tab = open_game(["naïve cat?", "naïve 🦇?"])
   tab.click("Scoring")
   tab.type("Gap", "7")
-  tab.click("Copy link")
-  link = tab.copied() else panic("nothing was copied")
-  "/#{link.cut('#').1 else panic("the link has no game")}"
+  copied_link(tab)
 }
 
 test "a link carries the guests and the prices to another browser" {
@@ -107,7 +107,7 @@ test "a link with 12 rounds opens, and the evening is full until one is deleted"
   tab = open_tab(link_with_rounds(List.filled_by(12, id => (id, guest_with(1)))))
   wait(100ms)
   expect tab.is_visible("The evening is full")
-  for button in ["Delete round 12", "Delete"] { tab.click(button) }
+  press(tab, "Delete round 12, Delete")
   expect tab.value("Round on show") == "11" and not tab.screen().contains("full")
 }
 
@@ -122,18 +122,9 @@ test "a game that was saved or linked before there were evenings opens with its 
   before = `{"party":{"guests":[{"id":4,"name":"Ann","message":"my mother likes cream"},`
     + `{"id":2,"name":"","message":"my brother likes"}]},`
     + `"scoring":{"letter":1,"sound":1,"gap":4,"stray":2}}`
-  tab = open_tab("/")
-  if each(true, false) {
-    tab.store(:local, "game", before)
-    tab.reload()
-  } else {
-    tab.visit("/#{codec.base64_url(before)}")
-    wait(100ms)
-  }
-
-  tab.click("Standings")
+  tab = open_old(before, is_saved: each(true, false))
   expect seated(tab) == ["Ann", "Guest 2"]
-  expect tab.texts(css("tbody td")) == ["Guest 2", "2 of 4", "16", "6"]
+  expect rows_in(tab, "Standings") == [["Guest 2", "2 of 4", "16", "6"]]
 }
 
 test "any game comes back from its link as it was" (shared: Game) {
@@ -153,7 +144,7 @@ test "a link to a game with little or nothing in it can interrupt the show, and 
   wait(each(6s, 30s))
   tab.visit(link_with(List.filled_by(messages.size, id => guest_with(id, message: messages[id]))))
   wait(2s)
-  for panel in ["Guests", "Standings", "Scoring", "Story"] { tab.click(panel) }
+  press(tab, "Guests, Standings, Scoring, Story")
   expect tab.texts(css(".bead text")) == words and tab.texts(css(".story .words")) == words
 }
 
@@ -186,11 +177,11 @@ test "whatever would erase someone's work asks first, and nothing else does" {
 
   tab.store(:local, "game", saved, is_heard: work != :words_in_another_tab)
   match arrival {
-    :example => for button in ["Examples", "The shopping list"] { tab.click(button) }
+    :example => press(tab, "Examples, The shopping list")
     :link => tab.visit(link_with([guest_with(1)]))
     :new_game => {
       tab.store(:local, "round", json.encode(Sample.shopping.party()))
-      for button in ["Finish your game", "Reveal the threads"] { tab.click(button) }
+      press(tab, "Finish your game, Reveal the threads")
     }
   }
 

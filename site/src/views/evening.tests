@@ -1,8 +1,7 @@
-import codec
 import test_tabs { BrowserTab, css, open_tab, wait }
 import /site/src/helpers {
-  evening_of, largest_evening, open_game, saved_game, open_evening, open_saved, press, saved_rounds,
-  seated, three_rounds,
+  copied_link, evening_of, largest_evening, open_evening, open_game, open_old, open_saved, press,
+  rows_in, saved_game, saved_rounds, seated, three_rounds,
 }
 import /site/src/rules/evening as rounds
 import /site/src/rules/party { Party }
@@ -10,11 +9,11 @@ import /site/src/state/game { Game }
 
 with test_tabs
 
-// As the ticket writes them, with a star for each leader.
+// Each row is written as in "Bo* 2/1/10/10", which has the rounds listened to, the crowns, the
+// blame and the invention. A star marks a leader.
 fn tally_on(tab: BrowserTab) -> Text {
-  tab.click("Evening")
   var rows = List<Text>()
-  for at, cells in tab.texts(css("tbody td")).chunks(5) {
+  for at, cells in rows_in(tab, "Evening") {
     star = "*".repeat(tab.count(css("tbody tr:nth-child({at + 1}) [aria-label=leader]")))
     rows.push("{cells[0]}{star} {cells[1..].join("/")}")
   }
@@ -80,20 +79,6 @@ test "the tally follows a price, a correction, a new name and a deleted round" {
   expect seated(tab) == ["Bo", "Cyrus", "Di", "Ann"]
   press(tab, "Round 1, Delete round 1, Delete")
   expect tally_on(tab).starts_with("Cyrus* 1/1/13/13, ")
-}
-
-// Opens what an earlier version of the page saved, or else put in a link.
-fn open_old(game: Str, is_saved: Bool) -> BrowserTab {
-  tab = open_tab("/")
-  if is_saved {
-    tab.store(:local, "game", game)
-    tab.reload()
-  } else {
-    tab.visit("/#{codec.base64_url(game)}")
-    wait(100ms)
-  }
-
-  tab
 }
 
 test "an evening that was saved or linked before numbers had names opens with the new figures" {
@@ -199,8 +184,7 @@ test "the largest evening's link opens it whole, every round can be chosen, and 
   set_time_limit(240s)
   (width, largest) = (each(390, 1280), Game { evening: largest_evening(true) })
   host = open_saved(largest)
-  host.click("Copy link")
-  link = "/#{host.copied()?.cut('#').1 else panic("nothing was copied")}"
+  link = copied_link(host)
   host.close()
 
   tab = open_tab(link, browser: "friend")

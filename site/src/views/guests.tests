@@ -1,5 +1,5 @@
 import test_tabs { BrowserTab, css, open_tab }
-import /site/src/helpers { beads_at, open_guests, saved_party, seated, undo }
+import /site/src/helpers { beads_at, move_down, open_guests, press, saved_party, seated, undo }
 
 with test_tabs
 
@@ -39,7 +39,7 @@ test "removing a guest joins their neighbors, and Undo gives them their seat bac
 
 test "two guests who are put back in the order that they left don't swap seats" {
   tab = open_guests(["cat", "bat", "hat"])
-  for button in ["Remove Bo", "Remove Cy"] { tab.click(button) }
+  press(tab, "Remove Bo, Remove Cy")
   for name in ["Bo", "Cy"] { undo(tab, name) }
   expect seated(tab) == ["Ann", "Bo", "Cy"]
 }
@@ -47,22 +47,17 @@ test "two guests who are put back in the order that they left don't swap seats" 
 test "a guest with no name comes back under the same title" {
   tab = open_guests(["cat", "bat", "hat"])
   tab.type("Name of guest 2", "")
-  for button in ["Remove Guest 2", "Undo"] { tab.click(button) }
+  press(tab, "Remove Guest 2, Undo")
   expect seated(tab) == ["Ann", "Guest 2", "Cy"]
-}
-
-fn move_down(tab: BrowserTab, seat: Int) {
-  tab.focus(css(".guests li:nth-child({seat + 1}) .sortable-handle"))
-  for key in ["space", "down", "space"] { tab.press(key) }
 }
 
 test "after a change of seats, Undo puts a guest back where they sat last" {
   tab = open_guests(["cat", "bat", "hat"])
-  for button in ["Remove Cy", "Undo"] { tab.click(button) }
+  press(tab, "Remove Cy, Undo")
   for (moved, order) in [(0, "Bo Ann Cy"), (1, "Bo Cy Ann"), (0, "Cy Bo Ann")] {
     move_down(tab, moved)
     for name in ["Bo", "Ann", "Cy"] {
-      for button in ["Remove {name}", "Undo"] { tab.click(button) }
+      press(tab, "Remove {name}, Undo")
       expect seated(tab).join(" ") == order
     }
   }
@@ -70,7 +65,7 @@ test "after a change of seats, Undo puts a guest back where they sat last" {
 
 test "a newcomer doesn't make Undo swap two guests" {
   tab = open_guests(["cat", "bat", "hat"])
-  for button in ["Remove Bo", "Add a guest", "Remove Ann"] { tab.click(button) }
+  press(tab, "Remove Bo, Add a guest, Remove Ann")
   for name in ["Bo", "Ann"] { undo(tab, name) }
   expect seated(tab) == ["Ann", "Bo", "Cy"]
 }
@@ -117,7 +112,7 @@ test "a guest can't be put back into a game that another tab has opened" {
   tab.click("Remove Bo")
   other = open_tab("/")
   expect tab.is_visible("Undo")
-  for button in ["Examples", "The shopping list", "Replace"] { other.click(button) }
+  press(other, "Examples, The shopping list, Replace")
   expect not tab.is_visible("Undo")
 }
 

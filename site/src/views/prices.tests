@@ -1,7 +1,7 @@
 // Holds the figures on the page to a slow model of the Scoring tab's words. All that the model
 // takes from the real code is the guess at how a word sounds.
 import test_tabs { BrowserTab, css }
-import /site/src/helpers { open_game }
+import /site/src/helpers { open_game, rows_in }
 import /site/src/rules/helpers as games { Line, message_of, number_names }
 import /site/src/rules/party { Message }
 import /site/src/rules/sounds { sounds_of }
@@ -135,8 +135,7 @@ fn check_figures(messages: [Message], prices: Scoring) {
     expect model_is_loss(said, heard) or lost < lowest
   }
 
-  tab.click("Standings")
-  shown = tab.texts(css("tbody td")).chunks(4).map(cells => "{cells[0]} {cells[2]} {cells[3]}")
+  shown = rows_in(tab, "Standings").map(cells => "{cells[0]} {cells[2]} {cells[3]}")
   expect shown.sorted() == rows.map(row => "{row.0} {row.1} {row.2}").sorted()
   winners = rows.filter(row => row.2 > 0 and rows.all(other => other.2 <= row.2))
   expect tab.texts(css(".crowned")).sorted() == winners.map(row => row.0).sorted()

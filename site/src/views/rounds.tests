@@ -1,8 +1,8 @@
 import json
 import test_tabs { BrowserTab, css, open_tab, wait }
 import /site/src/helpers {
-  beads_at, evening_of, open_evening, open_game, press, saved_game, saved_rounds, seated,
-  three_rounds, undo,
+  beads_at, copied_link, evening_of, move_down, open_evening, open_game, press, saved_game,
+  saved_rounds, seated, three_rounds, undo,
 }
 import /site/src/state/game { Game }
 
@@ -47,8 +47,7 @@ test "an edit is to one round alone, and a new name holds in all" {
   press(tab, "Round 1, Guests, Remove Cy, Add a guest")
   tab.type("What Bo heard", "rat")
   tab.type("Name of guest 1", "Anna")
-  tab.focus(css(".guests li:first-child .sortable-handle"))
-  for key in ["space", "down", "space"] { tab.press(key) }
+  move_down(tab, 0)
   expect saved_rounds(tab) == ["Bo: rat / Anna: cat / Guest 4:", "Bo: dog / Cy: fog / Anna: log"]
 }
 
@@ -110,10 +109,11 @@ test "neither Delete nor Undo touches an evening that another tab has put in its
 
 test "a link holds every round, and opens at the latest" {
   tab = open_evening(three_rounds)
-  press(tab, "Round 1, Copy link")
+  press(tab, "Round 1")
+  link = copied_link(tab)
   friend = open_evening(["Ann: a", "Ann: b"])
   press(friend, "Round 1")
-  friend.visit("/#{tab.copied()?.cut('#').1 else panic("nothing was copied")}")
+  friend.visit(link)
   friend.click("Replace")
   expect saved_rounds(friend) == three_rounds and round_on_show(friend) == "3"
 }

@@ -1,13 +1,12 @@
 import test_tabs { BrowserTab, css, wait }
 import /site/src/drawing/dye { gold }
-import /site/src/helpers { beads_at, open_game }
+import /site/src/helpers { beads_at, open_game, rows_in }
 import /site/src/rules/party { Message }
 
 with test_tabs
 
 fn open_standings(tab: BrowserTab) -> List<Text> {
-  tab.click("Standings")
-  tab.texts(css("tbody td")).chunks(4).map(cells => cells.join(", "))
+  rows_in(tab, "Standings").map(cells => cells.join(", "))
 }
 
 test "the standings rank listeners by invention, and not by blame" {

@@ -1,6 +1,6 @@
 import json
 import test_tabs { BrowserTab, css, open_tab, wait }
-import /site/src/helpers { beads_at, open_game, saved_party, seated }
+import /site/src/helpers { beads_at, open_game, press, saved_party, seated }
 import /site/src/rules/party { Message }
 
 with test_tabs
@@ -101,7 +101,7 @@ test "however a show starts, it zooms as the button does, and stays there throug
     expect tab.bounding_box(css("svg[role=group]")) == zoomed
   }
 
-  for button in ["Unrolled", "Table"] { tab.click(button) }
+  press(tab, "Unrolled, Table")
   expect tab.bounding_box(css("svg[role=group]")) == zoomed
 }
 
@@ -117,7 +117,7 @@ test "however a show is left early, it zooms back out" {
     "Guests, Remove Bo",
     "Unrolled, Turn to Ann, Table",
   )
-  for button in way_out.split_text(", ") { tab.click(button) }
+  press(tab, way_out)
   expect magnification(tab) == 1.0
 }
 
@@ -131,7 +131,7 @@ test "a zoom that someone has set is left as they set it" {
     ("Play, Show all, Unrolled, Table", 1.0),
   )
   tab = open_words(21)
-  for button in buttons.split_text(", ") { tab.click(button) }
+  press(tab, buttons)
   expect magnification(tab) == chosen
   wait_for_the_crown(tab)
   expect magnification(tab) == chosen
@@ -154,7 +154,7 @@ test "dragging the table during a show doesn't keep it zoomed in for the crown" 
 
 test "between shows, a change of layout starts the zoom afresh" {
   tab = open_words(21)
-  for button in ["Zoom in", "Unrolled", "Table"] { tab.click(button) }
+  press(tab, "Zoom in, Unrolled, Table")
   expect magnification(tab) == 1.0
   tab.click("Play")
   expect magnification(tab) == 2.0
