@@ -1,6 +1,6 @@
 import codec
 import json
-import test_tabs { BrowserTab, css, open_blank_tab, open_tab, wait }
+import test_tabs { BoundingBox, BrowserTab, css, open_blank_tab, open_tab, wait }
 import ./rules/evening { Evening }
 import ./rules/party { Guest, Message, Name, Party }
 import ./rules/scoring { Scoring }
@@ -95,6 +95,39 @@ pub fn press(tab: BrowserTab, buttons: Str) {
   }
 }
 
+// The heading of the dialog that's passed from hand to hand.
+pub fn heading(tab: BrowserTab) -> Text { tab.texts(css("dialog h2")).join("") }
+
+// A newcomer types their own name, as everyone does in a new game.
+pub type Who = called(Text) | newcomer(Text)
+
+// Checks that the open turn is theirs, and types it without passing it on.
+pub fn type_turn(tab: BrowserTab, who: Who, words: Str) {
+  field = if has_anyone_whispered(tab) { "What did you hear?" } else { "What did you whisper?" }
+  match who {
+    :called(name) => {
+      expect heading(tab) == "Your turn, {name}" and not tab.is_visible("Your name")
+      expect tab.is_focused(field) and tab.value(field) == ""
+    }
+    :newcomer(name) => {
+      expect tab.is_focused("Your name") and not tab.is_visible("Sit this one out")
+      tab.type("Your name", name)
+    }
+  }
+
+  tab.type(field, words)
+}
+
+fn has_anyone_whispered(tab: BrowserTab) -> Bool {
+  sealed = tab.texts(css("dialog p"))[0].strip_prefix("Sealed so far: ") else return false
+  sealed.split_text(" → ").list().any(turn => not turn.ends_with("(sat out)"))
+}
+
+pub fn take_turn(tab: BrowserTab, who: Who, words: Str) {
+  type_turn(tab, who, words)
+  tab.press("enter")
+}
+
 // Moves a guest one seat down the Guests tab, by the keyboard.
 pub fn move_down(tab: BrowserTab, seat: Int) {
   tab.focus(css(".guests li:nth-child({seat + 1}) .sortable-handle"))
@@ -132,6 +165,35 @@ pub fn rows_in(tab: BrowserTab, panel: Str) -> List<List<Text>> {
 // The words on the threads at one seat.
 pub fn beads_at(tab: BrowserTab, seat: Int) -> List<Text> {
   tab.texts(css("[data-seat='{seat}'] .bead text"))
+}
+
+fn is_in_the_dish(part: BoundingBox, dish: BoundingBox) -> Bool {
+  radius = dish.width / 2.0
+  (x, y) = (part.x - dish.x - radius, part.y - dish.y - radius)
+  max(-x, x + part.width).hypot(max(-y, y + part.height)) <= radius
+}
+
+// Each line holds all of its text, and is on the plate, below the one before and above the buttons.
+pub fn check_plate(tab: BrowserTab) {
+  (frame, parts) = (tab.bounding_box(css(".plate")), tab.bounding_boxes(css(".plate p, .controls")))
+  var bottom = frame.y
+  for part in parts {
+    expect part.y >= bottom - 1.0 and part.x >= frame.x and part.width <= frame.width
+    bottom = part.y + part.height
+  }
+
+  expect bottom <= frame.y + frame.height + 1.0
+
+  // Where the plate lies on the table with no backing of its own, it's the round dish.
+  is_bare = tab.count(css(".round:not(.zoomed) .plate:not(:has(.crowded))")) == 1
+  dish = if is_bare { some(tab.bounding_box(css(".dish"))) } else { none }
+  for line in [".speaker", ".title", ".lead"].map(it => css(".plate {it}")) {
+    if tab.count(line) == 0 { continue }
+    expect not tab.overflows_horizontally(line)
+    if dish is some(circle) and circle.overlaps(frame) {
+      expect is_in_the_dish(tab.bounding_box(line), circle)
+    }
+  }
 }
 
 // 12 rounds of 12 guests with the longest names, each of whom has 140 characters. If `is_level`,

@@ -2,27 +2,11 @@ import codec
 import json
 import test_tabs { BrowserTab, css, open_tab, wait }
 import /site/src/helpers {
-  copied_link, evening_of, open_evening, open_game, press, rows_in, saved_game, saved_party,
-  saved_rounds, seated, three_rounds,
+  copied_link, evening_of, heading, open_evening, open_game, press, rows_in, saved_game,
+  saved_party, saved_rounds, seated, take_turn, three_rounds,
 }
 
 with test_tabs
-
-fn heading(tab: BrowserTab) -> Text { tab.texts(css("dialog h2")).join("") }
-
-fn say(tab: BrowserTab, name: Str, words: Str) {
-  expect heading(tab) == "Your turn, {name}" and not tab.is_visible("Your name")
-  expect tab.is_focused(css("#turn-words")) and tab.value(css("#turn-words")) == ""
-  tab.type(css("#turn-words"), words)
-  tab.press("enter")
-}
-
-fn join_in(tab: BrowserTab, name: Str, words: Str) {
-  expect tab.is_focused("Your name") and not tab.is_visible("Sit this one out")
-  tab.type("Your name", name)
-  tab.type(css("#turn-words"), words)
-  tab.press("enter")
-}
 
 // Who is called, in order, if they all sit out.
 fn roll_call(tab: BrowserTab) -> Text {
@@ -38,9 +22,9 @@ fn roll_call(tab: BrowserTab) -> Text {
 test "a next round calls each guest by name, and its reveal plays it without a question" {
   tab = open_evening(three_rounds[..1])
   tab.click("Next round")
-  say(tab, "Bo", "the cat went home")
-  say(tab, "Cy", "the dog went home")
-  say(tab, "Di", "the dog want home")
+  take_turn(tab, :called("Bo"), "the cat went home")
+  take_turn(tab, :called("Cy"), "the dog went home")
+  take_turn(tab, :called("Di"), "the dog want home")
 
   // The last guest counts once, whether or not they pass it on.
   tab.type("What did you hear?", "dog want home")
@@ -54,11 +38,11 @@ test "if the first guest sits out, the next one whispers, and newcomers come las
   tab = open_evening(three_rounds[..2])
   press(tab, "Round 1, Next round, Sit this one out")
   expect tab.is_visible("What did you whisper?") and tab.is_visible("Sealed so far: Cy (sat out)")
-  say(tab, "Di", "buy milk and jam")
+  take_turn(tab, :called("Di"), "buy milk and jam")
   expect tab.is_visible("What did you hear?") and tab.is_disabled("Reveal the threads")
-  say(tab, "Ann", "buy silk and jam")
-  say(tab, "Bo", "buy silk and ham")
-  join_in(tab, "Ed", "buy silk and ham")
+  take_turn(tab, :called("Ann"), "buy silk and jam")
+  take_turn(tab, :called("Bo"), "buy silk and ham")
+  take_turn(tab, :newcomer("Ed"), "buy silk and ham")
   tab.click("Reveal the threads")
   expect saved_game(tab).evening == evening_of(three_rounds)
   expect seated(tab) == ["Di", "Ann", "Bo", "Ed"]
@@ -81,10 +65,10 @@ test "the order starts just after whoever really began, or at the top if nobody 
 test "an early reveal sits out everyone who hasn't been called" {
   tab = open_evening(three_rounds)
   tab.click("Next round")
-  say(tab, "Ann", "cat")
+  take_turn(tab, :called("Ann"), "cat")
   tab.type("What did you hear?", "half a th")
   tab.click("Sit this one out")
-  say(tab, "Ed", "bat")
+  take_turn(tab, :called("Ed"), "bat")
   tab.click("Reveal the threads")
   expect saved_rounds(tab)[3] == "Ann: cat / Bo: / Ed: bat / Cy: / Di:"
 }
@@ -99,8 +83,8 @@ test "a full table takes no newcomer, and needs two versions however its last gu
   tab.click("Sit this one out")
   expect tab.is_visible("A reveal needs two versions.") and tab.is_disabled("Reveal the threads")
   for _ in 0..3 { tab.click("Take back") }
-  say(tab, "Kit", "cat")
-  say(tab, "Lu", "bat")
+  take_turn(tab, :called("Kit"), "cat")
+  take_turn(tab, :called("Lu"), "bat")
   tab.click("Sit this one out")
   expect tab.count(css("dialog input")) == 0 and tab.is_focused("Reveal the threads")
   tab.click("Reveal the threads")
@@ -110,7 +94,7 @@ test "a full table takes no newcomer, and needs two versions however its last gu
 test "an unfinished round outlasts a reload, and none of its words is shown or put in a link" {
   tab = open_evening(three_rounds)
   tab.click("Next round")
-  say(tab, "Ann", "purple elephant")
+  take_turn(tab, :called("Ann"), "purple elephant")
   tab.reload()
   for panel in ["Story", "Guests", "Standings"] {
     tab.click(panel)
@@ -134,11 +118,11 @@ test "an unfinished round outlasts a reload, and none of its words is shown or p
 test "Take back reopens a newcomer's turn with their name, and one that was sat out" {
   tab = open_evening(["Ann: cat"])
   press(tab, "Next round, Sit this one out")
-  join_in(tab, "Zed", "purple")
+  take_turn(tab, :newcomer("Zed"), "purple")
   tab.click("Take back")
   expect tab.value("Your name") == "Zed" and tab.value("What did you whisper?") == ""
   tab.click("Take back")
-  say(tab, "Ann", "dog")
+  take_turn(tab, :called("Ann"), "dog")
   expect tab.value("Your name") == ""
 }
 
@@ -185,7 +169,10 @@ test "a guest who is put back while the dialog is open is called, and has one ro
   tab.click("Undo")
   expect line_up(tab) == "Bo → Cy → Ann"
   tab.focus(css("#turn-words"))
-  for (name, words) in [("Bo", "milk"), ("Cy", "milk"), ("Ann", "silk")] { say(tab, name, words) }
+  for (name, words) in [("Bo", "milk"), ("Cy", "milk"), ("Ann", "silk")] {
+    take_turn(tab, :called(name), words)
+  }
+
   press(tab, "Reveal the threads, Evening, End the show")
   expect rows_in(tab, "Evening").map(cells => cells.join(" "))
     == ["Cy 2 1 10 10", "Ann 1 1 5 5", "Bo 1 0 8 8"]
@@ -194,11 +181,11 @@ test "a guest who is put back while the dialog is open is called, and has one ro
 test "a guest who is removed in another tab isn't called, unless the round has begun" {
   (tab, has_bo_typed) = (open_evening([big_cat]), each(false, true))
   tab.click("Next round")
-  if has_bo_typed { say(tab, "Bo", "milk") }
+  if has_bo_typed { take_turn(tab, :called("Bo"), "milk") }
   press(open_tab("/"), "Guests, Remove Bo")
   if not has_bo_typed { expect line_up(tab) == "Cy → Ann" }
-  say(tab, "Cy", "milk")
-  say(tab, "Ann", "silk")
+  take_turn(tab, :called("Cy"), "milk")
+  take_turn(tab, :called("Ann"), "silk")
   tab.click("Reveal the threads")
   expect saved_rounds(tab)[1]
     == "{if has_bo_typed { "Bo: milk / " } else { "" }}Cy: milk / Ann: silk"
@@ -286,23 +273,28 @@ test "the first turn settles on the guests as they are, even if this tab hasn't 
   tab.click("Next round")
   elsewhere = Game { evening: evening_of(["Ann: a big cat / Bo: a pig bat"]) }
   tab.store(:local, "game", json.encode(elsewhere), is_heard: false)
-  if each(true, false) { say(tab, "Bo", "milk") } else { tab.click("Sit this one out") }
+  if each(true, false) {
+    take_turn(tab, :called("Bo"), "milk")
+  } else {
+    tab.click("Sit this one out")
+  }
+
   expect roll_call(tab) == "Ann"
 }
 
 test "once it's begun, only a new name reaches it, and nobody takes a called guest's id" {
   tab = open_evening(["Ann: cat / Bo: bat / Cy: hat"])
   tab.click("Next round")
-  say(tab, "Bo", "dog")
+  take_turn(tab, :called("Bo"), "dog")
   press(tab, "Close, Guests")
   tab.type("Name of guest 3", "Cyrus")
   tab.click("Remove Cyrus")
   wait(20s)
   tab.click("Add a guest")
   tab.click("Finish round 2")
-  say(tab, "Cyrus", "fog")
+  take_turn(tab, :called("Cyrus"), "fog")
   tab.click("Sit this one out")
-  join_in(tab, "Bo", "log")
+  take_turn(tab, :newcomer("Bo"), "log")
   press(tab, "Close, Add a guest, Finish round 2, Reveal the threads")
   expect saved_rounds(tab)[1] == "Bo: dog / Cyrus: fog / Ann: / Bo: log"
   expect saved_game(tab).evening.guest_ids() == [1, 2, 4, 6, 2, 3, 1, 5]
@@ -311,8 +303,8 @@ test "once it's begun, only a new name reaches it, and nobody takes a called gue
 test "a newcomer isn't taken for someone in an earlier round, or for someone who may be put back" {
   tab = open_evening(["Ann: a / Bo: b / Cy: c", "Ann: a"])
   press(tab, "Guests, Round 1, Remove Cy, Next round")
-  say(tab, "Ann", "cat")
-  join_in(tab, "Cy", "bat")
+  take_turn(tab, :called("Ann"), "cat")
+  take_turn(tab, :newcomer("Cy"), "bat")
   press(tab, "Reveal the threads, Undo")
   expect saved_game(tab).evening.guest_ids() == [1, 2, 3, 1, 1, 4]
 }
@@ -323,14 +315,14 @@ test "nor is a newcomer in another tab" {
   other = open_tab("/")
   press(other, "Next round, Sit this one out")
   expect tab.is_visible("Undo")
-  join_in(other, "Zed", "cat")
+  take_turn(other, :newcomer("Zed"), "cat")
   expect not tab.is_visible("Undo")
 }
 
 test "an example asks before it discards a next round, even on another example" {
   tab = open_tab("/")
   tab.click("Next round")
-  say(tab, "Ben", "cat")
+  take_turn(tab, :called("Ben"), "cat")
   press(tab, "Close, Examples, The shopping list")
   expect tab.has_text(css("dialog"), "1 round would go, and so would the unfinished one.")
   press(tab, "Cancel, Finish round 2")
@@ -342,7 +334,7 @@ test "an example asks before it discards a next round, even on another example" 
 test "an example leaves an unfinished new game alone" {
   tab = open_tab("/")
   tab.click("New game")
-  join_in(tab, "Zed", "cat")
+  take_turn(tab, :newcomer("Zed"), "cat")
   press(tab, "Close, Examples, The shopping list, Finish your game")
   expect tab.is_visible("Sealed so far: Zed")
 }
@@ -351,7 +343,7 @@ test "two tabs take turns in one round, and it's added once" {
   first = open_evening(["Ann: a / Bo: b"])
   second = open_tab("/")
   for tab in [first, second] { tab.click("Next round") }
-  say(first, "Bo", "cat")
+  take_turn(first, :called("Bo"), "cat")
   second.type("What did you hear?", "bat")
   second.click("Reveal the threads")
   expect first.count(css("dialog")) == 0 and saved_rounds(first)[1..] == ["Bo: cat / Ann: bat"]
@@ -378,8 +370,8 @@ test "there's no next round while the evening is full" {
 test "a round that's played after one is deleted doesn't inherit its places for Undo" {
   tab = open_evening(["Cy: a / Bo: b", "Ann: a / Bo: b / Cy: c"])
   press(tab, "Guests, Remove Bo, Undo, Delete round 2, Delete, Next round")
-  say(tab, "Bo", "cat")
-  say(tab, "Cy", "bat")
+  take_turn(tab, :called("Bo"), "cat")
+  take_turn(tab, :called("Cy"), "bat")
   press(tab, "Reveal the threads, Guests, Remove Bo, Undo")
   expect saved_rounds(tab)[1] == "Bo: cat / Cy: bat"
 }

@@ -1,5 +1,5 @@
 import test_tabs { BoundingBox, BrowserTab, css, wait }
-import /site/src/helpers { open_party }
+import /site/src/helpers { open_party, take_turn }
 import /site/src/rules/party { Message, Name, Party }
 import /site/src/rules/scoring { Scoring }
 
@@ -44,11 +44,7 @@ test "a next round's arrows run the way that the whisper goes, between Hebrew na
   tab = open_lines([(dana, "חלב"), ("יוסי", "כלב"), ("רון", "כלב")])
   tab.click("Next round")
   check_arrows(tab, "dialog", ["יוסי", "רון", dana])
-  for _ in 0..2 {
-    tab.type(css("#turn-words"), "milk")
-    tab.click("Pass it on")
-  }
-
+  for name in ["יוסי", "רון"] { take_turn(tab, :called(name), "milk") }
   check_arrows(tab, "dialog", ["יוסי", "רון"])
 }
 

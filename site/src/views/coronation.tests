@@ -1,5 +1,7 @@
 import test_tabs { BrowserTab, css, wait }
-import /site/src/helpers { largest_evening, open_evening, open_saved, press, three_rounds }
+import /site/src/helpers {
+  check_plate, largest_evening, open_evening, open_saved, press, take_turn, three_rounds, type_turn,
+}
 import /site/src/state/game { Game }
 
 with test_tabs
@@ -46,9 +48,8 @@ test "nothing names the leader before the finale, even if the reveal is made fro
   tab = open_evening(["Ann: milk / Bo: silk", "Bo: jam / Ann: jam"])
   tab.set_reduced_motion(true)
   press(tab, "Evening, Next round")
-  tab.type("What did you whisper?", "cat")
-  tab.click("Pass it on")
-  tab.type("What did you hear?", "big dog")
+  take_turn(tab, :called("Ann"), "cat")
+  type_turn(tab, :called("Bo"), "big dog")
   tab.click("Reveal the threads")
   for _ in 0..3 {
     expect tab.count(css(".leader, .lead")) == 0
@@ -79,14 +80,7 @@ test "the finale has room for the crown and the leader, however many share them"
     for width in [390, 1280] {
       tab.resize(width, 800)
       tab.click(layout)
-      plate = tab.bounding_box(css(".plate"))
-      var bottom = plate.y
-      for part in tab.bounding_boxes(css(".coronation p, .controls")) {
-        expect part.y >= bottom - 1.0 and part.x >= plate.x and part.width <= plate.width
-        bottom = part.y + part.height
-      }
-
-      expect bottom <= plate.y + plate.height + 1.0
+      check_plate(tab)
 
       // Once the page is at its top again, the lead is on the screen.
       lead = tab.bounding_box(css(".lead"))

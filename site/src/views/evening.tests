@@ -1,7 +1,7 @@
 import test_tabs { BrowserTab, css, open_tab, wait }
 import /site/src/helpers {
   copied_link, evening_of, largest_evening, open_evening, open_game, open_old, open_saved, press,
-  rows_in, saved_game, saved_rounds, seated, three_rounds,
+  rows_in, saved_game, saved_rounds, seated, take_turn, three_rounds,
 }
 import /site/src/rules/evening as rounds
 import /site/src/rules/party { Party }
@@ -35,18 +35,10 @@ test "an evening that's played from New game onward is added up" {
   tab = open_game(["", ""])
   tab.set_reduced_motion(true)
   tab.click("New game")
-  for (name, words) in evening_of(three_rounds[..1]).latest().party.lines() {
-    tab.type("Your name", name)
-    tab.type(css("#turn-words"), words)
-    tab.click("Pass it on")
-  }
-
+  [first, second] = evening_of(three_rounds[..2]).parties() else panic("there are two rounds")
+  for (name, words) in first.lines() { take_turn(tab, :newcomer(name), words) }
   press(tab, "Reveal the threads, Replace, Next round")
-  for words in ["the cat went home", "the dog went home", "the dog want home", "dog want home"] {
-    tab.type(css("#turn-words"), words)
-    tab.click("Pass it on")
-  }
-
+  for (name, words) in second.lines() { take_turn(tab, :called(name), words) }
   tab.click("Reveal the threads")
   wait(20s)
   expect tab.texts(css(".coronation :is(.title, .lead)")) == ["Cy", "Cy leads the evening"]
@@ -137,11 +129,8 @@ test "someone who has only begun or sat out has a row, and a round may have no v
 test "an unfinished round isn't counted" {
   tab = open_evening(three_rounds)
   tab.click("Next round")
-  for words in ["purple elephant", "purple elegant"] {
-    tab.type(css("#turn-words"), words)
-    tab.click("Pass it on")
-  }
-
+  take_turn(tab, :called("Ann"), "purple elephant")
+  take_turn(tab, :called("Bo"), "purple elegant")
   tab.click("Close")
   expect tally_on(tab) == after_three and not tab.screen().contains("purple")
 }

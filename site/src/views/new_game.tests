@@ -1,29 +1,24 @@
 import json
 import test_tabs { BrowserTab, css, open_tab, wait }
-import /site/src/helpers { beads_at, open_guests, seated }
+import /site/src/helpers { beads_at, open_guests, seated, take_turn, type_turn }
 import /site/src/rules/party { Party }
 
 with test_tabs
 
-fn begin(tab: BrowserTab) {
+// Most of these tests start one turn into a new game.
+fn let_zed_whisper(tab: BrowserTab) {
   tab.click("New game")
-  tab.type("Your name", "Zed")
-  tab.type("What did you whisper?", "purple elephant")
+  type_turn(tab, :newcomer("Zed"), "purple elephant")
   expect tab.is_disabled("Reveal the threads")
   tab.click("Pass it on")
 }
 
-fn take_turn(tab: BrowserTab, name: Str, heard: Str) {
-  tab.type("Your name", name)
-  tab.type("What did you hear?", heard)
-}
-
 test "guests type in secret, and the reveal plays their game" {
   tab = open_tab("/")
-  begin(tab)
+  let_zed_whisper(tab)
   expect tab.is_visible("Who heard it from Zed?") and tab.is_focused("Your name")
   expect not tab.screen().contains("elephant") and tab.value("What did you hear?") == ""
-  take_turn(tab, "Yan", "purple elegant")
+  type_turn(tab, :newcomer("Yan"), "purple elegant")
 
   // The last guest counts once, whether or not they pass it on.
   if each(true, false) { tab.double_click("Pass it on") }
@@ -38,16 +33,15 @@ test "guests type in secret, and the reveal plays their game" {
 
 test "a blank version can't be passed on" {
   tab = open_tab("/")
-  begin(tab)
-  take_turn(tab, "Yan", " \u{a0}")
-  tab.press("enter")
+  let_zed_whisper(tab)
+  take_turn(tab, :newcomer("Yan"), " \u{a0}")
   expect tab.is_visible("Sealed so far: Zed") and tab.is_disabled("Reveal the threads")
 }
 
 test "a round outlasts Escape and a reload, and leaves the table alone" {
   tab = open_tab("/")
-  begin(tab)
-  take_turn(tab, "Yan", "half a th")
+  let_zed_whisper(tab)
+  type_turn(tab, :newcomer("Yan"), "half a th")
   tab.press("escape")
   expect seated(tab)[0] == "Ada"
   tab.click("Finish your game")
@@ -62,22 +56,16 @@ test "a round outlasts Escape and a reload, and leaves the table alone" {
 
 test "the twelfth guest ends the round" {
   tab = open_tab("/")
-  begin(tab)
-  for _ in 0..11 {
-    take_turn(tab, "", "purple")
-    tab.press("enter")
-  }
+  let_zed_whisper(tab)
+  for _ in 0..11 { take_turn(tab, :newcomer(""), "purple") }
 
   expect seated(tab).size == 12 and seated(tab)[11] == "Guest 12" and tab.is_visible("Pause")
 }
 
 test "the twelfth guest doesn't end the round by pressing Enter after their name" {
   tab = open_tab("/")
-  begin(tab)
-  for _ in 0..10 {
-    take_turn(tab, "", "purple")
-    tab.press("enter")
-  }
+  let_zed_whisper(tab)
+  for _ in 0..10 { take_turn(tab, :newcomer(""), "purple") }
 
   tab.type("Your name", "Last")
   tab.press("enter")
@@ -86,8 +74,8 @@ test "the twelfth guest doesn't end the round by pressing Enter after their name
 
 test "a turn that's half typed outlasts a reload" {
   tab = open_tab("/")
-  begin(tab)
-  take_turn(tab, "Yan", "half a th")
+  let_zed_whisper(tab)
+  type_turn(tab, :newcomer("Yan"), "half a th")
   tab.reload()
   tab.click("Finish your game")
   expect tab.value("Your name") == "Yan" and tab.value("What did you hear?") == "half a th"
@@ -130,8 +118,8 @@ test "a guest who left the last game can't be put back into the new one" {
   tab = open_guests(["cat", "bat"])
   tab.click("Remove Bo")
   expect tab.is_visible("Undo")
-  begin(tab)
-  take_turn(tab, "Yan", "purple")
+  let_zed_whisper(tab)
+  type_turn(tab, :newcomer("Yan"), "purple")
   tab.click("Reveal the threads")
   tab.click("Replace")
   expect not tab.is_visible("Undo")
@@ -141,16 +129,16 @@ test "a game that's begun in the middle of a show is still revealed from its sta
   tab = open_tab("/")
   tab.click("Play")
   tab.click("Guests")
-  begin(tab)
-  take_turn(tab, "Yan", "purple elegant")
+  let_zed_whisper(tab)
+  type_turn(tab, :newcomer("Yan"), "purple elegant")
   tab.click("Reveal the threads")
   expect tab.texts(css(".story .words")) == ["purple elephant", "· · ·"]
 }
 
 test "the reveal asks before it replaces a game that was typed, and Cancel keeps both" {
   tab = open_guests(["cat", "bat"])
-  begin(tab)
-  take_turn(tab, "Yan", "purple")
+  let_zed_whisper(tab)
+  type_turn(tab, :newcomer("Yan"), "purple")
   tab.click("Reveal the threads")
   expect seated(tab) == ["Ann", "Bo"]
   tab.click("Cancel")
@@ -164,20 +152,20 @@ test "the reveal asks before it replaces a game that was typed, and Cancel keeps
 
 test "the reveal has the turns that were taken in another tab, even if this one hasn't heard" {
   tab = open_tab("/")
-  begin(tab)
+  let_zed_whisper(tab)
   elsewhere = Party.seating([("Zed", "purple elephant"), ("Xi", "purple")]) else panic("full")
   tab.store(:local, "round", json.encode(elsewhere), is_heard: false)
-  take_turn(tab, "Yan", "people")
+  type_turn(tab, :newcomer("Yan"), "people")
   tab.click("Reveal the threads")
   expect seated(tab) == ["Zed", "Xi", "Yan"]
 }
 
 test "Take back reopens each turn, last first, with its name and without its words" {
   tab = open_tab("/")
-  begin(tab)
-  take_turn(tab, "Yan", "purple elegant")
+  let_zed_whisper(tab)
+  type_turn(tab, :newcomer("Yan"), "purple elegant")
   tab.click("Pass it on")
-  take_turn(tab, "Xi", "half a th")
+  type_turn(tab, :newcomer("Xi"), "half a th")
   tab.click("Take back")
   expect tab.value("Your name") == "Yan" and tab.value("What did you hear?") == ""
   expect tab.is_visible("Sealed so far: Zed") and tab.is_disabled("Reveal the threads")

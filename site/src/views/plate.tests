@@ -1,5 +1,5 @@
-import test_tabs { BoundingBox, BrowserTab, becomes_true, css, wait }
-import /site/src/helpers { open_game, open_guests, open_saved }
+import test_tabs { BrowserTab, becomes_true, css, wait }
+import /site/src/helpers { check_plate, open_game, open_guests, open_saved }
 import /site/src/rules/evening { Evening }
 import /site/src/rules/party { Message, Name, Party, longest_name }
 import /site/src/rules/scoring { Scoring }
@@ -159,35 +159,6 @@ fn open_namesakes(name: Name, guests: Int, rounds: Int = 1, ending: Str = "") ->
   tab.set_reduced_motion(true)
   tab.set_frame_rate(1)
   tab
-}
-
-fn is_in_the_dish(part: BoundingBox, dish: BoundingBox) -> Bool {
-  radius = dish.width / 2.0
-  (x, y) = (part.x - dish.x - radius, part.y - dish.y - radius)
-  max(-x, x + part.width).hypot(max(-y, y + part.height)) <= radius
-}
-
-// Each line holds all of its text, and is on the plate, below the one before and above the buttons.
-fn check_plate(tab: BrowserTab) {
-  (frame, parts) = (tab.bounding_box(css(".plate")), tab.bounding_boxes(css(".plate p, .controls")))
-  var bottom = frame.y
-  for part in parts {
-    expect part.y >= bottom - 1.0 and part.x >= frame.x - 1.0 and part.width <= frame.width + 1.0
-    bottom = part.y + part.height
-  }
-
-  expect bottom <= frame.y + frame.height + 1.0
-
-  // Where the plate lies on the table with no backing of its own, it's the round dish.
-  is_bare = tab.count(css(".round:not(.zoomed) .plate:not(:has(.crowded))")) == 1
-  dish = if is_bare { some(tab.bounding_box(css(".dish"))) } else { none }
-  for line in [".speaker", ".title", ".lead"].map(it => css(".plate {it}")) {
-    if tab.count(line) == 0 { continue }
-    expect not tab.overflows_horizontally(line)
-    if dish is some(circle) and circle.overlaps(frame) {
-      expect is_in_the_dish(tab.bounding_box(line), circle)
-    }
-  }
 }
 
 test "a name of 16 Ws is all on the plate, at each seat and in the finale" {
