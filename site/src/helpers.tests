@@ -29,8 +29,9 @@ pub fn open_saved(game: Game) -> BrowserTab {
 }
 
 // Each round is written as in "Ann: cat / Bo: bat / Cy:", where Cy sat out.
-pub fn evening_of(rounds: [Text]) -> Evening {
-  parties = rounds.map(round => party_of(round))
+pub fn evening_of(rounds: [Text]) -> Evening { evening_from(rounds.map(round => party_of(round))) }
+
+pub fn evening_from(parties: [Party]) -> Evening {
   var evening = Evening(parties[0])
   for party in parties[1..] { expect evening.add_round(party) }
   evening
@@ -217,7 +218,5 @@ pub fn largest_evening(is_level: Bool) -> Evening {
     parties.push(party)
   }
 
-  var evening = Evening(parties[0])
-  for party in parties[1..] { expect evening.add_round(party) }
-  evening
+  evening_from(parties)
 }

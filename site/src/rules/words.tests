@@ -60,6 +60,12 @@ test "a mark that's read aloud is part of its word" {
   }
 }
 
+test "just eight of Unicode's marks are read aloud, and the full-width ＆, ＃ and ＠ aren't among them" {
+  spoken =
+    characters_where(it => unicode.category(it).label.starts_with("P") and not is_punctuation(it))
+  expect Text.from_chars(spoken) == "#%&@§٪‰％"
+}
+
 test "a number keeps its sign and its point, and nothing else that's before it" {
   (sign, spelled) = each(("", ""), ("-", "-"), ("–", "-"), ("−", "-"))
   number = each("5", "0.5", ".5", "$5", "€.50", "٥", "½")

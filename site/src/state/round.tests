@@ -3,7 +3,7 @@ import json
 import test_tabs { BrowserTab, css, open_tab, wait }
 import /site/src/helpers {
   copied_link, evening_of, heading, open_evening, open_game, press, rows_in, saved_game,
-  saved_party, saved_rounds, seated, take_turn, three_rounds,
+  saved_party, saved_rounds, seated, take_turn, three_rounds, type_turn,
 }
 
 with test_tabs
@@ -89,6 +89,22 @@ test "a full table takes no newcomer, and needs two versions however its last gu
   expect tab.count(css("dialog input")) == 0 and tab.is_focused("Reveal the threads")
   tab.click("Reveal the threads")
   expect seated(tab) == ["Kit", "Lu"] and saved_game(tab).evening.guest_ids().size == 24
+}
+
+test "if everyone sits out, a newcomer is asked what they whispered" {
+  tab = open_evening(["Ann: cat / Bo: bat"])
+  press(tab, "Next round, Sit this one out, Sit this one out")
+  expect heading(tab) == "Is anyone else joining in?"
+  expect tab.is_visible("Sealed so far: Bo (sat out) → Ann (sat out)")
+  expect tab.texts(css("dialog label")) == ["Your name", "What did you whisper?"]
+}
+
+test "if a full table sits out, there's nothing to reveal, and the focus is on Take back" {
+  tab = open_game(List.filled(12, Message("cat")))
+  tab.click("Next round")
+  for _ in 0..12 { tab.click("Sit this one out") }
+  expect heading(tab) == "Everyone has had their turn"
+  expect tab.is_visible("A reveal needs two versions.") and tab.is_focused("Take back")
 }
 
 test "an unfinished round outlasts a reload, and none of its words is shown or put in a link" {
@@ -365,6 +381,35 @@ test "there's no next round while the evening is full" {
   expect tab.is_disabled("The evening is full") and not tab.is_visible("Next round")
   press(tab, "Delete round 12, Delete")
   expect tab.is_enabled("Next round")
+}
+
+test "if the evening fills up meanwhile, an unfinished round is kept until there's room for it" {
+  full = List.filled(12, Text("Ann: milk / Bo: silk"))
+  tab = open_evening(full[..11])
+  tab.click("Next round")
+  take_turn(tab, :called("Bo"), "cat")
+  type_turn(tab, :called("Ann"), "bat")
+  tab.store(:local, "game", json.encode(Game { evening: evening_of(full) }))
+  tab.reload()
+  tab.click("The evening is full")
+  expect heading(tab) == "Your turn, Ann"
+  tab.click("Reveal the threads")
+  expect tab.is_visible("The evening is full. Delete a round to make room for this one.")
+  expect saved_rounds(tab) == full
+  press(tab, "Close, Delete round 12, Delete, Finish round 12, Reveal the threads")
+  expect seated(tab) == ["Bo", "Ann"] and saved_rounds(tab)[11] == "Bo: cat / Ann: bat"
+}
+
+test "an unfinished round that an earlier version of the page saved opens in mid-turn" {
+  turns = `{"stet_version":2,"party":{"guests":[{"id":2,"name":"Bo","message":"milk"},`
+    + `{"id":3,"name":"Cy","message":""},{"id":1,"name":"Ann","message":""}]},"taken":1,"called":3}`
+  tab = open_evening([big_cat])
+  tab.store(:local, "round", turns)
+  tab.store(:local, "draft", `{"name":"","message":"sil"}`)
+  tab.reload()
+  tab.click("Finish round 2")
+  expect heading(tab) == "Your turn, Cy" and tab.is_visible("Sealed so far: Bo")
+  expect tab.value("What did you hear?") == "sil"
 }
 
 test "a round that's played after one is deleted doesn't inherit its places for Undo" {

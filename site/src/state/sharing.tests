@@ -1,6 +1,6 @@
 import test_tabs { css, open_tab, wait }
 import /site/src/helpers {
-  beads_at, copied_link, open_game, open_old, press, rows_in, saved_game, seated,
+  beads_at, copied_link, open_game, open_old, press, rows_in, saved_game, seated, take_turn,
 }
 import /site/src/rules/party { Party }
 import /site/src/rules/scoring { Scoring }
@@ -160,6 +160,19 @@ test "an example replaces another at once, and asks once it has been edited" {
   tab.click("The shopping list")
   tab.click("Cancel")
   expect beads_at(tab, 1) == ["something", "else"]
+}
+
+test "the prices outlast an example and a new game" {
+  tab = open_tab("/")
+  tab.click("Scoring")
+  tab.type("Gap", "7")
+  press(tab, "Examples, The shopping list")
+  expect seated(tab)[0] == "Nia" and tab.texts(css(".prices b")) == ["1", "2", "7", "3"]
+  tab.click("New game")
+  take_turn(tab, :newcomer("Ann"), "we advance")
+  take_turn(tab, :newcomer("Bo"), "we a dance")
+  tab.click("Reveal the threads")
+  expect rows_in(tab, "Standings") == [["Bo", "1 of 2", "12", "12"]]
 }
 
 type Work = nothing | words | names_alone | prices | words_in_another_tab

@@ -63,6 +63,19 @@ test "a click holds a word, until it's let go or the words change" {
   expect tab.count(css(".dimmed")) == 0
 }
 
+test "Enter and Space hold a word or let it go, and turn the table to a place card" {
+  tab = open_game(["we advance", "we a dance", "we a chance"])
+  tab.press_in(css(".bead", text: "advance"), "enter")
+  expect lit(tab) == "advance a dance a chance"
+  tab.press("space")
+  expect tab.count(css(".dimmed")) == 0
+  for (name, key) in [("Cy", "enter"), ("Bo", "space")] {
+    tab.press_in("Turn to {name}", key)
+    wait(1s)
+    expect tab.texts(css(".speaker")) == ["{name} heard"]
+  }
+}
+
 test "on the table, a thread is drawn between the two words that it ties" {
   tab = open_game(["the old grey cat", "the bat", "the bat", "the bat"])
   thread = tab.bounding_box(css(".threads [data-fate=changed] .under"))

@@ -1,7 +1,9 @@
 import test_tabs { BrowserTab, css, wait }
 import /site/src/helpers {
-  check_plate, largest_evening, open_evening, open_saved, press, take_turn, three_rounds, type_turn,
+  check_plate, evening_from, largest_evening, open_evening, open_saved, press, take_turn,
+  three_rounds, type_turn,
 }
+import /site/src/rules/party { Name, Party }
 import /site/src/state/game { Game }
 
 with test_tabs
@@ -64,6 +66,26 @@ test "nothing names the leader before the finale, even if the reveal is made fro
 
 test "more than a tableful of leaders are counted" {
   expect lead_of(List.filled(14, Text("A"))) == "{"A & ".repeat(12)}2 more share the lead"
+}
+
+test "a finale gets the larger plate once its crown and lead have too many letters for the dish" {
+  (second, third, rounds, has_backing) = each(
+    (Name("Bartholomew"), Name("Maximiliana"), 1, false),
+    (Name("Bartholomew"), Name("Maximiliana"), 2, true),
+    (Name("Bo"), Name("Cy"), 1, false),
+    (Name("Bo"), Name("Cy"), 2, false),
+  )
+  party = Party.seating([("Ann", "cat"), (second, "bat"), (third, "cat")]) else panic("full")
+  tab = open_saved(Game { evening: evening_from(List.filled(rounds, party)) })
+  tab.resize(1280, 800)
+  tab.set_frame_rate(1)
+  names = "{second} & {third}"
+  lead = if rounds == 2 { ": {names} share the lead" } else { "" }
+  expect finale(tab) == "{names}: share the crown for invention{lead}"
+  expect (tab.bounding_box(css(".plate")).width > tab.bounding_box(css(".dish")).width)
+    == has_backing
+  expect (tab.count(css(".plate .crowded")) > 0) == has_backing
+  check_plate(tab)
 }
 
 test "the finale has room for the crown and the leader, however many share them" {

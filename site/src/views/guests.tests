@@ -1,4 +1,4 @@
-import test_tabs { BrowserTab, css, open_tab }
+import test_tabs { BrowserTab, css, open_tab, wait }
 import /site/src/helpers { beads_at, move_down, open_guests, press, saved_party, seated, undo }
 
 with test_tabs
@@ -61,6 +61,25 @@ test "after a change of seats, Undo puts a guest back where they sat last" {
       expect seated(tab).join(" ") == order
     }
   }
+}
+
+test "if the others change seats meanwhile, Undo gives a guest the same seat number" {
+  tab = open_guests(["cat", "bat", "hat", "mat"])
+  tab.click("Remove Bo")
+  move_down(tab, 0)
+  expect seated(tab) == ["Cy", "Ann", "Di"]
+  tab.click("Undo")
+  expect seated(tab) == ["Cy", "Bo", "Ann", "Di"]
+}
+
+test "a newcomer is only given a removed guest's number once the Undo has gone" {
+  (delay, can_undo, newcomer) = each((0s, true, "Guest 4"), (11s, false, "Guest 3"))
+  tab = open_guests(["cat", "bat", "hat"])
+  tab.click("Remove Cy")
+  wait(delay)
+  expect tab.is_visible("Undo") == can_undo
+  tab.click("Add a guest")
+  expect saved_party(tab).guests.map(guest => guest.title()) == ["Ann", "Bo", newcomer]
 }
 
 test "a newcomer doesn't make Undo swap two guests" {

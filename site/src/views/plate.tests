@@ -1,6 +1,5 @@
 import test_tabs { BrowserTab, becomes_true, css, wait }
-import /site/src/helpers { check_plate, open_game, open_guests, open_saved }
-import /site/src/rules/evening { Evening }
+import /site/src/helpers { check_plate, evening_from, open_game, open_guests, open_saved }
 import /site/src/rules/party { Message, Name, Party, longest_name }
 import /site/src/rules/scoring { Scoring }
 import /site/src/state/game { Game }
@@ -153,9 +152,7 @@ test "the show ends if its last listener leaves" {
 fn open_namesakes(name: Name, guests: Int, rounds: Int = 1, ending: Str = "") -> BrowserTab {
   messages = ["the cat sat on the mat", "the bat sat on the hat"].map(it => Message(it + ending))
   party = Party.seating(List.filled_by(guests, at => (name, messages[at % 2]))) else panic("full")
-  var evening = Evening(party)
-  for _ in 1..rounds { expect evening.add_round(party) }
-  tab = open_saved(Game { evening })
+  tab = open_saved(Game { evening: evening_from(List.filled(rounds, party)) })
   tab.set_reduced_motion(true)
   tab.set_frame_rate(1)
   tab
