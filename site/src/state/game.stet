@@ -10,6 +10,7 @@ import /site/src/rules/samples { Sample }
 import /site/src/rules/scoring { Item, Price, Scoring }
 import /site/src/rules/weave { crowned, weave }
 import ./round as unfinished
+import ./undo { Departure }
 
 pub data Game { evening: Evening, scoring: Scoring = Scoring {} }
 
@@ -28,17 +29,7 @@ pub fn Game.new(party: Party, scoring: Scoring = Scoring {}) -> Game {
 }
 
 // Another tab may have brought a different game to the table, so its changes end any Undo.
-live saved = storage.slot("game", Game(Sample.dispatch.party()), on.outside_change: end_undos())
-
-// A place that's kept doesn't go by its guest's id, since a later newcomer may be given that.
-type Place = taken(id: Int) | kept(departure: Int)
-
-// Each round's places in order, with those of any who have left still among them, for Undo.
-var places = Map<Int, List<Place>>()
-var departures = 0
-
-// Those who can still be put back, by their departure.
-var absent = Map<Int, Guest>()
+live saved = storage.slot("game", Game(Sample.dispatch.party()), on.outside_change: undo.end_all())
 
 // The id of the round that's on show, or none for the latest.
 var chosen: Int? = none
@@ -74,7 +65,7 @@ pub fn offer(next: Game) -> Bool {
   }
 
   // A guest who left the old game mustn't be put back into this one.
-  end_undos()
+  undo.end_all()
   unfinished.discard_next_round()
   @saved.set(next)
   @chosen = none
@@ -104,7 +95,7 @@ pub fn add_round(party: Party) -> Bool {
 pub fn ids_in_use() -> List<Int> {
   @saved.read_again()
   unfinished.read_again()
-  @evening.guest_ids() + @absent.values().map(guest => guest.id) + unfinished.ids
+  @evening.guest_ids() + undo.absent_ids + unfinished.ids
 }
 
 pub fn choose_round(id: Int) { @chosen = id }
@@ -125,8 +116,7 @@ pub fn delete_round() -> Bool {
     return false
   }
 
-  // A later round may be given the same id.
-  _ = @places.swap_remove(doomed.id)
+  undo.forget_round(doomed.id)
   @chosen = none
   true
 }
@@ -145,16 +135,14 @@ pub fn reset_prices() { @saved.change(game => game.scoring = Scoring {}) }
 pub fn add_guest() -> Int? {
   (round_id, away) = (@round.id, ids_in_use())
   id = try @saved.change(game => game.evening.add_guest(round_id, away))
-  @places.get_or_insert(round_id, []).push(:taken(id))
+  undo.note_newcomer(round_id, id)
   id
 }
 
 pub fn rename(id: Int, name: Name) {
   @saved.change(game => game.evening.rename(id, name))
   unfinished.rename(id, name)
-  for _, edit guest in @absent {
-    if guest.id == id { guest.name = name }
-  }
+  undo.note_name(id, name)
 }
 
 pub fn retell(id: Int, message: Message) {
@@ -167,58 +155,37 @@ pub fn move_guest(id: Int, to: Size) {
   @saved.change(game => game.evening.move(round_id, id, to))
 }
 
+// Offers Undo for as long as its toast lasts.
 pub action remove_guest(id: Int) {
   overlap if running
 
   round_id = @round.id
-  position = @party.position_of(id) else return
-  leaver = copy @party.guests[position]
-  ids = @party.guests.map(it => Place.taken(it.id))
-  if places_in(round_id).filter(it => ids.has(it)) != ids { @places[round_id] = ids }
-  @departures += 1
-  (departure, kept) = (@departures, Place.kept(@departures))
-  @absent[departure] = leaver
-  change_place(round_id, :taken(id), kept)
+  seat = @party.position_of(id) else return
+  title = @party.guests[seat].title()
+  departure = undo.note_departure(@round, seat)
   @saved.change(game => game.evening.remove(round_id, id))
+
+  // Saving may have brought news of another tab's change.
+  if not undo.is_offered(departure) { return }
   is_undone = await race(
-    () => toasts.show_with_button("{leaver.title()} left the table.", "Undo"),
+    () => toasts.show_with_button("{title} left the table.", "Undo"),
     () => {
-      await until @evening.position_of(round_id) is none
+      await until not undo.is_offered(departure) or @evening.position_of(round_id) is none
       false
     },
   )
 
   // This ends the Undo if another tab has made a change that this one hasn't heard of.
   @saved.read_again()
-  guest = @absent.swap_remove(departure) else return
-  if not is_undone { return }
-  seat = seat_of(round_id, kept) else position
-  if @saved.change(game => game.evening.put_back(round_id, guest, seat)) {
-    change_place(round_id, kept, :taken(id))
+  guest = undo.end(departure) else return
+  if is_undone { put_back(guest, departure) }
+}
+
+fn put_back(guest: Guest, departure: Departure) {
+  seat = undo.seat_for(departure)
+  if @saved.change(game => game.evening.put_back(departure.round_id, guest, seat)) {
+    undo.note_return(departure)
   } else {
     toasts.show("There's no seat left for {guest.title()}.", kind: :warning)
   }
-}
-
-fn places_in(round_id: Int) -> List<Place> { @places.get(round_id) else [] }
-
-// It's none if the table has been rearranged, and its places have begun again without that one.
-fn seat_of(round_id: Int, place: Place) -> Size? {
-  order = places_in(round_id)
-  order[..try order.find(place)].count(other => other is :taken(_))
-}
-
-fn change_place(round_id: Int, from: Place, to: Place) {
-  @places[round_id] = places_in(round_id).map(place => if place == from { to } else { place })
-}
-
-// Ends the Undos if any of their guests has one of these ids.
-pub fn end_undos_of(ids: [Int]) {
-  if @absent.any((_, guest) => ids.has(guest.id)) { end_undos() }
-}
-
-fn end_undos() {
-  remove_guest.stop()
-  @places.clear()
-  @absent.clear()
 }

@@ -7,6 +7,7 @@ import /site/src/rules/party { Message, Name, most_guests }
 import /site/src/rules/turns { Turns }
 import ./game { Game }
 import ./playback
+import ./undo
 
 // What the guest who has the device has typed, and not yet passed on.
 data Draft { name: Name = "", message: Message = "" }
@@ -138,7 +139,9 @@ fn is_still_their_turn() -> Bool {
 }
 
 // Another tab can't know who has left this one's table, and may have given a newcomer their id.
-fn end_clashing_undos() { game.end_undos_of(@ids) }
+fn end_clashing_undos() {
+  if undo.absent_ids.any(id => @ids.has(id)) { undo.end_all() }
+}
 
 fn ids_elsewhere() -> List<Int> {
   if @is_next_round { game.ids_in_use() } else { [] }
