@@ -3,10 +3,9 @@
 import json { Json }
 import storage
 import widgets/dialog
-import /site/src/rules/party { Message, Name, most_guests }
+import /site/src/rules/party { Message, Name, Party, most_guests }
 import /site/src/rules/turns { Turns }
-import ./game { Game }
-import ./playback
+import ./game
 import ./undo
 
 // What the guest who has the device has typed, and not yet passed on.
@@ -34,7 +33,7 @@ pub live called = @players.get(@played.size)
 pub live is_last_seat = @played.size >= most_guests - 1
 
 // A new game has ids of its own, which have nothing to do with the evening's.
-pub live ids = if @is_next_round { @players.map(player => player.id) } else { [] }
+live ids = if @is_next_round { @players.map(player => player.id) } else { [] }
 
 // Gets ready for a next round or a new game, unless that's already unfinished. It asks before it
 // discards one of the other kind, and returns false if they decline.
@@ -53,6 +52,7 @@ pub fn begin(is_next_round: Bool) -> Bool {
   true
 }
 
+// This reads the game again too, since a next round depends on it.
 pub fn read_again() {
   game.read_again()
   @entered.read_again()
@@ -94,27 +94,21 @@ pub fn take_back() {
 
 pub fn start_over() { reset(@is_next_round) }
 
-pub fn discard_next_round() {
-  if @is_next_round { reset(false) }
-}
+pub fn discard() { reset(false) }
 
-// The last guest needn't pass the device on before the reveal. If the round isn't revealed, as when
-// they keep the game on the table, this returns false and leaves it as it was.
-pub fn unveil() -> Bool {
-  if not is_still_their_turn() { return false }
+// The round as it would be revealed now, with the words of its last guest, who needn't have passed
+// the device on. It's none if there aren't two versions, or if another tab has moved on.
+pub fn unveil() -> Party? {
+  if not is_still_their_turn() { return none }
   var turns = copy @entered.value
   turns.seal(@name, @message, ids_elsewhere())
-  party = turns.unveil() else return false
-  is_on_the_table = if @is_next_round {
-    game.add_round(party)
-  } else {
-    await game.offer(Game(party, scoring: game.scoring))
-  }
+  turns.unveil()
+}
 
-  if not is_on_the_table { return false }
-  reset(false)
-  playback.play_from_start()
-  true
+// The ids that a newcomer mustn't be given, whether they join this round or one that's finished.
+pub fn ids_in_use() -> List<Int> {
+  read_again()
+  game.evening.guest_ids() + undo.absent_ids + @ids
 }
 
 fn reset(is_next_round: Bool) {
@@ -144,5 +138,5 @@ fn end_clashing_undos() {
 }
 
 fn ids_elsewhere() -> List<Int> {
-  if @is_next_round { game.ids_in_use() } else { [] }
+  if @is_next_round { ids_in_use() } else { [] }
 }

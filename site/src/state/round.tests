@@ -5,6 +5,7 @@ import /site/src/helpers {
   copied_link, evening_of, heading, open_evening, open_game, press, rows_in, saved_game,
   saved_party, saved_rounds, seated, take_turn, three_rounds, type_turn,
 }
+import ./game { Game }
 
 with test_tabs
 

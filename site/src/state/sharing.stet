@@ -7,15 +7,14 @@ import widgets/toasts
 import /site/src/rules/samples { Sample }
 import ./game { Game }
 import ./playback
-
-live current = Game { evening: game.evening, scoring: game.scoring }
+import ./replacing
 
 // The game is in the link's fragment, which a browser never sends to a server.
 pub action copy_link() {
   skip if running
 
   (address, _) = router.url.cut('#')
-  link = "{window.origin}{address}#{codec.base64_url(json.encode(@current))}"
+  link = "{window.origin}{address}#{codec.base64_url(json.encode(game.whole))}"
   if await Clipboard.write(link) {
     toasts.show("Copied a link to this game.", kind: :success)
   } else {
@@ -52,5 +51,5 @@ pub action open_sample(sample: Sample) {
 }
 
 fn open(next: Game) {
-  if await game.offer(next) { playback.visit(0) }
+  if await replacing.offer(next) { playback.visit(0) }
 }

@@ -4,11 +4,12 @@ import extra/sortable { Sortable }
 import /site/src/rules/party { Guest, Message, Name, longest_message, longest_name, most_guests }
 import /site/src/rules/weave { has_typed }
 import /site/src/state/game
+import /site/src/state/guests
 import /site/src/state/playback
 
 pub view Guests() {
   fn add_guest() {
-    if game.add_guest() is some(id) { Window.focus("name-{id}") }
+    if guests.add() is some(id) { Window.focus("name-{id}") }
   }
 
   <div class="stack">
@@ -19,7 +20,7 @@ pub view Guests() {
       name={guest => guest.title()}
       label="Guests, in the order that the whisper reached them"
       by_handle_only
-      on.move={game.move_guest(value.id, value.to.index)}
+      on.move={guests.move(value.id, value.to.index)}
     >
       view row(guest) { <GuestRow guest={guest}/> }
     </Sortable>
@@ -45,7 +46,7 @@ view GuestRow(guest: Guest) {
   }
 
   fn retell(typed: Str) {
-    game.retell(guest.id, Message.of(typed) else return)
+    guests.retell(guest.id, Message.of(typed) else return)
     playback.visit_guest(guest.id)
   }
 
@@ -57,7 +58,7 @@ view GuestRow(guest: Guest) {
       autocomplete="off"
       maxlength={longest_name}
       value={Text(guest.name)}
-      on.input={game.rename(guest.id, Name.of(value) else return)}
+      on.input={guests.rename(guest.id, Name.of(value) else return)}
     />
     <textarea
       rows="1"
@@ -71,7 +72,7 @@ view GuestRow(guest: Guest) {
     <button
       class="ghost icon small"
       aria-label="Remove {guest.title()}"
-      on.click={game.remove_guest(guest.id)}
+      on.click={guests.remove(guest.id)}
     >
       <Icon name={icons.x}/>
     </button>

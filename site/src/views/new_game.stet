@@ -8,6 +8,7 @@ import /site/src/rules/words { has_words }
 import /site/src/state/game
 import /site/src/state/playback
 import /site/src/state/round
+import /site/src/state/rounds
 import ./arrows { Arrows, Stop }
 import ./guests { LimitNotice }
 
@@ -49,7 +50,7 @@ view Opener(is_next_round: Bool, is_disabled: Bool = false, children: view()) {
   action unveil() {
     skip if running
 
-    if await round.unveil() { @is_open = false }
+    if await rounds.finish() { @is_open = false }
   }
 
   // A link or another tab may put an end to this kind of round.

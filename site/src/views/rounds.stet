@@ -2,6 +2,7 @@
 import icons { Icon }
 import /site/src/state/game
 import /site/src/state/playback
+import /site/src/state/rounds
 import ./new_game { NextRound }
 
 pub view Rounds() {
@@ -11,7 +12,7 @@ pub view Rounds() {
   }
 
   fn delete() {
-    if await game.delete_round() { playback.visit(0) }
+    if await rounds.delete() { playback.visit(0) }
   }
 
   <div class="rounds row">
