@@ -1,12 +1,10 @@
-// The evening and its scoring, which are saved in the browser, and all that follows from them.
+// The evening and its scoring, which are saved in the browser.
 import json { Json }
 import storage
-import /site/src/drawing/dye { dye }
 import /site/src/rules/evening { Evening }
 import /site/src/rules/party { Party }
 import /site/src/rules/samples { Sample }
 import /site/src/rules/scoring { Item, Price, Scoring }
-import /site/src/rules/weave { crowned, weave }
 import ./undo
 
 pub data Game { evening: Evening, scoring: Scoring = Scoring {} }
@@ -28,22 +26,10 @@ pub fn Game.new(party: Party, scoring: Scoring = Scoring {}) -> Game {
 // Another tab may have brought a different game to the table, so its changes end any Undo.
 live saved = storage.slot("game", Game(Sample.dispatch.party()), on.outside_change: undo.end_all())
 
-// The id of the round that's on show, or none for the latest.
-var chosen: Int? = none
-
 pub live whole = @saved.value
 pub live evening = @saved.value.evening
 pub live round_count = @evening.rounds.size
-
-pub live round_number =
-  (@evening.rounds.find_where(it => it.id == @chosen) else @round_count - 1) + 1
-
-pub live round = @evening.rounds[@round_number - 1]
-pub live party = @round.party
 pub live scoring = @saved.value.scoring
-pub live seats = weave(@party.guests, @scoring)
-pub live hues = dye(@seats)
-pub live winners = crowned(@seats)
 
 pub fn read_again() { @saved.read_again() }
 
@@ -51,10 +37,6 @@ pub fn read_again() { @saved.read_again() }
 pub fn change<R: Owned>(make_change: pure fn(edit Game) -> R) -> R { @saved.change(make_change) }
 
 pub fn set(game: Game) { @saved.set(game) }
-
-pub fn choose_round(id: Int) { @chosen = id }
-
-pub fn choose_latest() { @chosen = none }
 
 pub fn set_price(item: Item, price: Price) {
   @saved.change(game => match item {

@@ -3,10 +3,11 @@ import widgets/toasts
 import /site/src/rules/party { Guest, Message, Name }
 import ./game
 import ./round as unfinished
+import ./shown
 import ./undo { Departure }
 
 pub fn add() -> Int? {
-  (round_id, away) = (game.round.id, unfinished.ids_in_use())
+  (round_id, away) = (shown.round.id, unfinished.ids_in_use())
   id = try game.change(it => it.evening.add_guest(round_id, away))
   undo.note_newcomer(round_id, id)
   id
@@ -20,12 +21,12 @@ pub fn rename(id: Int, name: Name) {
 }
 
 pub fn retell(id: Int, message: Message) {
-  round_id = game.round.id
+  round_id = shown.round.id
   game.change(it => it.evening.retell(round_id, id, message))
 }
 
 pub fn move(id: Int, to: Size) {
-  round_id = game.round.id
+  round_id = shown.round.id
   game.change(it => it.evening.move(round_id, id, to))
 }
 
@@ -33,10 +34,10 @@ pub fn move(id: Int, to: Size) {
 pub action remove(id: Int) {
   overlap if running
 
-  round_id = game.round.id
-  seat = game.party.position_of(id) else return
-  title = game.party.guests[seat].title()
-  departure = undo.note_departure(game.round, seat)
+  round_id = shown.round.id
+  seat = shown.party.position_of(id) else return
+  title = shown.party.guests[seat].title()
+  departure = undo.note_departure(shown.round, seat)
   game.change(it => it.evening.remove(round_id, id))
 
   // Saving may have brought news of another tab's change.

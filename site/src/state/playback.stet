@@ -1,6 +1,6 @@
 // Which seat the table is turned to, and the show that takes it from the first to the last.
 import /site/src/drawing/turning { position_in_turn, turn_time }
-import ./game
+import ./shown
 
 // While the show is playing or paused, the seats that it hasn't reached are veiled.
 pub type Phase = browsing | playing | paused | crowning
@@ -9,11 +9,11 @@ pub var phase = Phase.browsing
 var chosen = 0
 var turned_to = 0.0
 
-pub live last_seat = max(game.seats.size - 1, 0)
+pub live last_seat = max(shown.seats.size - 1, 0)
 
 // These are limited here, since guests can leave at any moment.
 pub live seat = if @phase == :crowning {
-  game.winners.first() else @last_seat
+  shown.winners.first() else @last_seat
 } else {
   min(@chosen, @last_seat)
 }
@@ -25,7 +25,7 @@ pub live is_veiled = @phase is :playing | :paused
 pub fn visit(at: Int) { (@phase, @chosen) = (:browsing, at) }
 
 pub fn visit_guest(id: Int) {
-  if game.seats.find_where(it => it.guest.id == id) is some(at) { visit(at) }
+  if shown.seats.find_where(it => it.guest.id == id) is some(at) { visit(at) }
 }
 
 // A step during the show pauses it, so that a host can reveal one seat at a time.
@@ -35,7 +35,7 @@ pub fn step(by: Int) {
 }
 
 pub fn play_from_start() {
-  if game.seats.size > 1 { (@phase, @chosen, @turned_to) = (:playing, 0, 0.0) }
+  if shown.seats.size > 1 { (@phase, @chosen, @turned_to) = (:playing, 0, 0.0) }
 }
 
 pub fn play_or_pause() {
@@ -51,7 +51,7 @@ task play {
 
   loop {
     // A longer sentence is given longer to be read.
-    words = game.seats.get(@seat)?.words.size else 0
+    words = shown.seats.get(@seat)?.words.size else 0
     await sleep(turn_time + 1s + 100ms * words)
     if @seat == @last_seat { break }
     @chosen = @seat + 1
@@ -62,7 +62,7 @@ task play {
 
 // There's no show without a listener.
 task stop_when_alone {
-  run while game.seats.size < 2
+  run while shown.seats.size < 2
 
   visit(0)
 }

@@ -4,6 +4,7 @@ import /site/src/rules/samples { Sample }
 import /site/src/rules/scoring { Scoring }
 import ./game { Game }
 import ./round as unfinished
+import ./shown
 import ./undo
 
 // The one way to replace the game. It asks first if that would erase something that people made,
@@ -24,7 +25,7 @@ pub fn offer(next: Game) -> Bool {
   undo.end_all()
   if unfinished.is_next_round { unfinished.discard() }
   game.set(next)
-  game.choose_latest()
+  shown.choose_latest()
   true
 }
 

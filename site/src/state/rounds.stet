@@ -6,6 +6,7 @@ import ./game { Game }
 import ./playback
 import ./replacing
 import ./round as unfinished
+import ./shown
 import ./undo
 
 // Reveals the unfinished round and plays it. If it isn't revealed, as when people keep the game on
@@ -31,14 +32,14 @@ fn add(party: Party) -> Bool {
     return false
   }
 
-  game.choose_latest()
+  shown.choose_latest()
   true
 }
 
 // Deletes the round that's on show. It asks first, and returns false if they decline.
 pub fn delete() -> Bool {
-  doomed = copy game.round
-  question = "Delete round {game.round_number}?"
+  doomed = copy shown.round
+  question = "Delete round {shown.number}?"
   detail = "Its words and figures go, and the other rounds stay. This can't be undone."
   if not await dialog.confirm(question, detail, accept: "Delete", is_destructive: true) {
     return false
@@ -52,7 +53,7 @@ pub fn delete() -> Bool {
   }
 
   undo.forget_round(doomed.id)
-  game.choose_latest()
+  shown.choose_latest()
   true
 }
 

@@ -1,7 +1,7 @@
 // The word that someone is following. Pointing at one traces it, and a click or a tap holds it.
 import /site/src/rules/lineage { Spot, lineage }
-import ./game
 import ./playback
+import ./shown
 
 var pointed: Spot? = none
 var held: Spot? = none
@@ -10,7 +10,7 @@ var held: Spot? = none
 live traced = if playback.is_veiled {
   none
 } else {
-  (@held else @pointed).map(spot => lineage(game.seats, spot))
+  (@held else @pointed).map(spot => lineage(shown.seats, spot))
 }
 
 pub fn is_dimmed(seat: Int, word: Int) -> Bool {
@@ -27,7 +27,7 @@ pub fn release() { (@pointed, @held) = (none, none) }
 
 // After an edit, the same spot may be another word.
 task forget {
-  restart on game.party, playback.is_veiled
+  restart on shown.party, playback.is_veiled
 
   release()
 }

@@ -6,18 +6,18 @@ import /site/src/drawing/loom { Layout, Loom }
 import /site/src/drawing/threads { Thread, threads_into }
 import /site/src/rules/lineage { Spot }
 import /site/src/rules/weave { Seat }
-import /site/src/state/game
 import /site/src/state/playback
+import /site/src/state/shown
 import /site/src/state/tracing
 import ./yarn { Yarn }
 
 // `cards_at` is how far across the band the guests' place cards stand.
 pub view Cloth(loom: Loom, cards_at: F64) {
   <g class="threads" stroke-width={(loom.lane_width() * 0.1).clamp(0.8, 3.0)} aria-hidden="true">
-    for at in 1..game.seats.size { <ThreadsInto loom={loom} at={at}/> }
+    for at in 1..shown.seats.size { <ThreadsInto loom={loom} at={at}/> }
   </g>
   if playback.is_veiled { <Veil loom={loom}/> }
-  for at, seat in game.seats key at {
+  for at, seat in shown.seats key at {
     <Place loom={loom} at={at} seat={seat} cards_at={cards_at}/>
   }
 }
@@ -33,7 +33,7 @@ view Veil(loom: Loom) {
 }
 
 view ThreadsInto(loom: Loom, at: Int) {
-  live threads = threads_into(loom, at, game.seats[at].changes, game.hues[at - 1], game.hues[at])
+  live threads = threads_into(loom, at, shown.seats[at].changes, shown.hues[at - 1], shown.hues[at])
 
   <g data-into={at}>
     for index, thread in @threads key index {
@@ -84,7 +84,7 @@ view WordBead(bead: Bead, spot: Spot) {
     class.dimmed={
       tracing.is_dimmed(spot.seat, bead.first) and tracing.is_dimmed(spot.seat, bead.last)
     }
-    style.--hue={bead.hue(game.hues[spot.seat])}
+    style.--hue={bead.hue(shown.hues[spot.seat])}
     on.pointerenter={tracing.point_at(spot)}
     on.pointerleave={tracing.point_at(none)}
     on.keydown.enter={tracing.hold_or_release(spot)}

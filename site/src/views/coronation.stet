@@ -5,34 +5,35 @@ import /site/src/rules/words { quoted }
 import /site/src/state/figures
 import /site/src/state/game
 import /site/src/state/names { ems_of }
+import /site/src/state/shown
 import ./arrows { Arrows, Stop }
 
 // The dish has room for about this many ems of the crown's names, if there's no lead beneath them.
 const ems_in_the_dish = 80.0
 
 pub view Coronation() {
-  live winners = game.winners.map(at => game.seats[at].guest.title())
+  live winners = shown.winners.map(at => shown.seats[at].guest.title())
   live names = @winners.join(" & ")
   live ems = ems_together(@winners)
 
   <div class="coronation" role="status">
-    if not game.winners.is_empty() {
+    if not shown.winners.is_empty() {
       <Crown/>
       <p class="title" class.crowded={@ems > ems_in_the_dish} style.--ems={@ems}>{@names}</p>
-      if game.winners is [winner] {
+      if shown.winners is [winner] {
         <p>"most inventive listener"</p>
-        <BoldestDeed changes={game.seats[winner].changes}/>
+        <BoldestDeed changes={shown.seats[winner].changes}/>
       } else {
         <p>"share the crown for invention"</p>
       }
-    } else if game.seats.all(seat => blame(seat.changes) == 0) {
+    } else if shown.seats.all(seat => blame(seat.changes) == 0) {
       <p class="title">"A perfect whisper"</p>
       <p>"Every word survived, so nobody is crowned."</p>
     } else {
       <p class="title">"No crown {if game.round_count > 1 { "this round" } else { "tonight" }}"</p>
       <p>"Words went missing, but nobody invented any."</p>
     }
-    if game.round_count > 1 and game.round_number == game.round_count {
+    if game.round_count > 1 and shown.number == game.round_count {
       <Lead crowned_letters={@names.char_count()} crowned_ems={@ems}/>
     }
   </div>

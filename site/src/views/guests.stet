@@ -3,9 +3,9 @@ import icons { Icon }
 import extra/sortable { Sortable }
 import /site/src/rules/party { Guest, Message, Name, longest_message, longest_name, most_guests }
 import /site/src/rules/weave { has_typed }
-import /site/src/state/game
 import /site/src/state/guests
 import /site/src/state/playback
+import /site/src/state/shown
 
 pub view Guests() {
   fn add_guest() {
@@ -15,7 +15,7 @@ pub view Guests() {
   <div class="stack">
     <Sortable
       class="guests"
-      items={game.party.guests}
+      items={shown.party.guests}
       id={guest => guest.id}
       name={guest => guest.title()}
       label="Guests, in the order that the whisper reached them"
@@ -25,10 +25,10 @@ pub view Guests() {
       view row(guest) { <GuestRow guest={guest}/> }
     </Sortable>
     <div class="row">
-      <button disabled={game.party.is_full()} on.click={add_guest()}>
+      <button disabled={shown.party.is_full()} on.click={add_guest()}>
         <Icon name={icons.user_plus}/>"Add a guest"
       </button>
-      if game.party.is_full() {
+      if shown.party.is_full() {
         <small class="muted">"The table seats {most_guests}."</small>
       }
     </div>
@@ -37,9 +37,9 @@ pub view Guests() {
 
 view GuestRow(guest: Guest) {
   // Those in the first seats may have typed nothing.
-  live beginner = game.party.guests.find_where(has_typed) else 0
+  live beginner = shown.party.guests.find_where(has_typed) else 0
 
-  live verb = if game.party.position_of(guest.id) is some(at) and at <= @beginner {
+  live verb = if shown.party.position_of(guest.id) is some(at) and at <= @beginner {
     "whispered"
   } else {
     "heard"

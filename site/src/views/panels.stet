@@ -2,6 +2,7 @@
 import widgets/tabs
 import /site/src/state/game
 import /site/src/state/playback
+import /site/src/state/shown
 import ./evening { Evening }
 import ./guests { Guests }
 import ./prices { Prices }
@@ -46,7 +47,7 @@ pub view Panels() {
     <tabs.Panel id="panels">
       match @open {
         :story => <Story/>
-        :guests => <Guests key={game.round.id}/>
+        :guests => <Guests key={shown.round.id}/>
         :standings => <Scoreboard/>
         :evening => <Evening/>
         :scoring => <Prices/>

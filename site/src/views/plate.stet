@@ -3,19 +3,19 @@ import icons { Icon }
 import unicode
 import /site/src/drawing/morph { morph }
 import /site/src/rules/words { phrase }
-import /site/src/state/game
 import /site/src/state/names { ems_of }
 import /site/src/state/playback
+import /site/src/state/shown
 import /site/src/state/tracing
 import ./coronation { Coronation }
 
 pub view Plate() {
   // One size suits the longest version, so that the letters don't jump as the table turns.
-  live longest = game.seats.map(seat => unicode.display_width(phrase(seat.words))).max() else 0
+  live longest = shown.seats.map(seat => unicode.display_width(phrase(seat.words))).max() else 0
   live scale = (66.0 / F64(max(@longest, 40))).sqrt()
 
   <div class="plate" style.--scale={@scale}>
-    if game.seats.is_empty() {
+    if shown.seats.is_empty() {
       <p class="sentence">"Nobody has whispered yet."</p>
     } else {
       if playback.phase == :crowning { <Coronation/> } else { <Retelling/> }
@@ -31,7 +31,7 @@ view Retelling() {
   live nearest = playback.position.round().to_int_clamped()
   live ahead = playback.position.ceil().to_int_clamped()
   live part = playback.position - playback.position.floor()
-  live name = game.seats[@nearest].guest.title()
+  live name = shown.seats[@nearest].guest.title()
   live name_scale = (widest_speaker / max(ems_of(@name), widest_speaker)).sqrt()
 
   <p class="speaker" style.--name-scale={@name_scale}>
@@ -43,11 +43,11 @@ view Retelling() {
 }
 
 pub view Sentence(at: Int) {
-  for index, word in game.seats[at].words key index {
+  for index, word in shown.seats[at].words key index {
     <span
       class="dyed"
       class.dimmed={tracing.is_dimmed(at, index)}
-      style.--hue={game.hues[at][index]}
+      style.--hue={shown.hues[at][index]}
     >
       {word.in_sentence()}
     </span>
@@ -55,7 +55,7 @@ pub view Sentence(at: Int) {
 }
 
 view MorphInto(at: Int) {
-  live pieces = morph(game.seats[at].changes, game.hues[at - 1], game.hues[at])
+  live pieces = morph(shown.seats[at].changes, shown.hues[at - 1], shown.hues[at])
 
   for index, piece in @pieces key index {
     <span
@@ -88,7 +88,7 @@ view Controls() {
     <button
       id="play"
       class="primary"
-      disabled={game.seats.size < 2}
+      disabled={shown.seats.size < 2}
       on.click={playback.play_or_pause()}
     >
       if playback.phase == :playing {

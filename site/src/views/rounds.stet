@@ -3,11 +3,12 @@ import icons { Icon }
 import /site/src/state/game
 import /site/src/state/playback
 import /site/src/state/rounds
+import /site/src/state/shown
 import ./new_game { NextRound }
 
 pub view Rounds() {
   fn choose(number: Int) {
-    game.choose_round(game.evening.rounds[number - 1].id)
+    shown.choose(game.evening.rounds[number - 1].id)
     playback.visit(0)
   }
 
@@ -18,15 +19,15 @@ pub view Rounds() {
   <div class="rounds row">
     <NextRound/>
     if game.round_count > 1 {
-      <select aria-label="Round on show" value={game.round_number} on.change={choose(value)}>
+      <select aria-label="Round on show" value={shown.number} on.change={choose(value)}>
         for number in 1..=game.round_count {
           <option value={number}>"Round {number}"</option>
         }
       </select>
       <button
         class="ghost icon"
-        aria-label="Delete round {game.round_number}"
-        title="Delete round {game.round_number}"
+        aria-label="Delete round {shown.number}"
+        title="Delete round {shown.number}"
         on.click={await delete()}
       >
         <Icon name={icons.trash_2}/>

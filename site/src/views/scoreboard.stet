@@ -3,7 +3,7 @@ import icons { Icon }
 import extra/data_table { column }
 import /site/src/drawing/dye { gold }
 import /site/src/rules/standings { Standing, standings }
-import /site/src/state/game
+import /site/src/state/shown
 
 pub view Scoreboard() {
   live columns = [
@@ -12,11 +12,11 @@ pub view Scoreboard() {
     column("blame", "Blame", numeric: true),
     column("invention", "Invention", numeric: true),
   ]
-  live rows = standings(game.seats)
+  live rows = standings(shown.seats)
   live table = data_table.table(@rows, row => "{row.seat}", @columns, default_sort: "-invention")
 
   <div class="scoreboard stack">
-    if game.hues is [first, .., last] {
+    if shown.hues is [first, .., last] {
       <p class="survivors">
         "{last.count(hue => hue == gold)} of {first.size.with_noun("word", "words")} made it all the way round."
       </p>
@@ -42,7 +42,7 @@ pub view Scoreboard() {
 }
 
 view Listener(standing: Standing) {
-  live is_crowned = game.winners.any(at => at == standing.seat)
+  live is_crowned = shown.winners.any(at => at == standing.seat)
 
   <span class="listener" class.crowned={@is_crowned}>
     {standing.name}

@@ -3,8 +3,8 @@ import page
 import extra/zoomable { Zoom, Zoomable }
 import /site/src/drawing/beads { largest_font }
 import /site/src/drawing/loom { Layout, Loom, flat_seat_width }
-import /site/src/state/game
 import /site/src/state/playback
+import /site/src/state/shown
 import /site/src/state/tracing
 import ./cloth { Cloth }
 import ./furniture { Furniture }
@@ -22,7 +22,7 @@ const table_size = 1000.0
 
 fn are_beads_too_small() -> Bool {
   frame = page.rect(".round") else return false
-  font = largest_font(Loom(:round, game.seats), game.seats) else return false
+  font = largest_font(Loom(:round, shown.seats), shown.seats) else return false
   font * frame.width / table_size < smallest_readable_font
 }
 
@@ -71,7 +71,7 @@ pub view Stage() {
 }
 
 view RoundTable(edit zoom: Zoom) {
-  live loom = Loom(:round, game.seats)
+  live loom = Loom(:round, shown.seats)
   live turn = -@loom.degrees(playback.position)
 
   // The zoom button aims at the middle, where there's nothing to read, so go to the top seat
@@ -103,7 +103,7 @@ view RoundTable(edit zoom: Zoom) {
 const strip_scale = 0.78
 
 view Strip() {
-  live loom = Loom(:flat, game.seats)
+  live loom = Loom(:flat, shown.seats)
   live width = flat_seat_width * (F64(@loom.seats) + 0.2)
   live band = @loom.lane_width() * F64(@loom.lanes)
 

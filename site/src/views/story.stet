@@ -5,11 +5,12 @@ import /site/src/rules/weave { Seat }
 import /site/src/rules/words { Word, quoted }
 import /site/src/state/game
 import /site/src/state/playback
+import /site/src/state/shown
 import ./arrows { Arrows, Stop }
 import ./plate { Sentence }
 
 pub view Story() {
-  live longest_name = game.seats.map(seat => seat.guest.title().char_count()).max() else 0
+  live longest_name = shown.seats.map(seat => seat.guest.title().char_count()).max() else 0
 
   // Only a large window keeps the table in sight while the story scrolls.
   task keep_up_with_the_show {
@@ -23,9 +24,9 @@ pub view Story() {
   }
 
   <ol class="story" style.--longest-name={@longest_name}>
-    for at, seat in game.seats key at { <Retelling at={at} seat={seat}/> }
+    for at, seat in shown.seats key at { <Retelling at={at} seat={seat}/> }
   </ol>
-  if game.seats.size < 2 {
+  if shown.seats.size < 2 {
     <p class="empty">"A whisper needs two people. Add what they said under Guests."</p>
   }
 }
