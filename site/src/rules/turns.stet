@@ -6,22 +6,26 @@ import ./party { Guest, Message, Name, Party, most_guests }
 import ./weave { has_typed }
 import ./words { has_words }
 
-// The first `taken` guests have had their turn. In a next round, the first `called` are called by
-// name and any others are newcomers. In a new game, `called` is none. A next round
-// `is_provisional` until its guests are settled.
 pub type Turns {
   party: Party,
+
+  // How many guests have had their turn.
   pub readonly taken: Size,
-  called: Size? = none,
+
+  // How many a next round calls by name. Any others are newcomers. It's none in a new game.
+  called_count: Size? = none,
+
+  // A next round has been opened, but its guests haven't been settled by a first turn.
   pub readonly is_provisional: Bool = false,
 }
-  claim @party.guests.size == max(@taken, @called else 0)
+  claim @party.guests.size == max(@taken, @called_count else 0)
   // Those who haven't been called have nothing typed, so they sit out if the round ends here.
   claim every at in @taken..@party.guests.size { @party.guests[at].message == "" }
 
 pub Turns is Json {
   is_saved = true
   version = 2
+  called_count as "called"
   fn upgrade(take old: Party) -> Turns { Turns { taken: old.guests.size, party: old } }
 }
 
@@ -31,18 +35,20 @@ pub data Player { id: Int, title: Text, has_typed: Bool }
 pub fn Turns.new() -> Turns { Turns { party: Party(), taken: 0 } }
 
 pub fn Turns.after(latest: Party) -> Turns {
-  claim result.taken == 0 and result.called == latest.guests.size and not result.is_provisional
+  claim result.taken == 0
+    and result.called_count == latest.guests.size
+    and not result.is_provisional
   claim result.party == latest.starting_after(latest.guests.find_where(has_typed))
 
   party = latest.starting_after(latest.guests.find_where(has_typed))
-  Turns { party, taken: 0, called: party.guests.size }
+  Turns { party, taken: 0, called_count: party.guests.size }
 }
 
 pub fn Turns.provisional(latest: Party) -> Turns {
   Turns { ..Turns.after(latest), is_provisional: true }
 }
 
-pub fn Turns.is_next_round(self) -> Bool { @called is not none }
+pub fn Turns.is_next_round(self) -> Bool { @called_count is not none }
 
 pub fn Turns.players(self) -> List<Player> {
   @party.guests.map(it => Player { id: it.id, title: it.title(), has_typed: has_typed(it) })
@@ -52,7 +58,7 @@ pub fn Turns.players(self) -> List<Player> {
 // if there are no words, or no seat. `elsewhere` has the ids that a newcomer mustn't be given.
 pub fn Turns.seal(edit self, name: Name, message: Message, elsewhere: [Int]) {
   spec before = old @party.guests
-  claim @called == old @called
+  claim @called_count == old @called_count
   claim if has_words(message) and old @taken < most_guests {
     @taken == old @taken + 1
       and @party.guests.get(old @taken) is some(guest)
@@ -88,7 +94,7 @@ pub fn Turns.sit_out(edit self) {
 // for a guest who was called, or none if there has been no turn.
 pub fn Turns.take_back(edit self) -> Name? {
   claim (result is none) == (old @taken == 0)
-  claim @taken == max(old @taken - 1, 0) and @called == old @called
+  claim @taken == max(old @taken - 1, 0) and @called_count == old @called_count
   claim @party.guests[..@taken] == (old @party.guests)[..@taken]
   claim every at, guest in @party.guests {
     guest.id == (old @party.guests)[at].id and guest.name == (old @party.guests)[at].name
@@ -97,7 +103,7 @@ pub fn Turns.take_back(edit self) -> Name? {
   if @taken == 0 { return none }
   @taken -= 1
   last = copy @party.guests[@taken]
-  if @taken < (@called else 0) {
+  if @taken < (@called_count else 0) {
     @party.retell(last.id, "")
     return ""
   }
@@ -107,7 +113,7 @@ pub fn Turns.take_back(edit self) -> Name? {
 }
 
 pub fn Turns.rename(edit self, id: Int, name: Name) {
-  claim @taken == old @taken and @called == old @called
+  claim @taken == old @taken and @called_count == old @called_count
   claim @party.guests
     == (old @party.guests).map(it => if it.id == id { Guest { ..it, name } } else { it })
 

@@ -48,4 +48,3 @@ pub fn set_price(item: Item, price: Price) {
 }
 
 pub fn reset_prices() { @saved.change(game => game.scoring = Scoring {}) }
-

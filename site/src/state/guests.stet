@@ -2,9 +2,9 @@
 import widgets/toasts
 import /site/src/rules/party { Guest, Message, Name }
 import ./game
-import ./round as unfinished
 import ./shown
 import ./undo { Departure }
+import ./unfinished
 
 pub fn add() -> Int? {
   (round_id, away) = (shown.round.id, unfinished.ids_in_use())

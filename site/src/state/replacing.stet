@@ -3,9 +3,9 @@ import widgets/dialog
 import /site/src/rules/samples { Sample }
 import /site/src/rules/scoring { Scoring }
 import ./game { Game }
-import ./round as unfinished
 import ./shown
 import ./undo
+import ./unfinished
 
 // The one way to replace the game. It asks first if that would erase something that people made,
 // and returns false if they decline.
@@ -14,8 +14,9 @@ pub fn offer(next: Game) -> Bool {
   loses_turns = unfinished.is_next_round and unfinished.is_begun
   if loses_turns or would_erase_work(game.whole, next) {
     also = if loses_turns { ", and so would the unfinished one" } else { "" }
-    detail = "{game.round_count.with_noun("round", "rounds")} would go{also}. This can't be undone. "
-      + "To keep it as it is, cancel and copy its link first."
+    detail =
+      "{game.round_count.with_noun("round", "rounds")} would go{also}. This can't be undone. "
+        + "To keep it as it is, cancel and copy its link first."
     if not await dialog.confirm("Replace the game on the table?", detail, accept: "Replace") {
       return false
     }
@@ -36,4 +37,3 @@ fn would_erase_work(current: Game, next: Game) -> Bool {
   (is_typed and next.evening.parties() != parties)
     or (current.scoring != Scoring {} and next.scoring != current.scoring)
 }
-

@@ -5,9 +5,9 @@ import /site/src/rules/party { Party }
 import ./game { Game }
 import ./playback
 import ./replacing
-import ./round as unfinished
 import ./shown
 import ./undo
+import ./unfinished
 
 // Reveals the unfinished round and plays it. If it isn't revealed, as when people keep the game on
 // the table, this returns false and leaves it as it was.
@@ -56,4 +56,3 @@ pub fn delete() -> Bool {
   shown.choose_latest()
   true
 }
-

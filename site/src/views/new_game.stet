@@ -7,13 +7,13 @@ import /site/src/rules/turns { Player }
 import /site/src/rules/words { has_words }
 import /site/src/state/game
 import /site/src/state/playback
-import /site/src/state/round
 import /site/src/state/rounds
+import /site/src/state/unfinished
 import ./arrows { Arrows, Stop }
 import ./guests { LimitNotice }
 
 pub view NewGame() {
-  live is_unfinished = not round.is_next_round and not round.played.is_empty()
+  live is_unfinished = not unfinished.is_next_round and not unfinished.played.is_empty()
 
   <Opener is_next_round={false}>
     <Icon name={icons.ear}/>
@@ -22,7 +22,7 @@ pub view NewGame() {
 }
 
 pub view NextRound() {
-  live is_unfinished = round.is_next_round and round.is_begun
+  live is_unfinished = unfinished.is_next_round and unfinished.is_begun
 
   <Opener is_next_round={true} is_disabled={game.evening.is_full() and not @is_unfinished}>
     <Icon name={icons.rotate_cw}/>
@@ -44,7 +44,7 @@ view Opener(is_next_round: Bool, is_disabled: Bool = false, children: view()) {
     skip if running
 
     playback.visit(playback.seat)
-    @is_open = await round.begin(is_next_round)
+    @is_open = await unfinished.begin(is_next_round)
   }
 
   action unveil() {
@@ -55,7 +55,7 @@ view Opener(is_next_round: Bool, is_disabled: Bool = false, children: view()) {
 
   // A link or another tab may put an end to this kind of round.
   task close_when_it_has_gone {
-    run while @is_open and round.is_next_round != is_next_round
+    run while @is_open and unfinished.is_next_round != is_next_round
 
     @is_open = false
   }
@@ -69,34 +69,34 @@ view Opener(is_next_round: Bool, is_disabled: Bool = false, children: view()) {
 }
 
 view Turn(on.finish, on.close) {
-  live speakers = round.played.filter(player => player.has_typed)
-  live has_typed = has_words(round.message)
+  live speakers = unfinished.played.filter(player => player.has_typed)
+  live has_typed = has_words(unfinished.message)
   live can_reveal = @speakers.size + (if @has_typed { 1 } else { 0 }) >= 2
 
   // The last guest of a full table has sat out, so there's nobody to pass it to.
-  live is_over = round.played.size == most_guests
+  live is_over = unfinished.played.size == most_guests
 
   fn focus_the_turn() {
     if @is_over {
       Window.focus(if @can_reveal { "last-reveal" } else { "take-back" })
     } else {
-      Window.focus(if round.called is none { "turn-name" } else { "turn-words" })
+      Window.focus(if unfinished.called_guest is none { "turn-name" } else { "turn-words" })
     }
   }
 
   fn submit() {
-    if round.is_last_seat and @can_reveal { return on.finish() }
-    round.seal()
+    if unfinished.is_last_seat and @can_reveal { return on.finish() }
+    unfinished.seal()
     focus_the_turn()
   }
 
   fn sit_out() {
-    round.sit_out()
+    unfinished.sit_out()
     focus_the_turn()
   }
 
   fn take_back() {
-    round.take_back()
+    unfinished.take_back()
     focus_the_turn()
   }
 
@@ -109,18 +109,18 @@ view Turn(on.finish, on.close) {
       return
     }
 
-    round.start_over()
+    unfinished.start_over()
     focus_the_turn()
   }
 
   <form on.submit={submit()}>
     <header>
       <h2>
-        if round.called is some(guest) {
+        if unfinished.called_guest is some(guest) {
           "Your turn, {guest.title}"
         } else if @is_over {
           "Everyone has had their turn"
-        } else if round.is_next_round {
+        } else if unfinished.is_next_round {
           "Is anyone else joining in?"
         } else if @speakers.last() is some(previous) {
           "Who heard it from {previous.title}?"
@@ -133,41 +133,41 @@ view Turn(on.finish, on.close) {
       </button>
     </header>
     <p class="muted">
-      if not round.played.is_empty() {
+      if not unfinished.played.is_empty() {
         "Sealed so far: "
-        <Arrows stops={round.played.map(player => sealed_turn(player))}/>
-      } else if round.called is not none {
+        <Arrows stops={unfinished.played.map(player => sealed_turn(player))}/>
+      } else if unfinished.called_guest is not none {
         "Whisper a new sentence from ear to ear, and then pass this device along the same way: "
-        <Arrows stops={round.players.map(player => Stop { text: player.title })}/>
+        <Arrows stops={unfinished.players.map(player => Stop { text: player.title })}/>
       } else {
         "Whisper a sentence from ear to ear round the room. Then pass this device along the same way, and each type your version in secret."
-        if not round.is_next_round { " The reveal replaces the game on the table." }
+        if not unfinished.is_next_round { " The reveal replaces the game on the table." }
       }
     </p>
     if not @is_over {
       // Each turn has fields of its own, so that the browser's Undo can't bring back sealed words.
-      <Fields key={round.played.size} is_first={@speakers.is_empty()}/>
+      <Fields key={unfinished.played.size} is_first={@speakers.is_empty()}/>
     } else if not @can_reveal {
       <p class="warning">"A reveal needs two versions."</p>
     }
     <footer>
       <div class="row other-ways">
-        if not round.played.is_empty() or (round.is_next_round and round.is_begun) {
+        if not unfinished.played.is_empty() or (unfinished.is_next_round and unfinished.is_begun) {
           <button type="button" class="ghost small" on.click={await start_over()}>
             "Start over"
           </button>
         }
-        if not round.played.is_empty() {
+        if not unfinished.played.is_empty() {
           <button id="take-back" type="button" class="ghost small" on.click={take_back()}>
             "Take back"
           </button>
         }
-        if round.called is not none {
+        if unfinished.called_guest is not none {
           <button type="button" class="small end" on.click={sit_out()}>"Sit this one out"</button>
         }
       </div>
       // Enter presses the primary button, so that can't be the reveal until they've typed.
-      if @is_over or (round.is_last_seat and @has_typed) {
+      if @is_over or (unfinished.is_last_seat and @has_typed) {
         <button id="last-reveal" class="primary" disabled={not @can_reveal}>
           "Reveal the threads"
         </button>
@@ -182,7 +182,7 @@ view Turn(on.finish, on.close) {
 }
 
 view Fields(is_first: Bool) {
-  if round.called is none {
+  if unfinished.called_guest is none {
     <label>
       "Your name"
       <input
@@ -190,8 +190,8 @@ view Fields(is_first: Bool) {
         autofocus
         autocomplete="off"
         maxlength={longest_name}
-        value={Text(round.name)}
-        on.input={round.set_name(Name.of(value) else return)}
+        value={Text(unfinished.name)}
+        on.input={unfinished.set_name(Name.of(value) else return)}
       />
     </label>
   }
@@ -199,14 +199,14 @@ view Fields(is_first: Bool) {
     if is_first { "What did you whisper?" } else { "What did you hear?" }
     <input
       id="turn-words"
-      autofocus={round.called is not none}
+      autofocus={unfinished.called_guest is not none}
       autocomplete="off"
       maxlength={longest_message}
-      value={Text(round.message)}
-      on.input={round.set_message(Message.of(value) else return)}
+      value={Text(unfinished.message)}
+      on.input={unfinished.set_message(Message.of(value) else return)}
     />
   </label>
-  <LimitNotice message={round.message}/>
+  <LimitNotice message={unfinished.message}/>
 }
 
 fn sealed_turn(player: Player) -> Stop {

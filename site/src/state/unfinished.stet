@@ -12,24 +12,29 @@ import ./undo
 data Draft { name: Name = "", message: Message = "" }
 Draft is Json
 
-live entered = storage.slot("round", Turns(), on.outside_change: end_clashing_undos())
+live saved_turns = storage.slot("round", Turns(), on.outside_change: end_clashing_undos())
 live draft = storage.slot("draft", Draft {})
 
 pub live name = @draft.value.name
 pub live message = @draft.value.message
-pub live is_next_round = @entered.value.is_next_round()
-pub live is_begun = @entered.value.taken > 0 or @draft.value != Draft {}
+pub live is_next_round = @saved_turns.value.is_next_round()
+pub live is_begun = @saved_turns.value.taken > 0 or @draft.value != Draft {}
 
-// Until a next round's first turn is typed or sat out, its guests come from the latest round
-// itself, since the saved copy of them may be out of date.
-live is_unsettled = @entered.value.is_provisional and not @is_begun
-live current = if @is_unsettled { Turns.after(game.evening.latest().party) } else { @entered.value }
+// Until a next round's first turn is typed or sat out, its guests follow any edit to the latest
+// round, and the copy of them in the saved turns is ignored.
+live follows_latest_round = @saved_turns.value.is_provisional and not @is_begun
 
-pub live players = @current.players()
-pub live played = @players[..@entered.value.taken].list()
+pub live players = if @follows_latest_round {
+  Turns.after(game.evening.latest().party).players()
+} else {
+  @saved_turns.value.players()
+}
+
+// Those who have had their turn.
+pub live played = @players[..@saved_turns.value.taken].list()
 
 // Whose turn it is. It's none for a newcomer, as everyone is in a new game.
-pub live called = @players.get(@played.size)
+pub live called_guest = @players.get(@played.size)
 pub live is_last_seat = @played.size >= most_guests - 1
 
 // A new game has ids of its own, which have nothing to do with the evening's.
@@ -55,41 +60,41 @@ pub fn begin(is_next_round: Bool) -> Bool {
 // This reads the game again too, since a next round depends on it.
 pub fn read_again() {
   game.read_again()
-  @entered.read_again()
+  @saved_turns.read_again()
   @draft.read_again()
 }
 
 pub fn set_name(typed: Name) {
-  settle()
+  settle_guests()
   @draft.change(it => it.name = typed)
 }
 
 pub fn set_message(typed: Message) {
-  settle()
+  settle_guests()
   @draft.change(it => it.message = typed)
 }
 
 pub fn rename(id: Int, name: Name) {
-  if @ids.has(id) { @entered.change(turns => turns.rename(id, name)) }
+  if @ids.has(id) { @saved_turns.change(turns => turns.rename(id, name)) }
 }
 
 pub fn seal() {
   if not is_still_their_turn() { return }
   (turn, elsewhere) = (copy @draft.value, ids_elsewhere())
-  @entered.change(turns => turns.seal(turn.name, turn.message, elsewhere))
+  @saved_turns.change(turns => turns.seal(turn.name, turn.message, elsewhere))
   @draft.set(Draft {})
 }
 
 pub fn sit_out() {
   if not is_still_their_turn() { return }
-  settle()
-  @entered.change(turns => turns.sit_out())
+  settle_guests()
+  @saved_turns.change(turns => turns.sit_out())
   @draft.set(Draft {})
 }
 
 // The words go, since whoever presses this may not be the one who typed them.
 pub fn take_back() {
-  if @entered.change(turns => turns.take_back()) is some(name) { @draft.set(Draft { name }) }
+  if @saved_turns.change(turns => turns.take_back()) is some(name) { @draft.set(Draft { name }) }
 }
 
 pub fn start_over() { reset(@is_next_round) }
@@ -100,7 +105,7 @@ pub fn discard() { reset(false) }
 // the device on. It's none if there aren't two versions, or if another tab has moved on.
 pub fn unveil() -> Party? {
   if not is_still_their_turn() { return none }
-  var turns = copy @entered.value
+  var turns = copy @saved_turns.value
   turns.seal(@name, @message, ids_elsewhere())
   turns.unveil()
 }
@@ -112,24 +117,27 @@ pub fn ids_in_use() -> List<Int> {
 }
 
 fn reset(is_next_round: Bool) {
-  @entered.set(if is_next_round { Turns.provisional(game.evening.latest().party) } else { Turns() })
+  @saved_turns.set(
+    if is_next_round { Turns.provisional(game.evening.latest().party) } else { Turns() }
+  )
   @draft.set(Draft {})
 }
 
-fn settle() {
-  if not @is_unsettled { return }
+// Saves the guests as they are now, so that they stop following the latest round.
+fn settle_guests() {
+  if not @follows_latest_round { return }
 
   // Another tab may have changed the guests, or settled them itself.
   read_again()
-  if @is_unsettled { @entered.set(@current) }
+  if @follows_latest_round { @saved_turns.set(Turns.after(game.evening.latest().party)) }
 }
 
 // If another tab has moved on, what was typed here mustn't go under the next guest's name.
 fn is_still_their_turn() -> Bool {
-  before = (@is_next_round, @called?.id)
+  before = (@is_next_round, @called_guest?.id)
   game.read_again()
-  @entered.read_again()
-  before == (@is_next_round, @called?.id)
+  @saved_turns.read_again()
+  before == (@is_next_round, @called_guest?.id)
 }
 
 // Another tab can't know who has left this one's table, and may have given a newcomer their id.
