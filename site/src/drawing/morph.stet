@@ -2,6 +2,7 @@
 import diff
 import unicode
 import /site/src/rules/changes { Change }
+import /site/src/rules/phrases { in_sentence }
 import /site/src/rules/words { Word }
 
 pub type Motion = stays | leaves | arrives
@@ -48,7 +49,7 @@ fn runs(change: Change) -> List<(Text, Motion)> {
 fn spelled_out(words: [Word]) -> List<Text> {
   var letters = List<Text>()
   for word in words {
-    for letter in unicode.graphemes(word.in_sentence()) { letters.push(letter) }
+    for letter in unicode.graphemes(in_sentence(word)) { letters.push(letter) }
   }
 
   letters

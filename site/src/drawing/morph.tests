@@ -1,6 +1,6 @@
 import /site/src/rules/helpers { seats_for }
 import /site/src/rules/party { Message }
-import /site/src/rules/words { phrase }
+import /site/src/rules/phrases { phrase }
 import ./dye { dye }
 
 fn pieces_between(said: Message, heard: Message) -> List<Piece> {

@@ -1,4 +1,5 @@
-import ./words { phrase, words_of }
+import ./phrases { phrase }
+import ./words { words_of }
 
 fn whisper_of(said: Str, heard: Str, scoring: Scoring = Scoring {}) -> Whisper {
   Whisper { said: words_of(said), heard: words_of(heard), scoring }

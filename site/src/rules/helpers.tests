@@ -1,6 +1,7 @@
 import ./party { Message, Party }
 import ./scoring { Scoring }
 import ./weave { Seat, weave }
+import ./words { words_of }
 
 pub fn seats_for(messages: [Message], scoring: Scoring = Scoring {}) -> List<Seat> {
   var party = Party()
@@ -26,4 +27,22 @@ pub fn number_names() -> List<Text> {
   }
 
   names
+}
+
+// The punctuation of several scripts, with a space between the marks.
+pub const common_marks = """
+  . , ; : ! ? ¡ ¿ … ‽ " ' “ ” „ ‘ ’ ‚ « » ‹ › ( ) [ ] \{ } - – — _ * / 。 、 ， ！ ？ 「 」 ؟ ، ।
+  """
+
+pub fn characters_where(is_wanted: fn(Char) -> Bool) -> List<Char> {
+  List.filled_by(0x110000, code => code).filter_map(code => Char.of(code)).filter(is_wanted)
+}
+
+// What the beads of a message would show.
+pub fn texts_of(typed: Str) -> List<Text> {
+  words_of(typed).filter(word => word.part is not :units(_)).map(word => word.as_typed())
+}
+
+pub fn spellings_of(typed: Str) -> List<Text> {
+  words_of(typed).map(word => Text.from_chars(word.letters))
 }

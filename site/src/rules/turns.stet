@@ -2,9 +2,9 @@
 must only panic explicitly
 
 import json { Json }
+import ./characters { has_words }
 import ./party { Guest, Message, Name, Party, most_guests }
 import ./weave { has_typed }
-import ./words { has_words }
 
 pub type Turns {
   party: Party,

@@ -1,10 +1,12 @@
 // Aligns every guest's version with the one before it, and finds who has earned the crown.
 import ./alignment { Whisper, is_unbeaten }
 import ./changes { Changes, are_placed, changes_in, cost_of_all, cost_of_new, invention, is_new }
+import ./characters { has_words }
 import ./forgetting { is_remnant }
 import ./party { Guest }
 import ./scoring { Scoring, displayed_cost }
-import ./words { Words, aloud, are_said_as, are_words_of, has_words, impossible_size, words_of }
+import ./word_specs { aloud, are_said_as, are_words_of }
+import ./words { Words, impossible_size, words_of }
 
 // `changes` are the threads that arrive from the seat before, so the first seat has none.
 pub data Seat { guest: Guest, words: Words, changes: Changes }

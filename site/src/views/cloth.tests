@@ -3,8 +3,9 @@ import unicode
 import /site/src/drawing/dye { gold }
 import /site/src/drawing/loom { Layout }
 import /site/src/helpers { beads_at, open_game, open_party, seated }
+import /site/src/rules/characters { has_words }
 import /site/src/rules/party { Message, Name, Party, longest_name, most_guests }
-import /site/src/rules/words { has_words, words_of }
+import /site/src/rules/words { words_of }
 
 with test_tabs
 

@@ -1,7 +1,7 @@
 // The end of the show.
 import /site/src/rules/changes { Change, blame, is_new }
 import /site/src/rules/party { most_guests }
-import /site/src/rules/words { quoted }
+import /site/src/rules/phrases { quoted }
 import /site/src/state/figures
 import /site/src/state/game
 import /site/src/state/names { ems_of }

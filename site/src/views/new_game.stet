@@ -2,9 +2,9 @@
 // types without seeing the others' words.
 import icons { Icon }
 import widgets/dialog
+import /site/src/rules/characters { has_words }
 import /site/src/rules/party { Message, Name, longest_message, longest_name, most_guests }
 import /site/src/rules/turns { Player }
-import /site/src/rules/words { has_words }
 import /site/src/state/game
 import /site/src/state/playback
 import /site/src/state/rounds

@@ -2,7 +2,7 @@
 import icons { Icon }
 import unicode
 import /site/src/drawing/morph { morph }
-import /site/src/rules/words { phrase }
+import /site/src/rules/phrases { in_sentence, phrase }
 import /site/src/state/names { ems_of }
 import /site/src/state/playback
 import /site/src/state/shown
@@ -49,7 +49,7 @@ pub view Sentence(at: Int) {
       class.dimmed={tracing.is_dimmed(at, index)}
       style.--hue={shown.hues[at][index]}
     >
-      {word.in_sentence()}
+      {in_sentence(word)}
     </span>
   }
 }

@@ -1,8 +1,9 @@
 // Every version in order, with the changes at the chosen seat and what each of them cost.
 import /site/src/rules/changes { Change, blame }
+import /site/src/rules/phrases { quoted }
 import /site/src/rules/scoring { Scoring }
 import /site/src/rules/weave { Seat }
-import /site/src/rules/words { Word, quoted }
+import /site/src/rules/words { Word }
 import /site/src/state/game
 import /site/src/state/playback
 import /site/src/state/shown
