@@ -32,13 +32,9 @@ pub const line_height = 1.26
 pub fn beads_for(loom: Loom, words: [Word]) -> List<Bead> {
   var beads = List<Bead>()
   for at, word in words {
-    last = match word.part {
-      :whole => at
-      :tens(_) => at + 1
-      :units(_) => continue
-    }
-
-    beads.push(Bead(loom, word.as_typed(), at, last, words.size))
+    if word.is_units() { continue }
+    last = if word.is_tens() { at + 1 } else { at }
+    beads.push(Bead(loom, word.bead_text(), at, last, words.size))
   }
 
   beads

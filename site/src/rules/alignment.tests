@@ -1,8 +1,8 @@
 import ./phrases { phrase }
-import ./words { words_of }
+import ./words { words_of_message }
 
 fn whisper_of(said: Str, heard: Str, scoring: Scoring = Scoring {}) -> Whisper {
-  Whisper { said: words_of(said), heard: words_of(heard), scoring }
+  Whisper { said: words_of_message(said), heard: words_of_message(heard), scoring }
 }
 
 fn aligned(said: Str, heard: Str, scoring: Scoring = Scoring {}) -> Text {

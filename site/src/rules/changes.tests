@@ -1,8 +1,12 @@
 import ./scoring { Scoring }
-import ./words { words_of }
+import ./words { words_of_message }
 
 fn changes_between(said: Str, heard: Str) -> List<Change> {
-  changes_in(Whisper { said: words_of(said), heard: words_of(heard), scoring: Scoring {} })
+  changes_in(Whisper {
+    said: words_of_message(said),
+    heard: words_of_message(heard),
+    scoring: Scoring {},
+  })
 }
 
 test "every fate is named, and charged for" {

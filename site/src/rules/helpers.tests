@@ -1,7 +1,7 @@
 import ./party { Message, Party }
 import ./scoring { Scoring }
 import ./weave { Seat, weave }
-import ./words { words_of }
+import ./words { words_of_message }
 
 pub fn seats_for(messages: [Message], scoring: Scoring = Scoring {}) -> List<Seat> {
   var party = Party()
@@ -40,9 +40,9 @@ pub fn characters_where(is_wanted: fn(Char) -> Bool) -> List<Char> {
 
 // What the beads of a message would show.
 pub fn texts_of(typed: Str) -> List<Text> {
-  words_of(typed).filter(word => word.part is not :units(_)).map(word => word.as_typed())
+  words_of_message(typed).filter(word => not word.is_units()).map(word => word.bead_text())
 }
 
 pub fn spellings_of(typed: Str) -> List<Text> {
-  words_of(typed).map(word => Text.from_chars(word.letters))
+  words_of_message(typed).map(word => Text.from_chars(word.letters))
 }

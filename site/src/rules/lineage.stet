@@ -10,7 +10,7 @@ pub fn lineage(seats: [Seat], spot: Spot) -> Set<Spot> {
   var found = Set.of([spot])
 
   // A figure such as "21" has one bead, so both of its words are followed.
-  if seats.get(spot.seat)?.words.get(spot.word)?.part is some(:tens(_)) {
+  if seats.get(spot.seat)?.words.get(spot.word)?.half is some(:tens(_)) {
     found.add(Spot { ..spot, word: spot.word + 1 })
   }
 

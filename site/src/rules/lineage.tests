@@ -15,7 +15,7 @@ test "a word is traced through splits and joins, and stops where it appeared or 
   var lit = List.filled(seats.size, List<Text>())
   for at, place in seats {
     for index, typed in place.words {
-      if spots.has(Spot { seat: at, word: index }) { lit[at].push(typed.text) }
+      if spots.has(Spot { seat: at, word: index }) { lit[at].push(typed.own_text) }
     }
   }
 

@@ -55,12 +55,20 @@ fn is_parting(before: Str, after: Str) -> Bool {
     else => false
   }
 
+  // The cut comes just before any marks that the next word keeps.
   not is_one_word and visible(lead).char_count() == marks_kept_by(right, marks)
 }
 
-// A number keeps its sign and point, as in "3,-5", but "COVID-19" and "9 a.m.-5" have hyphens.
+// How many of the `marks` between two words go with the second, `word`. Only a number keeps any:
+// its sign and its point, as in "3,-5".
 fn marks_kept_by(word: Str, marks: Str) -> Int {
   if not is_number(word) { return 0 }
-  past_a_hyphen = marks.replace("–", "-").trim_prefix(".").trim_prefix("-")
-  min(sign_and_point(marks).size, sign_and_point(past_a_hyphen).size)
+
+  // A full stop and then a hyphen go with the word before them, as in "COVID-19" and
+  // "9 a.m.-5".
+  rest = marks.replace("–", "-").trim_prefix(".").trim_prefix("-")
+
+  // What's left of a dash or an ellipsis, as in "5--6", can look like a sign or a point. So a mark
+  // is only kept if it's also one in the whole run.
+  min(sign_and_point(rest).size, sign_and_point(marks).size)
 }

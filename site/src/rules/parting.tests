@@ -1,7 +1,7 @@
 import ./characters { is_punctuation }
 import ./helpers { characters_where, spellings_of, texts_of }
 import ./phrases { phrase }
-import ./words { words_of }
+import ./words { words_of_message }
 
 test "words are parted by every kind of space, and after the marks inside them" {
   for space in [" ", "\t", "\n", "\r\n", "\u{a0}", "\u{2009}", "\u{3000}"] {
@@ -45,7 +45,7 @@ test texts_of {
   "4...5--6"           => ["4...", "5--", "6"]
 }
 
-expect words_of("we're in the U.S.A. at 7:30 with 1,000 cats").size == 9
+expect words_of_message("we're in the U.S.A. at 7:30 with 1,000 cats").size == 9
 
 type Keys = List<u8> where it.size <= 12
 
@@ -53,7 +53,7 @@ test "however words, numbers and marks run together, just what was typed is show
   keyboard = "aé猫5$-.,'( \u{200b}\u{301}".char_list()
   typed = Text.from_chars(keys.map(key => keyboard[key % keyboard.size]))
   expect texts_of(typed).join("").replace(" ", "") == typed.replace(" ", "")
-  expect phrase(words_of(typed)) == typed.words().list().join(" ")
+  expect phrase(words_of_message(typed)) == typed.words().list().join(" ")
 
   // A space where a word is parted would have made no difference.
   expect texts_of(texts_of(typed).join(" ")) == texts_of(typed)

@@ -1,6 +1,6 @@
-import ./words { words_of }
+import ./words { words_of_message }
 
-fn bill_for(said: Str, heard: Str) -> Bill { bill(words_of(said), words_of(heard)) }
+fn bill_for(said: Str, heard: Str) -> Bill { bill(words_of_message(said), words_of_message(heard)) }
 
 expect bill_for("Night,", "night") == Bill {}
 expect bill_for("knight", "night") == Bill { letters: 1 }
@@ -13,7 +13,7 @@ expect bill_for("", "oh") == Bill { strays: 2 }
 
 test "each count is charged at its own price" {
   scoring = Scoring { letter: 2, sound: 3, gap: 5, stray: 7 }
-  expect scoring.cost(words_of("advance"), words_of("a dance")) == 2 + 2 * 3 + 5
-  expect scoring.cost(words_of("to get her"), words_of("together")) == 5 * 3 + 2 * 5
-  expect scoring.cost(words_of("oh"), []) == 2 * 7
+  expect scoring.cost(words_of_message("advance"), words_of_message("a dance")) == 2 + 2 * 3 + 5
+  expect scoring.cost(words_of_message("to get her"), words_of_message("together")) == 5 * 3 + 2 * 5
+  expect scoring.cost(words_of_message("oh"), []) == 2 * 7
 }

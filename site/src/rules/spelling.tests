@@ -1,6 +1,6 @@
 import ./characters { has_words }
 import ./helpers { characters_where, common_marks }
-import ./words { words_of }
+import ./words { words_of_message }
 
 test "a spelling leaves out capitals and the punctuation around a word" {
   (typed, spelling) = each(
@@ -19,7 +19,7 @@ test "a spelling leaves out capitals and the punctuation around a word" {
     ("cafe\u{301}", "café"),
     ("🐙", "🐙"),
   )
-  expect words_of(typed).map(word => word.letters) == [spelling.char_list()]
+  expect words_of_message(typed).map(word => word.letters) == [spelling.char_list()]
 }
 
 test "each mark is free before and after a word, and counts inside a number or alone" {
@@ -28,7 +28,7 @@ test "each mark is free before and after a word, and counts inside a number or a
       expect spelling_of(typed) == "what"
     }
 
-    expect words_of("12{mark}34").map(word => word.letters.size) == [5]
+    expect words_of_message("12{mark}34").map(word => word.letters.size) == [5]
     expect spelling_of(mark).char_count() == 1
   }
 }
@@ -64,7 +64,7 @@ test "every invisible character is free, wherever it is in a word" {
       expect (spelling_of(typed) == "what") == not is_tag
     }
 
-    expect (words_of("what {unseen}").size == 2) == is_tag
+    expect (words_of_message("what {unseen}").size == 2) == is_tag
     expect has_words(" {unseen} ") == is_tag
   }
 }

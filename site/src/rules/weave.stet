@@ -6,7 +6,7 @@ import ./forgetting { is_remnant }
 import ./party { Guest }
 import ./scoring { Scoring, displayed_cost }
 import ./word_specs { aloud, are_said_as, are_words_of }
-import ./words { Words, impossible_size, words_of }
+import ./words { Words, impossible_size, words_of_message }
 
 // `changes` are the threads that arrive from the seat before, so the first seat has none.
 pub data Seat { guest: Guest, words: Words, changes: Changes }
@@ -60,15 +60,22 @@ spec fn is_blameless(seat: Seat) -> Bool {
     and cost_of_new(seat.changes) == 0
 }
 
-fn first_seat(guest: Guest) -> Seat { Seat { guest, words: words_of(guest.message), changes: [] } }
+fn first_seat(guest: Guest) -> Seat {
+  Seat { guest, words: words_of_message(guest.message), changes: [] }
+}
 
 fn next_seat(speaker: Guest, listener: Guest, scoring: Scoring) -> Seat {
-  claim result.guest == listener and result.words == words_of(listener.message)
-  claim is_woven(words_of(speaker.message), result, scoring)
+  claim result.guest == listener and result.words == words_of_message(listener.message)
+  claim is_woven(words_of_message(speaker.message), result, scoring)
   claim if listener.message == speaker.message { is_blameless(result) }
   claim if aloud(listener.message) == aloud(speaker.message) { is_blameless(result) }
 
-  whisper = Whisper { said: words_of(speaker.message), heard: words_of(listener.message), scoring }
+  whisper = Whisper {
+    said: words_of_message(speaker.message),
+    heard: words_of_message(listener.message),
+    scoring,
+  }
+
   Seat { guest: listener, words: whisper.heard, changes: changes_in(whisper) }
 }
 

@@ -29,15 +29,19 @@ pub spec fn are_said_as(words: [Word], spellings: [Text]) -> Bool {
 }
 
 pub spec fn on_beads(words: [Word]) -> [Text] {
-  words.flat_map(word => match word.part {
-    :whole => [word.text]
-    :tens(figure) => [figure]
-    :units(_) => []
+  words.flat_map(word => match word.half {
+    none => [word.own_text]
+    some(:tens(figure)) => [figure]
+    some(:units(_)) => []
   })
 }
 
 pub spec fn written_out(words: [Word]) -> [u8] {
-  words.flat_map(word => if word.runs_on { word.text.bytes } else { word.text.bytes + [' '] })
+  words.flat_map(word => if word.runs_on {
+    word.own_text.bytes
+  } else {
+    word.own_text.bytes + [' ']
+  })
 }
 
 pub spec fn spaced_out(pieces: [Str]) -> [u8] { pieces.flat_map(piece => piece.bytes + [' ']) }

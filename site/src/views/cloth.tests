@@ -5,7 +5,7 @@ import /site/src/drawing/loom { Layout }
 import /site/src/helpers { beads_at, open_game, open_party, seated }
 import /site/src/rules/characters { has_words }
 import /site/src/rules/party { Message, Name, Party, longest_name, most_guests }
-import /site/src/rules/words { words_of }
+import /site/src/rules/words { words_of_message }
 
 with test_tabs
 
@@ -19,7 +19,7 @@ test "the words at every seat are those that were typed" (
   versions = [first, second, third].filter(message => has_words(message))
   for at, version in versions {
     expect beads_at(tab, at)
-      == words_of(version).filter(word => word.part is not :units(_)).map(word => word.as_typed())
+      == words_of_message(version).filter(word => not word.is_units()).map(word => word.bead_text())
     expect beads_at(tab, at).join("").replace(" ", "") == unicode.words(version).join("")
     expect tab.texts(css("#retelling-{at} .words")) == [unicode.words(version).join(" ")]
   }
