@@ -64,7 +64,8 @@ pub spec fn are_placed(changes: [Change], said: Int, heard: Int) -> Bool {
   covers(changes.map(change => change.link), said, heard)
 }
 
-// The two are the same words, apart from capitals and punctuation.
+// The two are spelled the same, word for word. A spelling has no capitals, invisible characters or
+// punctuation around it, and a small number or a lone "&" is spelled as its name.
 pub spec fn are_alike(said: [Word], heard: [Word]) -> Bool {
   said.size == heard.size and every i in 0..said.size { said[i].letters == heard[i].letters }
 }
@@ -98,8 +99,7 @@ pub fn blame(changes: [Change]) -> Int {
 pub fn invention(changes: [Change]) -> Int {
   require changes.size <= most_changes
   claim result == cost_of_new(changes) and 0 <= result <= cost_of_all(changes)
-  claim if changes.all(change => change.fate == :kept) { result == 0 }
-  claim (result > 0) == (not is_all_forgetting(changes) and changes.any(is_new))
+  claim (result > 0) == (can_invent(changes) and changes.any(is_new))
 
   (said, heard) = (changes.flat_map(it => it.said), changes.flat_map(it => it.heard))
   if only_forgot(said, heard) or heard.all(word => word.is_only_punctuation()) { return 0 }
@@ -109,12 +109,20 @@ pub fn invention(changes: [Change]) -> Int {
 pub spec fn cost_of_all(changes: [Change]) -> Int { changes.sum(change => change.cost) }
 
 pub spec fn cost_of_new(changes: [Change]) -> Int {
-  if is_all_forgetting(changes) { 0 } else { changes.filter(is_new).sum(change => change.cost) }
+  if can_invent(changes) { changes.filter(is_new).sum(change => change.cost) } else { 0 }
 }
 
-spec fn is_all_forgetting(changes: [Change]) -> Bool {
+// Two kinds of listener have no invention, however their threads run.
+spec fn can_invent(changes: [Change]) -> Bool {
+  not is_only_forgetting(changes) and not is_only_punctuation(changes)
+}
+
+spec fn is_only_forgetting(changes: [Change]) -> Bool {
   is_remnant(changes.flat_map(change => change.said), changes.flat_map(change => change.heard))
-    or changes.flat_map(change => change.heard).all(word => word.is_only_punctuation())
+}
+
+spec fn is_only_punctuation(changes: [Change]) -> Bool {
+  changes.flat_map(change => change.heard).all(word => word.is_only_punctuation())
 }
 
 // The listener typed something here, and it isn't just one of the words that were said here.

@@ -14,12 +14,18 @@ pub data Seat { guest: Guest, words: Words, changes: Changes }
 // Someone who hasn't typed yet is passed by, so that their neighbor isn't blamed for every word.
 pub fn has_typed(guest: Guest) -> Bool { has_words(guest.message) }
 
+// The three rules in quotes are SPEC.md's.
 pub fn weave(guests: [Guest], scoring: Scoring) -> List<Seat> {
+  // "Reading the threads at any seat gives exactly the words that guest typed, in order."
   claim result.map(seat => seat.guest) == guests.filter(it => has_words(it.message))
   claim every seat in result { are_words_of(seat.words, seat.guest.message) }
   claim every seat in result { are_said_as(seat.words, aloud(seat.guest.message)) }
+
+  // "Each alignment has the lowest cost under the displayed scoring."
   claim if result.size > 0 { result[0].changes.is_empty() }
   claim every at in 1..result.size { is_woven(result[at - 1].words, result[at], scoring) }
+
+  // "Identical neighboring versions show no changes, and their listener earns no blame."
   claim every at in 1..result.size {
     if result[at].guest.message == result[at - 1].guest.message { is_blameless(result[at]) }
   }
@@ -67,7 +73,6 @@ fn first_seat(guest: Guest) -> Seat {
 fn next_seat(speaker: Guest, listener: Guest, scoring: Scoring) -> Seat {
   claim result.guest == listener and result.words == words_of_message(listener.message)
   claim is_woven(words_of_message(speaker.message), result, scoring)
-  claim if listener.message == speaker.message { is_blameless(result) }
   claim if aloud(listener.message) == aloud(speaker.message) { is_blameless(result) }
 
   whisper = Whisper {
@@ -81,17 +86,14 @@ fn next_seat(speaker: Guest, listener: Guest, scoring: Scoring) -> Seat {
 
 // Listeners who tie share the crown. If nobody invented anything, nobody gets it.
 pub fn crowned(seats: [Seat]) -> List<Size> {
+  // Nobody is crowned without typing something new, or named twice.
   claim every at in result {
-    at < seats.size and not seats[at].changes.all(change => change.fate == :kept)
-  }
-
-  // Nobody is crowned just for forgetting, or named twice.
-  claim every at in result {
-    any change in seats[at].changes { is_new(change) }
+    at < seats.size and any change in seats[at].changes { is_new(change) }
   }
 
   claim every i in 1..result.size { result[i - 1] < result[i] }
 
+  // The crown goes to just those who have the highest invention, if that's above zero.
   claim every at in 0..seats.size {
     score = cost_of_new(seats[at].changes)
     result.has(at) == (score > 0 and every other in seats { cost_of_new(other.changes) <= score })
