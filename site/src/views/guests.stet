@@ -6,6 +6,7 @@ import /site/src/rules/weave { has_typed }
 import /site/src/state/guests
 import /site/src/state/playback
 import /site/src/state/shown
+import ./limit_notice { LimitNotice }
 
 pub view Guests() {
   fn add_guest() {
@@ -82,14 +83,4 @@ view GuestRow(guest: Guest) {
       <LimitNotice message={guest.message}/>
     }
   </div>
-}
-
-// A full field takes no more, and cuts a paste short, so this says why.
-pub view LimitNotice(message: Str) {
-  // The browser counts a character such as an emoji twice.
-  if message.char_list().sum(letter => if letter > '\u{ffff}' { 2 } else { 1 }) >= longest_message {
-    <small class="warning" role="status">
-      "A whisper holds at most {longest_message} characters."
-    </small>
-  }
 }

@@ -10,7 +10,7 @@ import /site/src/state/playback
 import /site/src/state/rounds
 import /site/src/state/unfinished
 import ./arrows { Arrows, Stop }
-import ./guests { LimitNotice }
+import ./limit_notice { LimitNotice }
 
 pub view NewGame() {
   live is_unfinished = not unfinished.is_next_round and not unfinished.played.is_empty()

@@ -6,7 +6,7 @@ import /site/src/state/shown
 import ./evening { Evening }
 import ./guests { Guests }
 import ./prices { Prices }
-import ./scoreboard { Scoreboard }
+import ./standings { Standings }
 import ./story { Story }
 
 table Panel | label: Str {
@@ -48,7 +48,7 @@ pub view Panels() {
       match @open {
         :story => <Story/>
         :guests => <Guests key={shown.round.id}/>
-        :standings => <Scoreboard/>
+        :standings => <Standings/>
         :evening => <Evening/>
         :scoring => <Prices/>
       }

@@ -23,9 +23,6 @@ p { margin: 0; }
   overflow-wrap: anywhere;
 }
 
-.dyed { color: oklch(var(--ink) var(--hue)); transition: opacity 0.25s; }
-.dimmed { opacity: 0.3; }
-
 /* --part runs from 0 to 1 between two seats. */
 [data-motion] {
   font-size: calc(1em * var(--presence, 1));

@@ -2,12 +2,12 @@
 import icons { Icon }
 import unicode
 import /site/src/drawing/morph { morph }
-import /site/src/rules/phrases { in_sentence, phrase }
+import /site/src/rules/phrases { phrase }
 import /site/src/state/names { ems_of }
 import /site/src/state/playback
 import /site/src/state/shown
-import /site/src/state/tracing
 import ./coronation { Coronation }
+import ./sentence { Sentence }
 
 pub view Plate() {
   // One size suits the longest version, so that the letters don't jump as the table turns.
@@ -18,7 +18,7 @@ pub view Plate() {
     if shown.seats.is_empty() {
       <p class="sentence">"Nobody has whispered yet."</p>
     } else {
-      if playback.phase == :crowning { <Coronation/> } else { <Retelling/> }
+      if playback.phase == :crowning { <Coronation/> } else { <Version/> }
       <Controls/>
     }
   </div>
@@ -27,7 +27,8 @@ pub view Plate() {
 // A name that's wider than this many ems is written smaller, to keep its lines from growing taller.
 const widest_speaker = 16.0
 
-view Retelling() {
+// The version at the seat that the table is turned to, and who typed it.
+view Version() {
   live nearest = playback.position.round().to_int_clamped()
   live ahead = playback.position.ceil().to_int_clamped()
   live part = playback.position - playback.position.floor()
@@ -40,18 +41,6 @@ view Retelling() {
   <p class="sentence" dir="auto" style.--part={@part.round_to(3)}>
     if @part == 0.0 { <Sentence at={@nearest}/> } else { <MorphInto at={@ahead}/> }
   </p>
-}
-
-pub view Sentence(at: Int) {
-  for index, word in shown.seats[at].words key index {
-    <span
-      class="dyed"
-      class.dimmed={tracing.is_dimmed(at, index)}
-      style.--hue={shown.hues[at][index]}
-    >
-      {in_sentence(word)}
-    </span>
-  }
 }
 
 view MorphInto(at: Int) {

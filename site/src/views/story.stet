@@ -8,7 +8,7 @@ import /site/src/state/game
 import /site/src/state/playback
 import /site/src/state/shown
 import ./arrows { Arrows, Stop }
-import ./plate { Sentence }
+import ./sentence { Sentence }
 
 pub view Story() {
   live longest_name = shown.seats.map(seat => seat.guest.title().char_count()).max() else 0
@@ -25,14 +25,14 @@ pub view Story() {
   }
 
   <ol class="story" style.--longest-name={@longest_name}>
-    for at, seat in shown.seats key at { <Retelling at={at} seat={seat}/> }
+    for at, seat in shown.seats key at { <StoryRow at={at} seat={seat}/> }
   </ol>
   if shown.seats.size < 2 {
     <p class="empty">"A whisper needs two people. Add what they said under Guests."</p>
   }
 }
 
-view Retelling(at: Int, seat: Seat) {
+view StoryRow(at: Int, seat: Seat) {
   live is_secret = playback.is_veiled and at > playback.seat
   live is_open = at == playback.seat
   live points = blame(seat.changes)

@@ -5,7 +5,7 @@ import /site/src/drawing/dye { gold }
 import /site/src/rules/standings { Standing, standings }
 import /site/src/state/shown
 
-pub view Scoreboard() {
+pub view Standings() {
   live columns = [
     column("name", "Listener"),
     column("kept", "Kept", numeric: true),
@@ -15,7 +15,7 @@ pub view Scoreboard() {
   live rows = standings(shown.seats)
   live table = data_table.table(@rows, row => "{row.seat}", @columns, default_sort: "-invention")
 
-  <div class="scoreboard stack">
+  <div class="standings stack">
     if shown.hues is [first, .., last] {
       <p class="survivors">
         "{last.count(hue => hue == gold)} of {first.size.with_noun("word", "words")} made it all the way round."
