@@ -8,7 +8,7 @@ import ./rules/samples { Sample }
 import ./state/game
 import ./state/sharing
 import ./state/tracing
-import ./views/new_game { NewGame }
+import ./views/openers { NewGame }
 import ./views/panels { Panels }
 import ./views/rounds { Rounds }
 import ./views/stage { Stage }

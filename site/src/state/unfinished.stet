@@ -3,6 +3,7 @@
 import json { Json }
 import storage
 import widgets/dialog
+import /site/src/rules/characters { has_words }
 import /site/src/rules/party { Message, Name, Party, most_guests }
 import /site/src/rules/turns { Turns }
 import ./game
@@ -30,12 +31,20 @@ pub live players = if @follows_latest_round {
   @saved_turns.value.players()
 }
 
-// Those who have had their turn.
+// Those who have had their turn, and those of them who didn't sit it out.
 pub live played = @players[..@saved_turns.value.taken].list()
+pub live speakers = @played.filter(player => player.has_typed)
 
 // Whose turn it is. It's none for a newcomer, as everyone is in a new game.
 pub live called_guest = @players.get(@played.size)
 pub live is_last_seat = @played.size >= most_guests - 1
+
+// The last guest of a full table has sat out, so there's nobody to pass the device to.
+pub live is_over = @played.size == most_guests
+
+// The guest who has the device needn't pass it on for their words to count toward a reveal.
+pub live has_typed = has_words(@message)
+pub live can_reveal = @speakers.size + (if @has_typed { 1 } else { 0 }) >= 2
 
 // A new game has ids of its own, which have nothing to do with the evening's.
 live ids = if @is_next_round { @players.map(player => player.id) } else { [] }

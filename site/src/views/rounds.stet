@@ -4,7 +4,7 @@ import /site/src/state/game
 import /site/src/state/playback
 import /site/src/state/rounds
 import /site/src/state/shown
-import ./new_game { NextRound }
+import ./openers { NextRound }
 
 pub view Rounds() {
   fn choose(number: Int) {
