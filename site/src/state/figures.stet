@@ -5,10 +5,21 @@ import ./game
 
 var known = List<Sheet>()
 
-// One for each round, in order.
-pub live sheets = game.evening.rounds.map(round => sheet_for(round.party, game.scoring, @known))
-pub live totals = tally(game.evening.guests(), @sheets.flat_map(sheet => sheet.scores))
-pub live leading = leaders(@totals)
+// All readers share these, so two on one screen don't each weave the rounds.
+live all_sheets = game.evening.rounds.map(round => sheet_for(round.party, game.scoring, @known))
+live all_totals = tally(game.evening.guests(), @all_sheets.flat_map(sheet => sheet.scores))
 
-// It's the views that call this, since a task here would weave the rounds at every keystroke.
-pub fn remember() { @known = @sheets }
+// The only way for a view to read the figures.
+pub helper evening_figures() {
+  // One for each round, in order.
+  pub live sheets = @all_sheets
+  pub live totals = @all_totals
+  pub live leading = leaders(@all_totals)
+
+  // This stops with its view. At the top of the file, it would weave the rounds at every keystroke.
+  task save_weaving_again {
+    restart on @sheets
+
+    @known = @sheets
+  }
+}

@@ -2,7 +2,7 @@
 import /site/src/rules/changes { Change, blame, is_new }
 import /site/src/rules/party { most_guests }
 import /site/src/rules/phrases { quoted }
-import /site/src/state/figures
+import /site/src/state/figures { evening_figures }
 import /site/src/state/game
 import /site/src/state/names { ems_of }
 import /site/src/state/shown
@@ -50,16 +50,11 @@ const letters_with_a_lead = 64
 const ems_with_a_lead = 45.0
 
 view Lead(crowned_letters: Int, crowned_ems: F64) {
-  live leaders = figures.leading.map(leader => leader.name)
+  live figures = evening_figures()
+  live leaders = @figures.leading.map(leader => leader.name)
   live sentence = lead_of(@leaders)
   live is_crowded = crowned_letters + @sentence.char_count() > letters_with_a_lead
     or crowned_ems + ems_together(@leaders) > ems_with_a_lead
-
-  task save_weaving_again {
-    restart on figures.sheets
-
-    figures.remember()
-  }
 
   <p class="lead" class.crowded={@is_crowded}>{@sentence}</p>
 }

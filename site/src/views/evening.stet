@@ -5,7 +5,7 @@ import /site/src/rules/evening { Round, most_rounds }
 import /site/src/rules/party { most_guests }
 import /site/src/rules/tally { Score, Total }
 import /site/src/rules/weave { has_typed }
-import /site/src/state/figures
+import /site/src/state/figures { evening_figures }
 import /site/src/state/game
 import /site/src/state/playback
 
@@ -16,18 +16,24 @@ pub view Evening() {
       <button on.click={playback.visit(playback.seat)}>"End the show"</button>
     </div>
   } else {
-    <div class="evening stack">
-      <Tally/>
-      <ol class="recaps">
-        for at, round in game.evening.rounds {
-          <Recap number={at + 1} round={round} scores={figures.sheets[at].scores}/>
-        }
-      </ol>
-    </div>
+    <Results/>
   }
 }
 
-view Tally() {
+view Results() {
+  live figures = evening_figures()
+
+  <div class="evening stack">
+    <Tally totals={@figures.totals} leading={@figures.leading}/>
+    <ol class="recaps">
+      for at, round in game.evening.rounds {
+        <Recap number={at + 1} round={round} scores={@figures.sheets[at].scores}/>
+      }
+    </ol>
+  </div>
+}
+
+view Tally(totals: List<Total>, leading: List<Total>) {
   // The rows come in the order of the lead. One page has room for everyone, even if each round has
   // different guests.
   var query = Query { page_size: most_rounds * most_guests }
@@ -39,18 +45,12 @@ view Tally() {
     column("invention", "Invention", numeric: true),
   ]
   live table = data_table.table(
-    figures.totals,
+    totals,
     total => "{total.id}",
     @columns,
     query: @query,
     on.query: @query = value,
   )
-
-  task save_weaving_again {
-    restart on figures.sheets
-
-    figures.remember()
-  }
 
   <data_table.Table
     table={@table}
@@ -59,7 +59,11 @@ view Tally() {
     cards={false}
   >
     view cell(total, field) {
-      if field == "name" { <Entrant total={total}/> } else { "{@table.cell_text(total, field)}" }
+      if field == "name" {
+        <Entrant name={total.name} is_leader={leading.any(it => it.id == total.id)}/>
+      } else {
+        "{@table.cell_text(total, field)}"
+      }
     }
   </data_table.Table>
   <p class="muted">
@@ -67,12 +71,10 @@ view Tally() {
   </p>
 }
 
-view Entrant(total: Total) {
-  live is_leader = figures.leading.any(leader => leader.id == total.id)
-
-  <span class="entrant" class.leader={@is_leader}>
-    {total.name}
-    if @is_leader {
+view Entrant(name: Str, is_leader: Bool) {
+  <span class="entrant" class.leader={is_leader}>
+    {name}
+    if is_leader {
       <span role="img" aria-label="leader"><Icon name={icons.trophy}/></span>
     }
   </span>
