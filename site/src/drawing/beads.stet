@@ -1,8 +1,8 @@
 // Each word is written on a bead, which its threads run into and out of.
-import unicode
 import /site/src/rules/weave { Seat }
 import /site/src/rules/words { Word }
 import ./dye { gold }
+import ./fitting { guessed_ems }
 import ./loom { Loom }
 
 // It lies over the lanes of the words from `first` to `last`, which are two for a figure such as
@@ -19,7 +19,7 @@ pub data Bead {
 
 pub fn Bead.new(loom: Loom, text: Str, first: Int, last: Int, words: Int) -> Bead {
   across = loom.across(F64(first + last) / 2.0, words)
-  ems = width_in_ems(text) + 0.8
+  ems = guessed_ems(text) + 0.8
 
   // A long word is written smaller, to leave some of its threads in sight.
   font_size = min(min(loom.lane_width() * 0.72, 21.0), loom.reach(across) * 0.8 / ems)
@@ -48,20 +48,4 @@ pub fn Bead.hue(self, hues: [Int]) -> Int {
 // It's none if there are no beads.
 pub fn largest_font(loom: Loom, seats: [Seat]) -> F64? {
   seats.flat_map(seat => beads_for(loom, seat.words)).map(bead => bead.font_size).max()
-}
-
-// Any other character may be several times as wide as the guess below.
-pub fn can_guess_width(text: Str) -> Bool {
-  text.bytes.all(byte => byte is 'a'..='z' | 'A'..='Z' | '0'..='9' | ' ' | '-' | '.' | '\'')
-}
-
-// A guess, since the page's serif font differs from one device to another.
-pub fn width_in_ems(text: Str) -> F64 {
-  text.char_list().sum(letter => match letter {
-    'i' | 'j' | 'l' | 't' | 'f' | 'r' | 'I' | '.' | ',' | '\'' | '’' | '!' | ' ' => 0.33
-    'm' | 'w' => 0.8
-    'M' | 'W' => 0.98
-    'A'..='Z' => 0.72
-    else => if unicode.char_width(letter) > 1 { 1.2 } else { 0.52 }
-  })
 }

@@ -1,11 +1,11 @@
 // The threads and the words on them, in either layout.
 import browser
-import /site/src/drawing/beads { Bead, beads_for, can_guess_width, line_height, width_in_ems }
-import /site/src/drawing/cards { Card }
+import /site/src/drawing/beads { Bead, beads_for, line_height }
 import /site/src/drawing/loom { Layout, Loom }
 import /site/src/drawing/threads { Thread, threads_into }
 import /site/src/rules/lineage { Spot }
 import /site/src/rules/weave { Seat }
+import /site/src/state/names { fitted_card }
 import /site/src/state/playback
 import /site/src/state/shown
 import /site/src/state/tracing
@@ -108,15 +108,8 @@ view WordBead(bead: Bead, spot: Spot) {
 }
 
 view PlaceCard(layout: Layout, at: Int, name: Str) {
-  var ems = width_in_ems(name)
-  live card = Card(layout, @ems)
-
-  // Measuring a plain name too would move every page test to Chromium.
-  fn measure(text: SVGTextElement) {
-    if not can_guess_width(name) {
-      @ems = max(@ems, text.get_computed_text_length() / @card.font_size)
-    }
-  }
+  live fitted = fitted_card(layout, name)
+  live card = @fitted.card
 
   <g
     class="place-card"
@@ -129,6 +122,6 @@ view PlaceCard(layout: Layout, at: Int, name: Str) {
     on.keydown.space.prevent={playback.visit(at)}
   >
     <rect x={-@card.width / 2.0} y="-19" width={@card.width} height="38" rx="6"/>
-    <text font-size={@card.font_size} on.mount={measure(element)}>{name}</text>
+    <text font-size={@card.font_size} on.mount={@fitted.measure(element)}>{name}</text>
   </g>
 }

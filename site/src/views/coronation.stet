@@ -4,7 +4,7 @@ import /site/src/rules/party { most_guests }
 import /site/src/rules/phrases { quoted }
 import /site/src/state/figures { evening_figures }
 import /site/src/state/game
-import /site/src/state/names { ems_of }
+import /site/src/state/names { ems_on_plate }
 import /site/src/state/shown
 import ./arrows { Arrows, Stop }
 
@@ -41,7 +41,7 @@ pub view Coronation() {
 
 // How wide the names are with " & " between them.
 fn ems_together(names: [Text]) -> F64 {
-  names.sum(name => ems_of(name)) + 1.3 * F64(max(names.size - 1, 0))
+  names.sum(name => ems_on_plate(name)) + 1.3 * F64(max(names.size - 1, 0))
 }
 
 // The dish has room for about this many letters of the crown's names and the lead together. Some

@@ -3,7 +3,7 @@ import icons { Icon }
 import unicode
 import /site/src/drawing/morph { morph }
 import /site/src/rules/phrases { phrase }
-import /site/src/state/names { ems_of }
+import /site/src/state/names { ems_on_plate }
 import /site/src/state/playback
 import /site/src/state/shown
 import ./coronation { Coronation }
@@ -33,7 +33,7 @@ view Version() {
   live ahead = playback.position.ceil().to_int_clamped()
   live part = playback.position - playback.position.floor()
   live name = shown.seats[@nearest].guest.title()
-  live name_scale = (widest_speaker / max(ems_of(@name), widest_speaker)).sqrt()
+  live name_scale = (widest_speaker / max(ems_on_plate(@name), widest_speaker)).sqrt()
 
   <p class="speaker" style.--name-scale={@name_scale}>
     "{@name} {if @nearest == 0 { "whispered" } else { "heard" }}"
