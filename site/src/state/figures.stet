@@ -9,15 +9,16 @@ var known = List<Sheet>()
 live all_sheets = game.evening.rounds.map(round => sheet_for(round.party, game.scoring, @known))
 live all_totals = tally(game.evening.guests(), @all_sheets.flat_map(sheet => sheet.scores))
 
-// The only way for a view to read the figures.
-pub helper evening_figures() {
+// The only way for a view to read the figures. While they aren't wanted, there are none.
+pub helper evening_figures(is_wanted: Bool = true) {
   // One for each round, in order.
-  pub live sheets = @all_sheets
-  pub live totals = @all_totals
-  pub live leading = leaders(@all_totals)
+  pub live sheets = if is_wanted { @all_sheets } else { [] }
+  pub live totals = if is_wanted { @all_totals } else { [] }
+  pub live leading = leaders(@totals)
 
   // This stops with its view. At the top of the file, it would weave the rounds at every keystroke.
   task save_weaving_again {
+    run while is_wanted
     restart on @sheets
 
     @known = @sheets

@@ -2,10 +2,10 @@
 svg { width: 2.7em; margin-top: -0.8em; overflow: visible; pointer-events: none; }
 
 p { margin: 0; font: italic 0.66em/1.25 var(--font-heading); color: #cdbba4; overflow-wrap: anywhere; }
-.title { font-size: clamp(0.55em, 10.8em / var(--ems, 8.8), 1.6em); font-style: normal; line-height: 1.1; color: var(--gold); }
+.title { font-size: calc(1em * var(--title-scale)); font-style: normal; line-height: 1.1; color: var(--gold); }
 .deed { margin-top: 0.3em; max-height: 2.5em; overflow: hidden; font-style: normal; color: var(--paper); }
 .lead { margin-top: 0.3em; padding-top: 0.3em; border-top: 1px dashed #8a6742; font-style: normal; color: var(--gold); }
-.lead.crowded { font-size: 0.58em; }
+.crowded .lead { font-size: 0.58em; }
 
 .crown { fill: var(--gold); }
 .snippet { fill: none; stroke: oklch(79% 0.155 var(--hue)); stroke-width: 2; stroke-linecap: round; opacity: 0; }

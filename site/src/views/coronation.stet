@@ -1,4 +1,7 @@
 // The end of the show.
+import /site/src/drawing/fitting {
+  Caption, ems_together, is_crowded, nameless_title_ems, title_scale,
+}
 import /site/src/rules/changes { Change, blame, is_new }
 import /site/src/rules/party { most_guests }
 import /site/src/rules/phrases { quoted }
@@ -8,18 +11,32 @@ import /site/src/state/names { ems_on_plate }
 import /site/src/state/shown
 import ./arrows { Arrows, Stop }
 
-// The dish has room for about this many ems of the crown's names, if there's no lead beneath them.
-const ems_in_the_dish = 80.0
-
 pub view Coronation() {
   live winners = shown.winners.map(at => shown.seats[at].guest.title())
-  live names = @winners.join(" & ")
-  live ems = ems_together(@winners)
+  live title = Caption { text: @winners.join(" & "), names_ems: width_of(@winners) }
+  live title_ems = if @winners.is_empty() { nameless_title_ems } else { @title.names_ems }
 
-  <div class="coronation" role="status">
+  live has_lead = game.round_count > 1 and shown.number == game.round_count
+  live figures = evening_figures(is_wanted: @has_lead)
+  live leaders = @figures.leading.map(leader => leader.name)
+  live lead: Caption? = if @has_lead {
+    Caption { text: lead_of(@leaders), names_ems: width_of(@leaders) }
+  } else {
+    none
+  }
+
+  live has_outgrown_the_dish = is_crowded(@title, @lead)
+
+  <div
+    class="coronation"
+    class.tall={@has_lead or @has_outgrown_the_dish}
+    class.crowded={@has_outgrown_the_dish}
+    style.--title-scale={title_scale(@title_ems)}
+    role="status"
+  >
     if not shown.winners.is_empty() {
       <Crown/>
-      <p class="title" class.crowded={@ems > ems_in_the_dish} style.--ems={@ems}>{@names}</p>
+      <p class="title">{@title.text}</p>
       if shown.winners is [winner] {
         <p>"most inventive listener"</p>
         <BoldestDeed changes={shown.seats[winner].changes}/>
@@ -33,31 +50,11 @@ pub view Coronation() {
       <p class="title">"No crown {if game.round_count > 1 { "this round" } else { "tonight" }}"</p>
       <p>"Words went missing, but nobody invented any."</p>
     }
-    if game.round_count > 1 and shown.number == game.round_count {
-      <Lead crowned_letters={@names.char_count()} crowned_ems={@ems}/>
-    }
+    if @lead is some(lead) { <p class="lead">{lead.text}</p> }
   </div>
 }
 
-// How wide the names are with " & " between them.
-fn ems_together(names: [Text]) -> F64 {
-  names.sum(name => ems_on_plate(name)) + 1.3 * F64(max(names.size - 1, 0))
-}
-
-// The dish has room for about this many letters of the crown's names and the lead together. Some
-// letters are far wider than others, so the names have a limit in ems too.
-const letters_with_a_lead = 64
-const ems_with_a_lead = 45.0
-
-view Lead(crowned_letters: Int, crowned_ems: F64) {
-  live figures = evening_figures()
-  live leaders = @figures.leading.map(leader => leader.name)
-  live sentence = lead_of(@leaders)
-  live is_crowded = crowned_letters + @sentence.char_count() > letters_with_a_lead
-    or crowned_ems + ems_together(@leaders) > ems_with_a_lead
-
-  <p class="lead" class.crowded={@is_crowded}>{@sentence}</p>
-}
+fn width_of(names: [Text]) -> F64 { ems_together(names.map(name => ems_on_plate(name))) }
 
 // More than a tableful can only be level if the guests changed between rounds.
 fn lead_of(names: [Text]) -> Text {

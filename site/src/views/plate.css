@@ -1,4 +1,4 @@
-/* The stage sets the plate's place and its font size. */
+/* The stage sets the plate's place and its font size, and drawing/fitting.stet sets the scales. */
 .plate {
   display: grid;
   grid-template-rows: auto minmax(0, 1fr) auto;
@@ -10,7 +10,6 @@
 p { margin: 0; }
 
 .speaker {
-  max-width: calc(9.5em / var(--name-scale));
   font: italic calc(0.72em * var(--name-scale)) var(--font-heading);
   color: #cdbba4;
   overflow-wrap: anywhere;

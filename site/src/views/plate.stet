@@ -1,6 +1,7 @@
 // The middle of the table, where the sentence changes as it goes from seat to seat.
 import icons { Icon }
 import unicode
+import /site/src/drawing/fitting { Speaker, sentence_scale }
 import /site/src/drawing/morph { morph }
 import /site/src/rules/phrases { phrase }
 import /site/src/state/names { ems_on_plate }
@@ -12,7 +13,7 @@ import ./sentence { Sentence }
 pub view Plate() {
   // One size suits the longest version, so that the letters don't jump as the table turns.
   live longest = shown.seats.map(seat => unicode.display_width(phrase(seat.words))).max() else 0
-  live scale = (66.0 / F64(max(@longest, 40))).sqrt()
+  live scale = sentence_scale(@longest)
 
   <div class="plate" style.--scale={@scale}>
     if shown.seats.is_empty() {
@@ -24,18 +25,15 @@ pub view Plate() {
   </div>
 }
 
-// A name that's wider than this many ems is written smaller, to keep its lines from growing taller.
-const widest_speaker = 16.0
-
 // The version at the seat that the table is turned to, and who typed it.
 view Version() {
   live nearest = playback.position.round().to_int_clamped()
   live ahead = playback.position.ceil().to_int_clamped()
   live part = playback.position - playback.position.floor()
   live name = shown.seats[@nearest].guest.title()
-  live name_scale = (widest_speaker / max(ems_on_plate(@name), widest_speaker)).sqrt()
+  live speaker = Speaker(ems_on_plate(@name))
 
-  <p class="speaker" style.--name-scale={@name_scale}>
+  <p class="speaker" style.--name-scale={@speaker.scale} style.max-width="{@speaker.line_ems}em">
     "{@name} {if @nearest == 0 { "whispered" } else { "heard" }}"
   </p>
   <p class="sentence" dir="auto" style.--part={@part.round_to(3)}>
