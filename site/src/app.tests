@@ -1,5 +1,5 @@
-import test_tabs { css, open_tab }
-import ./helpers { open_evening, three_rounds }
+import test_tabs { css, open_tab, wait }
+import ./helpers { open_evening, rows_in, take_turn, three_rounds }
 
 with test_tabs
 
@@ -27,4 +27,19 @@ test "nor does it in an evening of several rounds" {
   tab.set_frame_rate(4)
   tab.click(each("Next round", "Evening", "Guests"))
   tab.run_random_steps(60)
+}
+
+test "README.md's short game runs as it's shown" {
+  set_time_limit(120s)
+  tab = open_tab("/")
+  tab.set_frame_rate(4)
+  tab.click("New game")
+  take_turn(tab, :newcomer("Ann"), "the big cat sat")
+  take_turn(tab, :newcomer("Bo"), "the big bat sat")
+  take_turn(tab, :newcomer("Cy"), "the bat sat")
+  tab.click("Reveal the threads")
+  wait(10s)
+  expect tab.texts(css(".coronation .title")) == ["Bo"]
+  expect tab.texts(css(".sum")) == ["1 letter × 1 + 2 sound steps × 2"]
+  expect rows_in(tab, "Standings") == [["Bo", "3 of 4", "5", "5"], ["Cy", "3 of 4", "9", "0"]]
 }
