@@ -21,6 +21,8 @@ pub data Word {
   // nobody can whisper those, and they spell out a small number.
   letters: Letters,
   sounds: Sounds,
+
+  // It's none for any word that isn't half of a figure.
   half: Half?,
 }
 

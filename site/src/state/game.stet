@@ -26,7 +26,9 @@ pub fn Game.new(party: Party, scoring: Scoring = Scoring {}) -> Game {
 // Another tab may have brought a different game to the table, so its changes end any Undo.
 live saved = storage.slot("game", Game(Sample.dispatch.party()), on.outside_change: undo.end_all())
 
+// All of the game, as a link holds it.
 pub live whole = @saved.value
+
 pub live evening = @saved.value.evening
 pub live round_count = @evening.rounds.size
 pub live scoring = @saved.value.scoring

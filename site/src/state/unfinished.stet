@@ -22,7 +22,8 @@ pub live is_next_round = @saved_turns.value.is_next_round()
 pub live is_begun = @saved_turns.value.taken > 0 or @draft.value != Draft {}
 
 // Until a next round's first turn is typed or sat out, its guests follow any edit to the latest
-// round, and the copy of them in the saved turns is ignored.
+// round, and the copy of them in the saved turns is ignored. An earlier version of the page, in
+// another tab, can begin a turn without settling them, so that's checked too.
 live follows_latest_round = @saved_turns.value.is_provisional and not @is_begun
 
 pub live players = if @follows_latest_round {
