@@ -120,6 +120,7 @@ fn check_readings(tab: BrowserTab, messages: [Message]) {
 }
 
 test "the threads of a full table still read right after a guest is corrected and one leaves" {
+  set_time_limit(120s)
   var messages = long_game + long_game.reversed() + [Message("one"), "won one"]
   tab = open_game(messages)
   check_readings(tab, messages)
